@@ -33,6 +33,8 @@ pub fn Color.clearly_outshines(self, other: Color) -> Bool {
 
 // The color that a lamp casts through a glass.
 pub fn floor_color(lamp: Lamp, glass: Glass) -> Color {
+  claim never panics
+
   as_seen(light_through(lamp, glass), light_through(lamp, clear_glass))
 }
 

@@ -64,6 +64,7 @@ pub fn Recipe.strongest_bands(self) -> List<Band> {
 }
 
 pub fn Recipe.glass(self, hue: Hue) -> Glass {
+  claim never panics
   claim every band: Band {
     result.passes(band) == hue.base[Int(band)] + step_size * @step(band)
   }
@@ -76,8 +77,8 @@ pub fn Recipe.glass(self, hue: Hue) -> Glass {
 pub fn Hue.by_day(self) -> Color { floor_color(daylight, original_recipe.glass(self)) }
 
 // Every restorer's match is perfect, down to the last digit of the color.
-pub proof fn looks_original_by_day(recipe: Recipe, hue: Hue) {
-  claim floor_color(daylight, recipe.glass(hue)) == hue.by_day()
+pub proof fn alike_by_day(one: Recipe, other: Recipe, hue: Hue) {
+  claim floor_color(daylight, one.glass(hue)) == floor_color(daylight, other.glass(hue))
 }
 
 // Under any lamp, a recipe adds the same light to every color. That's what lets a player tell that

@@ -54,6 +54,7 @@ pub fn Glass.passes(self, band: Band) -> Percent { @curve[Int(band)] }
 pub data Light { red: Int = 0, green: Int = 0, blue: Int = 0 }
 
 pub fn light_through(lamp: Lamp, glass: Glass) -> Light {
+  claim never panics
   claim result.red == Band.all.sum(band => lamp.level(band) * glass.passes(band) * band.redness)
   claim result.green == Band.all.sum(band => lamp.level(band) * glass.passes(band) * band.greenness)
   claim result.blue == Band.all.sum(band => lamp.level(band) * glass.passes(band) * band.blueness)

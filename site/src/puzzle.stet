@@ -1,0 +1,122 @@
+// A repaired window, and what the player is given to examine it with. A Puzzle can only be made
+// here, and only if it's fair.
+import ./color { Color, floor_color }
+import ./glass { Hue, Recipe }
+import ./lantern { Lantern }
+import ./light { Glass, Lamp, daylight }
+
+pub const most_workshops = 5
+
+// A workshop is a position in a puzzle's list of recipes.
+pub type Workshop = Int where 0 <= it < most_workshops
+
+pub data Pane { hue: Hue, workshop: Workshop }
+
+pub type Puzzle {
+  pub readonly recipes: List<Recipe>,
+  pub readonly panes: List<Pane>,
+  pub readonly lantern: Lantern,
+  pub readonly lamp_limit: Int,
+  // These lamps are enough to solve it. They're the par for the player, and are shown at the end.
+  pub readonly key_lamps: List<Lamp>,
+}
+  // Each pane names one workshop, and that's one of this window's.
+  claim @recipes.size <= most_workshops
+  claim every pane in @panes { pane.workshop < @recipes.size }
+  // Each color has glass from every workshop, so that its shades can be matched to another's.
+  claim every pane in @panes {
+    every workshop in 0..@recipes.size {
+      any other in @panes { other.hue == pane.hue and other.workshop == workshop }
+    }
+  }
+  // The player can build all of the key lamps, and one of them separates any two workshops.
+  claim @key_lamps.size <= @lamp_limit
+  claim every lamp in @key_lamps { @lantern.can_make(lamp) }
+  claim every i in 0..@recipes.size {
+    every j in 0..@recipes.size {
+      i == j or any lamp in @key_lamps { separates(lamp, @recipes[i], @recipes[j]) }
+    }
+  }
+
+// Returns none unless these make a fair puzzle.
+pub fn Puzzle.if_fair(
+  take recipes: List<Recipe>,
+  take panes: List<Pane>,
+  lantern: Lantern,
+  lamp_limit: Int,
+  take key_lamps: List<Lamp>,
+) -> Puzzle? {
+  if recipes.size > most_workshops { return none }
+  if panes.any(pane => pane.workshop >= recipes.size) { return none }
+  if not panes.all(pane => has_every_workshop(panes, pane.hue, recipes.size)) { return none }
+  if key_lamps.size > lamp_limit or not key_lamps.all(lamp => lantern.can_make(lamp)) {
+    return none
+  }
+
+  if not separate_all(key_lamps, recipes) { return none }
+  Puzzle { recipes, panes, lantern, lamp_limit, key_lamps }
+}
+
+fn has_every_workshop(panes: [Pane], hue: Hue, workshop_count: Size) -> Bool {
+  for workshop in 0..workshop_count {
+    if not panes.any(pane => pane.hue == hue and pane.workshop == workshop) { return false }
+  }
+
+  true
+}
+
+fn separate_all(lamps: [Lamp], recipes: [Recipe]) -> Bool {
+  for i, one in recipes {
+    for j, other in recipes {
+      if i != j and not lamps.any(lamp => separates(lamp, one, other)) { return false }
+    }
+  }
+
+  true
+}
+
+// Whether one recipe's glass is clearly the brighter under this lamp, in every color.
+pub fn separates(lamp: Lamp, one: Recipe, other: Recipe) -> Bool {
+  claim if result {
+    every hue: Hue { differ_clearly(lamp, one.glass(hue), other.glass(hue)) }
+  }
+
+  outshines(lamp, one, other) or outshines(lamp, other, one)
+}
+
+fn outshines(lamp: Lamp, one: Recipe, other: Recipe) -> Bool {
+  Hue.all.all(hue => {
+    floor_color(lamp, one.glass(hue)).clearly_outshines(floor_color(lamp, other.glass(hue)))
+  })
+}
+
+pub fn Puzzle.glass(self, pane: Pane) -> Glass { @recipes[pane.workshop].glass(pane.hue) }
+
+// The color of the patch that a lamp casts through a pane.
+pub fn Puzzle.patch(self, lamp: Lamp, pane: Pane) -> Color { floor_color(lamp, @glass(pane)) }
+
+// The color of every pane's patch, in the order of the panes.
+pub fn Puzzle.floor(self, lamp: Lamp) -> List<Color> {
+  claim result.size == @panes.size
+  claim every i, pane in @panes { result[i] == @patch(lamp, pane) }
+
+  @panes.map(pane => @patch(lamp, pane))
+}
+
+// This is the rule as a player meets it. If two panes of one color are from different workshops,
+// there's a lamp to be had that sets them clearly apart.
+pub proof fn lookalikes_can_be_told_apart(puzzle: Puzzle, i: Size, j: Size) {
+  require i < puzzle.panes.size and j < puzzle.panes.size
+
+  spec (a, b) = (puzzle.panes[i], puzzle.panes[j])
+
+  require a.hue == b.hue and a.workshop != b.workshop
+
+  claim any lamp in puzzle.key_lamps {
+    puzzle.lantern.can_make(lamp) and differ_clearly(lamp, puzzle.glass(a), puzzle.glass(b))
+  }
+}
+
+spec fn differ_clearly(lamp: Lamp, one: Glass, other: Glass) -> Bool {
+  (floor_color(lamp, one).brightness() - floor_color(lamp, other).brightness()).abs() >= 24
+}
