@@ -34,3 +34,14 @@ test "each color looks like its name" {
   expect emerald.green > 2 * max(emerald.red, emerald.blue)
   expect cobalt.blue > 2 * max(cobalt.red, cobalt.green)
 }
+
+test "a lamp parts two workshops as far in one color as in another" (lamp: Lamp, i: u8, j: u8) {
+  (one, other) = (restorers_recipes[i % 46], restorers_recipes[j % 46])
+  gaps = Hue.all.map(hue => {
+    floor_color(lamp, one.glass(hue)).brightness()
+      - floor_color(lamp, other.glass(hue)).brightness()
+  })
+
+  // Each of the four colors in a comparison is rounded to what a screen can show.
+  for gap in gaps { expect (gap - gaps[0]).abs() <= 2 }
+}

@@ -1,0 +1,101 @@
+// The five windows that the player is asked to examine, from the easiest to the hardest.
+import ./glass { Hue }
+import ./light { Level }
+
+pub type Place = porch | chapel | library | transept | west_front
+
+pub data Commission {
+  title: Text,
+  story: Text,
+  // A window is a rose, with one color to each ring. The innermost ring is first.
+  rings: List<Hue>,
+  panes_per_ring: Size,
+  // The original glaziers come first, and then each restorer.
+  workshops: List<Text>,
+  // The ledger has lost its pages on this many of the latest restorers.
+  lost_pages: Size = 0,
+  lamp_limit: Size,
+  // A shutter is jammed at each of these levels. Which ones changes from deal to deal.
+  jams: List<Level> = [],
+  // If this is true, no lamp with a single band raised separates all of the workshops.
+  needs_mixing: Bool = true,
+}
+
+pub fn Place.commission(self) -> Commission {
+  match self {
+    :porch => Commission {
+      title: "The Porch",
+      story: "Two restorers have mended this little rose, and by day nobody can find their work.",
+      rings: [:gold, :ruby, :cobalt],
+      panes_per_ring: 6,
+      workshops: ["The first glaziers, 1310", "Abel Thorne, 1782", "Marsh & Daughter, 1904"],
+      lamp_limit: 3,
+      needs_mixing: false,
+    }
+    :chapel => Commission {
+      title: "The Chapel",
+      story: "Two gales, two repairs, and oil for just two lamps. One band alone won't do it.",
+      rings: [:ruby, :gold, :emerald],
+      panes_per_ring: 7,
+      workshops: ["The first glaziers, 1385", "Widow Pell, 1704", "Okoro Studio, 1988"],
+      lamp_limit: 2,
+      jams: [0],
+    }
+    :library => Commission {
+      title: "The Library",
+      story: "Three restorers have been at this star, and mice have been at the ledger.",
+      rings: [:gold, :cobalt, :amethyst],
+      panes_per_ring: 8,
+      workshops: [
+        "The first glaziers, 1450",
+        "Jan de Wilde, 1661",
+        "Hartley Brothers, 1849",
+        "Ines Carvalho, 1952",
+      ],
+      lost_pages: 1,
+      lamp_limit: 3,
+      jams: [0, 0],
+    }
+    :transept => Commission {
+      title: "The Transept",
+      story: "The lantern was dropped on the stairs, and one shutter leaks into every lamp.",
+      rings: [:emerald, :amethyst, :gold],
+      panes_per_ring: 9,
+      workshops: [
+        "The first glaziers, 1262",
+        "Brother Anselm, 1511",
+        "Lowe & Sons, 1876",
+        "Mira Novak, 1947",
+      ],
+      lamp_limit: 2,
+      jams: [2],
+    }
+    :west_front => Commission {
+      title: "The Great Rose",
+      story: "Eight centuries of fire, hail and war, and every repair a perfect match.",
+      rings: [:gold, :ruby, :emerald, :cobalt],
+      panes_per_ring: 8,
+      workshops: [
+        "The first glaziers, 1225",
+        "Guillaume Roux, 1480",
+        "The Chapter's own, 1729",
+        "Atelier Marchand, 1861",
+        "Sato & Lind, 1950",
+      ],
+      lost_pages: 1,
+      lamp_limit: 3,
+      jams: [0, 2],
+    }
+  }
+}
+
+pub fn Place.next(self) -> Place? { Place.all.get(Int(self) + 1) }
+
+pub fn Commission.has_page_on(self, workshop: Int) -> Bool {
+  workshop < @workshops.size - @lost_pages
+}
+
+// Panes are numbered around each ring in turn, so this gives a name such as "Ruby 3".
+pub fn Commission.pane_name(self, pane: Int) -> Text {
+  "{@rings[pane / @panes_per_ring].label} {pane % @panes_per_ring + 1}"
+}

@@ -1,0 +1,91 @@
+// Makes a puzzle for a commission. This only proposes, and it's `Puzzle.if_fair` that decides.
+import random { Rng }
+import ./commissions { Commission }
+import ./glass { Recipe, original_recipe, restorers_recipes }
+import ./lantern { Lantern }
+import ./light { Band, Lamp }
+import ./puzzle { Pane, Puzzle, separates }
+
+// The same seed always gives the same puzzle.
+pub fn deal(commission: Commission, seed: Int) -> Puzzle {
+  var rng = random.new(seed)
+  loop {
+    if propose(commission, edit rng) is some(puzzle) { return puzzle }
+  }
+}
+
+fn propose(commission: Commission, edit rng: Rng) -> Puzzle? {
+  recipes = [original_recipe] + rng.sample(restorers_recipes, commission.workshops.size - 1)
+  lantern = jam_shutters(commission, edit rng)
+  if commission.needs_mixing and falls_to_one_band(recipes, lantern) { return none }
+
+  // The key leaves a lamp to spare, so that the best rating can always be won.
+  key_lamps = try find_key(recipes, lantern, commission.lamp_limit - 1)
+  Puzzle.if_fair(recipes, glaze(commission, edit rng), lantern, commission.lamp_limit, key_lamps)
+}
+
+fn jam_shutters(commission: Commission, edit rng: Rng) -> Lantern {
+  var lantern = Lantern {}
+  for i, band in rng.sample(Band.all, commission.jams.size) {
+    lantern.jams[Int(band)] = commission.jams[i]
+  }
+
+  lantern
+}
+
+// Each ring gets one pane from every workshop, and the rest by chance.
+fn glaze(commission: Commission, edit rng: Rng) -> List<Pane> {
+  workshop_count = commission.workshops.size
+  var panes = List<Pane>()
+  for hue in commission.rings {
+    var ring = List<Pane>()
+    for i in 0..commission.panes_per_ring {
+      ring.push(Pane {
+        hue,
+        workshop: if i < workshop_count { i } else { rng.below(workshop_count) },
+      })
+    }
+
+    rng.shuffle(edit ring)
+    panes.append(ring)
+  }
+
+  panes
+}
+
+fn falls_to_one_band(recipes: [Recipe], lantern: Lantern) -> Bool {
+  pairs = pairs_of(recipes)
+  Band.all.any(band => left_alike(pairs, lantern.nearest(Lamp.of([band]))).is_empty())
+}
+
+// Keeps taking whichever lamp leaves the fewest pairs of workshops alike.
+fn find_key(recipes: [Recipe], lantern: Lantern, most_lamps: Int) -> List<Lamp>? {
+  candidates = simple_lamps().map(lamp => lantern.nearest(lamp))
+  var alike = pairs_of(recipes), key = List<Lamp>()
+  while not alike.is_empty() {
+    if key.size >= most_lamps { return none }
+    best = try candidates.min_by(lamp => left_alike(alike, lamp).size)
+    alike = left_alike(alike, best)
+    key.push(best)
+  }
+
+  key
+}
+
+// The lamps that have one band raised, and then those that have two.
+fn simple_lamps() -> List<Lamp> {
+  Band.all.map(band => Lamp.of([band])) + pairs_of(Band.all).map(((a, b)) => Lamp.of([a, b]))
+}
+
+fn left_alike(pairs: [(Recipe, Recipe)], lamp: Lamp) -> List<(Recipe, Recipe)> {
+  pairs.filter(((one, other)) => not separates(lamp, one, other))
+}
+
+fn pairs_of<T: Copy>(items: [T]) -> List<(T, T)> {
+  var pairs = List<(T, T)>()
+  for i, later in items {
+    for earlier in items[..i] { pairs.push((earlier, later)) }
+  }
+
+  pairs
+}
