@@ -1,0 +1,119 @@
+// Judges how the player has grouped the panes. The marks mean nothing in themselves, so each
+// workshop is taken to have whichever mark does the player the most good.
+import ./puzzle { Workshop, most_workshops }
+
+pub table Mark | label: Str {
+  circle       | "Circle"
+  triangle     | "Triangle"
+  square       | "Square"
+  star         | "Star"
+  cross        | "Cross"
+}
+
+// One pane, as the player marked it and as it really is.
+pub data Answer { mark: Mark, workshop: Workshop }
+
+// A mark for each workshop. No two share one, so lumping two workshops together never pays.
+pub type Naming { marks: [Mark; most_workshops] }
+  claim are_distinct(@marks)
+
+fn are_distinct(marks: [Mark; most_workshops]) -> Bool {
+  claim result == every i in 0..most_workshops {
+    every j in 0..i { marks[i] != marks[j] }
+  }
+
+  for i in 0..most_workshops {
+    if marks[..i].has(marks[i]) { return false }
+  }
+
+  true
+}
+
+// A number's five digits in base 5 choose the marks, so counting this far reaches every naming.
+const naming_numbers = 3125
+
+fn Naming.numbered(number: Size) -> Naming? {
+  marks = [
+    last_digit(number / 625),
+    last_digit(number / 125),
+    last_digit(number / 25),
+    last_digit(number / 5),
+    last_digit(number),
+  ]
+
+  if are_distinct(marks) { Naming { marks } } else { none }
+}
+
+fn last_digit(number: Size) -> Mark { Mark.all[number % 5] }
+
+spec fn number_of(naming: Naming) -> Int {
+  at = naming.marks
+  625 * Int(at[0]) + 125 * Int(at[1]) + 25 * Int(at[2]) + 5 * Int(at[3]) + Int(at[4])
+}
+
+proof fn has_a_number(naming: Naming) {
+  claim 0 <= number_of(naming) < naming_numbers
+  claim Naming.numbered(number_of(naming)) == naming
+}
+
+pub fn Naming.mark_of(self, workshop: Workshop) -> Mark { @marks[workshop] }
+
+pub fn Naming.accepts(self, answer: Answer) -> Bool { @mark_of(answer.workshop) == answer.mark }
+
+pub fn Naming.count_right(self, answers: [Answer]) -> Int {
+  answers.count(answer => @accepts(answer))
+}
+
+// Of the namings that tie, this picks the one that gives early workshops early marks.
+pub fn best_naming(answers: [Answer]) -> Naming {
+  claim every other: Naming { other.count_right(answers) <= result.count_right(answers) }
+
+  var best = Naming { marks: [:circle, :triangle, :square, :star, :cross] }
+  for number in 0..naming_numbers {
+    invariant every earlier in 0..number {
+      if Naming.numbered(earlier) is some(it) {
+        it.count_right(answers) <= best.count_right(answers)
+      }
+    }
+
+    naming = Naming.numbered(number) else continue
+    if naming.count_right(answers) > best.count_right(answers) { best = naming }
+  }
+
+  prove every other: Naming { other.count_right(answers) <= best.count_right(answers) } by {
+    has_a_number(other)
+  }
+
+  best
+}
+
+// How many panes are in the right group.
+pub fn score(answers: [Answer]) -> Int { best_naming(answers).count_right(answers) }
+
+// A full score is never given to a grouping that parts a workshop or mixes two.
+pub proof fn full_score_means_true_groups(answers: [Answer]) {
+  require score(answers) == answers.size
+  claim every a in answers {
+    every b in answers { (a.mark == b.mark) == (a.workshop == b.workshop) }
+  }
+}
+
+// Swapping the marks around never costs a point. A swap can be undone by another, so it never
+// gains one either. `swaps` has the new mark for each old one.
+pub proof fn labels_do_not_matter(answers: [Answer], swapped: [Answer], swaps: Naming) {
+  require swapped == answers.map(it => Answer { ..it, mark: swaps.marks[Int(it.mark)] })
+  claim score(swapped) >= score(answers)
+
+  spec best = best_naming(answers)
+  spec both = best.then(swaps)
+  prove both.count_right(swapped) == best.count_right(answers)
+}
+
+fn Naming.then(self, swaps: Naming) -> Naming {
+  claim never panics
+  claim every w in 0..most_workshops { result.marks[w] == swaps.marks[Int(@marks[w])] }
+
+  var marks = @marks
+  for w in 0..most_workshops { marks[w] = swaps.marks[Int(@marks[w])] }
+  Naming { marks }
+}
