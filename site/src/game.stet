@@ -1,0 +1,108 @@
+// One try at a puzzle: the lamps that have been lit, the marks on the panes, and the verdict.
+import ./judging { Answer, Mark, best_naming }
+import ./light { Lamp, darkness, daylight }
+import ./puzzle { Puzzle }
+
+pub type Game {
+  pub readonly puzzle: Puzzle,
+  pub readonly lamps: List<Lamp>,
+  pub readonly marks: List<Mark?>,
+  pub readonly is_handed_in: Bool,
+}
+  claim @lamps.size <= @puzzle.lamp_limit
+  claim every lamp in @lamps { @puzzle.lantern.can_make(lamp) }
+  claim @marks.size == @puzzle.panes.size
+  // Only a sorting that puts every pane in one group is judged.
+  claim not @is_handed_in or every mark in @marks { mark is not none }
+
+pub fn Game.new(take puzzle: Puzzle) -> Game {
+  marks: List<Mark?> = List.filled(puzzle.panes.size, none)
+  Game { puzzle, lamps: [], marks, is_handed_in: false }
+}
+
+// Why a lamp can't be lit. The last three would only waste one.
+pub type Refusal = handed_in | none_left | jammed | dark | same_as_daylight | same_as(lamp: Int)
+
+pub fn Game.lamps_left(self) -> Int { @puzzle.lamp_limit - @lamps.size }
+
+pub fn Game.refusal(self, lamp: Lamp) -> Refusal? {
+  if @is_handed_in { return :handed_in }
+  if @lamps_left() <= 0 { return :none_left }
+  if not @puzzle.lantern.can_make(lamp) { return :jammed }
+  if lamp == darkness { return :dark }
+  if lamp.is_same_mix(daylight) { return :same_as_daylight }
+  :same_as(try @lamps.find_where(earlier => earlier.is_same_mix(lamp)))
+}
+
+// Returns false, and spends nothing, if the lamp is refused.
+pub fn Game.light(edit self, lamp: Lamp) -> Bool {
+  claim result == ((old self).refusal(lamp) is none)
+  claim @lamps == if result { old @lamps + [lamp] } else { old @lamps }
+  claim identical(self, Game { ..old self, lamps: @lamps })
+  claim not (result and @is_handed_in)
+
+  if @refusal(lamp) is not none { return false }
+  @lamps.push(lamp)
+  true
+}
+
+// A pane's new mark replaces its old one, and none rubs it out.
+pub fn Game.mark(edit self, pane: Int, mark: Mark?) {
+  require 0 <= pane < @marks.size
+  claim if @is_handed_in { identical(self, old self) } else { @marks[pane] == mark }
+  claim every other in 0..@marks.size { other == pane or @marks[other] == (old @marks)[other] }
+
+  if not @is_handed_in { @marks[pane] = mark }
+}
+
+pub fn Game.mark_the_rest(edit self, mark: Mark) {
+  claim @marks == (old @marks).map(earlier => some(earlier else mark))
+
+  @marks = @marks.map(earlier => some(earlier else mark))
+}
+
+pub fn Game.unmarked_count(self) -> Int { @marks.count(mark => mark is none) }
+
+// Does nothing while there's a pane with no mark.
+pub fn Game.hand_in(edit self) {
+  claim @is_handed_in == every mark in @marks { mark is not none }
+
+  if @marks.all(mark => mark is not none) { @is_handed_in = true }
+}
+
+pub type Stars = Int where 0 <= it <= 3
+
+pub data Verdict {
+  // The mark that each workshop is taken to have.
+  workshop_marks: List<Mark>,
+  misplaced: List<Int>,
+  right_count: Int,
+  stars: Stars,
+}
+
+pub fn Game.verdict(self) -> Verdict? {
+  claim (result is not none) == @is_handed_in
+
+  if not @is_handed_in { return none }
+  answers = List.filled_by(@marks.size, i => Answer {
+    mark: @marks[i] else panic("a pane has no mark"),
+    workshop: @puzzle.panes[i].workshop,
+  })
+
+  naming = best_naming(answers)
+  right_count = naming.count_right(answers)
+  Verdict {
+    workshop_marks: List.filled_by(@puzzle.recipes.size, workshop => naming.mark_of(workshop)),
+    misplaced: List.filled_by(answers.size, i => i).filter(i => not naming.accepts(answers[i])),
+    right_count,
+    stars: rating(right_count, answers.size, @lamps_left()),
+  }
+}
+
+fn rating(right_count: Int, pane_count: Int, lamps_left: Int) -> Stars {
+  if right_count == pane_count {
+    return if lamps_left > 0 { 3 } else { 2 }
+  }
+
+  if right_count * 4 >= pane_count * 3 { 1 } else { 0 }
+}
