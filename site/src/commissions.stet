@@ -1,6 +1,7 @@
 // The five windows that the player is asked to examine, from the easiest to the hardest.
 import ./glass { Hue }
 import ./light { Level }
+import ./tracery { Style }
 
 pub type Place = porch | chapel | library | transept | west_front
 
@@ -10,6 +11,7 @@ pub data Commission {
   // A window is a rose, with one color to each ring. The innermost ring is first.
   rings: List<Hue>,
   panes_per_ring: Size,
+  style: Style,
   // The original glaziers come first, and then each restorer.
   workshops: List<Text>,
   // The ledger has lost its pages on this many of the latest restorers.
@@ -28,6 +30,7 @@ pub fn Place.commission(self) -> Commission {
       story: "Two restorers have mended this little rose, and by day nobody can find their work.",
       rings: [:gold, :ruby, :cobalt],
       panes_per_ring: 6,
+      style: Style { arch: :rounded },
       workshops: ["The first glaziers, 1310", "Abel Thorne, 1782", "Marsh & Daughter, 1904"],
       lamp_limit: 3,
       needs_mixing: false,
@@ -37,6 +40,7 @@ pub fn Place.commission(self) -> Commission {
       story: "Two gales, two repairs, and oil for just two lamps. One band alone won't do it.",
       rings: [:ruby, :gold, :emerald],
       panes_per_ring: 7,
+      style: Style { arch: :pointed, twist: 0.55 },
       workshops: ["The first glaziers, 1385", "Widow Pell, 1704", "Okoro Studio, 1988"],
       lamp_limit: 2,
       jams: [0],
@@ -46,6 +50,7 @@ pub fn Place.commission(self) -> Commission {
       story: "Three restorers have been at this star, and mice have been at the ledger.",
       rings: [:gold, :cobalt, :amethyst],
       panes_per_ring: 8,
+      style: Style { arch: :straight },
       workshops: [
         "The first glaziers, 1450",
         "Jan de Wilde, 1661",
@@ -61,6 +66,7 @@ pub fn Place.commission(self) -> Commission {
       story: "The lantern was dropped on the stairs, and one shutter leaks into every lamp.",
       rings: [:emerald, :amethyst, :gold],
       panes_per_ring: 9,
+      style: Style { arch: :ogee },
       workshops: [
         "The first glaziers, 1262",
         "Brother Anselm, 1511",
@@ -75,6 +81,7 @@ pub fn Place.commission(self) -> Commission {
       story: "Eight centuries of fire, hail and war, and every repair a perfect match.",
       rings: [:gold, :ruby, :emerald, :cobalt],
       panes_per_ring: 8,
+      style: Style { arch: :pointed },
       workshops: [
         "The first glaziers, 1225",
         "Guillaume Roux, 1480",
