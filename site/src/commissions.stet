@@ -30,7 +30,7 @@ pub fn Place.commission(self) -> Commission {
       story: "Two restorers have mended this little rose, and by day nobody can find their work.",
       rings: [:gold, :ruby, :cobalt],
       panes_per_ring: 6,
-      style: Style { arch: :rounded },
+      style: Style { arch: :pointed },
       workshops: ["The first glaziers, 1310", "Abel Thorne, 1782", "Marsh & Daughter, 1904"],
       lamp_limit: 3,
       needs_mixing: false,
@@ -81,7 +81,7 @@ pub fn Place.commission(self) -> Commission {
       story: "Eight centuries of fire, hail and war, and every repair a perfect match.",
       rings: [:gold, :ruby, :emerald, :cobalt],
       panes_per_ring: 8,
-      style: Style { arch: :pointed },
+      style: Style { arch: :rounded },
       workshops: [
         "The first glaziers, 1225",
         "Guillaume Roux, 1480",

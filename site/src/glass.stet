@@ -14,7 +14,7 @@ type Base = Int where 24 <= it <= 76
 // The colors in a window, with the curves of their original glass.
 pub table Hue | label: Str | base: [Base; band_count] {
   ruby        | "Ruby"     | [32, 24, 24, 24, 24, 26, 62, 76]
-  gold        | "Gold"     | [24, 24, 28, 62, 76, 76, 76, 76]
+  gold        | "Gold"     | [24, 24, 24, 52, 76, 76, 76, 76]
   emerald     | "Emerald"  | [24, 26, 54, 76, 70, 36, 24, 24]
   cobalt      | "Cobalt"   | [56, 76, 68, 32, 24, 24, 24, 24]
   amethyst    | "Amethyst" | [76, 62, 28, 24, 24, 26, 46, 60]

@@ -9,21 +9,28 @@ pub const window_center = Point { x: 300.0, y: 184.0 }
 pub const window_radius = 146.0
 pub const pool_center = Point { x: 300.0, y: 526.0 }
 
-// Both lists are in the order of the panes.
-pub data Stage { panes: List<Petal>, patches: List<Petal> }
+// The patches are in the order of their panes. The eyes are carvings around the rim.
+pub data Stage { panes: List<Petal>, patches: List<Petal>, eyes: List<Point> }
 
 pub fn Stage.of(commission: Commission) -> Stage {
   petals = rose_petals(commission.style, commission.rings.size, commission.panes_per_ring)
   Stage {
     panes: petals.map(petal => petal.moved(on_wall)),
     patches: petals.map(petal => petal.moved(on_floor)),
+    eyes: petals.last_items(commission.panes_per_ring).map(petal => on_wall(beside(petal))),
   }
 }
 
-pub fn on_wall(point: Point) -> Point { window_center + point * window_radius }
+// The point near the rim that's straight out from where a petal meets its neighbor.
+fn beside(petal: Petal) -> Point {
+  corner = petal.outline[0]
+  corner * (0.955 / corner.x.hypot(corner.y))
+}
+
+fn on_wall(point: Point) -> Point { window_center + point * window_radius }
 
 // Light from the top of the window lands furthest from the wall, where it's nearest to us.
-pub fn on_floor(point: Point) -> Point {
+fn on_floor(point: Point) -> Point {
   nearness = 1.0 / (1.0 + 0.14 * point.y)
   pool_center + Point { x: 268.0 * point.x, y: -150.0 * point.y } * nearness
 }
