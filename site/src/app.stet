@@ -1,9 +1,30 @@
 // The Replaced Panes: build lamps that show which panes of a window have been replaced.
+import ./bench
+import ./commissions { Place }
 import ./scene { Scene }
 
 view Page() {
   <div class="page dark">
-    <header><h1>"The Replaced Panes"</h1></header>
-    <main><section class="nave"><Scene/></section></main>
+    <header class="masthead">
+      <h1>"The Replaced Panes"</h1>
+      <Windows/>
+    </header>
+    <main>
+      <section class="case" aria-label="The commission">
+        <h2>{bench.commission.title}</h2>
+        <p class="story">{bench.commission.story}</p>
+      </section>
+      <section class="nave" aria-label="The window and the floor"><Scene/></section>
+    </main>
   </div>
+}
+
+view Windows() {
+  <nav aria-label="Windows">
+    for place in Place.all {
+      <button class="plain" aria-current={place == bench.place} on.click={bench.go_to(place)}>
+        {place.commission().title}
+      </button>
+    }
+  </nav>
 }

@@ -1,9 +1,11 @@
 // The five windows that the player is asked to examine, from the easiest to the hardest.
+import json { Json }
 import ./glass { Hue }
 import ./light { Level }
 import ./tracery { Style }
 
 pub type Place = porch | chapel | library | transept | west_front
+pub Place is Json
 
 pub data Commission {
   title: Text,
