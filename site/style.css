@@ -14,13 +14,14 @@
   background: var(--night);
 }
 
-body { background: var(--night); color: var(--ink) }
-h1, h2, h3 { font-weight: 500; letter-spacing: 0 }
+body, .page { background: var(--night); color: var(--ink) }
+h1, h2, h3, p { margin: 0 }
+h1, h2, h3 { font-family: var(--font-heading); font-weight: 500; letter-spacing: 0 }
 h1 { font-size: 1.6rem; color: var(--gilt); white-space: nowrap }
 h2 { font-size: 1.45rem }
 h3 { font-size: 1.15rem }
 
-.page { max-width: 96rem; margin: auto; padding: 0 1.5rem 1rem }
+.page { max-width: 108rem; margin: auto; padding: 0 1.5rem 1rem }
 
 .masthead { display: flex; align-items: center; gap: 0 1.5rem; min-height: 4rem }
 .masthead nav { display: flex; gap: 0.25rem; margin-inline: auto }
@@ -43,7 +44,7 @@ main {
   grid-template:
     "case nave sorting" auto
     "lantern nave sorting" 1fr
-    / minmax(17rem, 21rem) minmax(0, max(26rem, (100dvh - 8.25rem) * 5 / 6)) minmax(19rem, 23rem);
+    / clamp(18rem, 23.5vw, 23rem) minmax(0, max(26rem, (100dvh - 8.25rem) * 5 / 6)) clamp(19rem, 26vw, 25rem);
   justify-content: center;
   align-items: start;
   gap: 1rem 1.5rem;
@@ -55,3 +56,83 @@ main > section { display: grid; gap: 0.6rem; min-width: 0 }
 .story { color: var(--faint); font: italic 1.02rem/1.35 var(--font-heading) }
 
 #scene { display: block; width: 100%; height: auto; border-radius: 0.75rem }
+
+.panel { padding: 0.85rem 1rem 1rem; border: 1px solid var(--edge); border-radius: 0.75rem; background: var(--stone) }
+.panel > header { display: flex; align-items: center; justify-content: space-between; gap: 0.75rem }
+.hint { color: var(--faint); font-size: 0.85rem; line-height: 1.35 }
+
+.band-violet { --band: #a564ff }
+.band-blue { --band: #4468ff }
+.band-azure { --band: #1eb2ff }
+.band-green { --band: #14d673 }
+.band-lime { --band: #8ee622 }
+.band-yellow { --band: #f7e02c }
+.band-orange { --band: #ff8c1f }
+.band-red { --band: #ff3d36 }
+
+/* The lantern */
+
+.lantern { grid-area: lantern }
+.lantern .hint { min-height: 2.7em }
+.lamps-left { display: flex; align-items: center; gap: 0.1rem; font-size: 0.9rem }
+.flame { display: flex; color: var(--gilt) }
+.flame:last-of-type { margin-right: 0.3rem }
+.flame svg { fill: currentColor }
+.flame.spent { color: #5a5262 }
+.flame.spent svg { fill: none }
+
+.shutters { display: grid; grid-template-columns: repeat(8, minmax(0, 1fr)); gap: 0.3rem }
+.shutter { gap: 0.3rem; justify-items: center }
+.shutter small { color: var(--faint); font-size: 0.66rem; letter-spacing: -0.02em }
+
+.slot {
+  position: relative;
+  width: 100%;
+  height: 8.5rem;
+  border-radius: 0.35rem;
+  background:
+    repeating-linear-gradient(to top, transparent 0 calc(25% - 1px), var(--stone) 0 25%),
+    color-mix(in srgb, var(--band) 17%, var(--night));
+}
+
+.slot:hover { background-color: color-mix(in srgb, var(--band) 27%, var(--night)) }
+.slot:has(:focus-visible) { outline: 2px solid var(--ink); outline-offset: 1px }
+
+.beam {
+  position: absolute;
+  inset: auto 0 0;
+  min-height: 0.45rem;
+  border-top: 0.25rem solid #fffd;
+  border-radius: 0.35rem;
+  background: var(--band);
+  box-shadow: 0 0 0.9rem color-mix(in srgb, var(--band) 60%, transparent);
+  transition: height 0.12s;
+}
+
+/* The slider itself is invisible, and covers the slot. */
+.slot input {
+  position: absolute;
+  inset: 0;
+  width: 100%;
+  height: 100%;
+  min-height: 0;
+  margin: 0;
+  writing-mode: vertical-lr;
+  direction: rtl;
+  opacity: 0;
+  cursor: ns-resize;
+  touch-action: none;
+}
+
+.slot svg { position: absolute; inset: 0.6rem 0 auto; margin: auto; color: var(--faint) }
+.jammed .slot { background: repeating-linear-gradient(-45deg, #28232e 0 5px, #1b1820 0 10px) }
+.jammed .beam { border-top-color: #6d6575 }
+.jammed input { cursor: not-allowed }
+
+/* The tabs over the picture */
+
+.nave [role="tablist"] { justify-content: center; gap: 0.25rem; border: 0 }
+.nave [role="tab"] { gap: 0.45rem; padding-inline: 0.6rem }
+.nave [role="tabpanel"] { margin: 0; padding: 0 }
+.spectrum { display: inline-flex; flex: none; align-items: end; gap: 1px; height: 0.9rem }
+.spectrum span { width: 2px; min-height: 1px; background: var(--band) }

@@ -1,7 +1,8 @@
 // The Replaced Panes: build lamps that show which panes of a window have been replaced.
 import ./bench
 import ./commissions { Place }
-import ./scene { Scene }
+import ./lamp_panel { LampPanel }
+import ./nave { Nave }
 
 view Page() {
   <div class="page dark">
@@ -14,7 +15,8 @@ view Page() {
         <h2>{bench.commission.title}</h2>
         <p class="story">{bench.commission.story}</p>
       </section>
-      <section class="nave" aria-label="The window and the floor"><Scene/></section>
+      <LampPanel/>
+      <Nave/>
     </main>
   </div>
 }

@@ -2,8 +2,18 @@
 import storage
 import ./commissions { Place }
 import ./game { Game }
-import ./light { daylight }
+import ./light { Band, Lamp, Level, darkness, daylight }
 import ./progress { Notes, Progress, notes_on }
+
+// What's lighting the floor.
+pub type Source = day | lit(lamp: Int)
+
+pub fn Source.label(self) -> Text {
+  match self {
+    :day => "Daylight"
+    :lit(lamp) => "Lamp {lamp + 1}"
+  }
+}
 
 live saved = storage.slot("replaced-panes", Progress {}, on.outside_change: catch_up())
 
@@ -11,12 +21,42 @@ pub var place = @saved.value.place
 var seed = @saved.value.notes.get(@place)?.seed else new_seed()
 pub var game = (@saved.value.notes.get(@place) else Notes { seed: @seed }).replay(@place)
 
+// The lamp that's being built.
+pub var draft = @game.puzzle.lantern.nearest(darkness)
+pub var source = latest_source(@game)
+
 pub live commission = @place.commission()
 pub live by_day = @game.puzzle.floor(daylight)
-pub live shown_lamp = daylight
+pub live sources = [Source.day] + List.filled_by(@game.lamps.size, lamp => Source.lit(lamp))
+pub live shown_lamp = lamp_of(@source)
 pub live floor = @game.puzzle.floor(@shown_lamp)
 
 fn new_seed() -> Int { Random.below(1_000_000_000) }
+
+fn latest_source(game: Game) -> Source {
+  if game.lamps.is_empty() { :day } else { :lit(game.lamps.size - 1) }
+}
+
+pub fn lamp_of(source: Source) -> Lamp {
+  match source {
+    :day => daylight
+    :lit(lamp) => @game.lamps[lamp]
+  }
+}
+
+pub fn show(source: Source) { @source = source }
+
+pub fn set_level(band: Band, level: Level) {
+  var wanted = copy @draft
+  wanted.levels[Int(band)] = level
+  @draft = @game.puzzle.lantern.nearest(wanted)
+}
+
+pub fn light_draft() {
+  if not @game.light(@draft) { return }
+  @source = latest_source(@game)
+  save()
+}
 
 // Each window keeps its own game, so nothing is lost by looking at another.
 pub fn go_to(place: Place) {
@@ -29,6 +69,8 @@ pub fn go_to(place: Place) {
 fn load(notes: Notes) {
   @seed = notes.seed
   @game = notes.replay(@place)
+  @draft = @game.puzzle.lantern.nearest(darkness)
+  @source = latest_source(@game)
 }
 
 fn save() {

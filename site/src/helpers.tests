@@ -1,9 +1,39 @@
 // What the page tests share.
-import test_tabs { BrowserTab, css }
+import json
+import test_tabs { BrowserTab, css, open_blank_tab }
 import ./color { Color }
 import ./commissions { Place }
+import ./light { Band }
+import ./progress { Notes, Progress }
 import ./stage { Stage }
 import ./tracery { Point }
+
+// Opens a window with a known deal. Fades are off, since they'd only make the tests wait.
+pub fn open_window(place: Place, seed: Int) -> BrowserTab {
+  var progress = Progress {}
+  progress.record(place, Notes { seed })
+  tab = open_blank_tab()
+  tab.resize(1280, 800)
+  tab.set_reduced_motion(true)
+  tab.store(:local, "replaced-panes", json.encode(progress))
+  tab.visit("/")
+  tab
+}
+
+// In this deal, the first restorer's glass is 24 points weak in orange, and 12 strong in yellow and
+// red. The second's is 24 weak in azure and orange, 24 strong in green, and 12 in violet and red.
+pub fn open_porch() -> BrowserTab { open_window(:porch, 3) }
+
+pub const porch_workshops = [1, 0, 0, 1, 1, 2, 1, 2, 1, 0, 2, 2, 1, 1, 2, 0, 2, 2]
+
+// Lights a lamp that has just these bands raised.
+pub fn light_lamp(tab: BrowserTab, raised: [Str]) {
+  for band in Band.all {
+    tab.type(band.label, if raised.has(band.label) { "4" } else { "0" })
+  }
+
+  tab.click("Light the lamp")
+}
 
 // Turns a point of the picture into pixels of the canvas, at whatever size it's shown.
 pub fn on_canvas(tab: BrowserTab, point: Point) -> Point {

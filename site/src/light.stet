@@ -1,6 +1,7 @@
 // Light, as eight bands of the spectrum. A lamp gives so much of each band, a glass passes a share
 // of each, and the eye adds up what's left into just three amounts. That's why two different
 // glasses can look the same.
+import json { Json }
 
 pub const band_count = 8
 pub const full_level = 4
@@ -21,7 +22,7 @@ pub table Band | label: Str | redness: Int | greenness: Int | blueness: Int {
 pub type Level = Int where 0 <= it <= full_level
 pub type Percent = Int where 0 <= it <= 100
 
-pub data Lamp { levels: [Level; band_count] }
+pub data Lamp is Json { levels: [Level; band_count] }
 
 pub const daylight = Lamp { levels: [full_level; band_count] }
 pub const darkness = Lamp { levels: [0; band_count] }

@@ -4,14 +4,19 @@ import json { Json }
 import ./commissions { Place }
 import ./dealing { deal }
 import ./game { Game }
+import ./light { Lamp }
 
-pub data Notes is Json { seed: Int }
+pub data Notes is Json { seed: Int, lamps: List<Lamp> = [] }
 
 pub data Progress is Json { place: Place = :porch, notes: Map<Place, Notes> = Map() }
 
-pub fn notes_on(game: Game, seed: Int) -> Notes { Notes { seed } }
+pub fn notes_on(game: Game, seed: Int) -> Notes { Notes { seed, lamps: game.lamps } }
 
-pub fn Notes.replay(self, place: Place) -> Game { Game(deal(place.commission(), @seed)) }
+pub fn Notes.replay(self, place: Place) -> Game {
+  var game = Game(deal(place.commission(), @seed))
+  for lamp in @lamps { _ = game.light(lamp) }
+  game
+}
 
 pub fn Progress.record(edit self, place: Place, take notes: Notes) {
   @place = place

@@ -1,0 +1,81 @@
+// The lantern, where the player builds a lamp by raising and lowering its bands.
+import icons { Icon }
+import ./bench
+import ./game { Refusal }
+import ./light { Band, Lamp, full_level }
+
+pub view LampPanel() {
+  live refusal = bench.game.refusal(bench.draft)
+
+  <section class="lantern panel" aria-label="The lantern">
+    <header>
+      <h3>"Build a lamp"</h3>
+      <LampsLeft/>
+    </header>
+    <div class="shutters">
+      for band in Band.all { <Shutter band={band}/> }
+    </div>
+    <p class="hint" id="lamp-hint">{hint(@refusal)}</p>
+    <button
+      class="primary"
+      disabled={@refusal is not none}
+      aria-describedby="lamp-hint"
+      on.click={bench.light_draft()}
+    >
+      "Light the lamp"
+    </button>
+  </section>
+}
+
+fn hint(refusal: Refusal?) -> Text {
+  match refusal else return "A few bands show more than many, which blur back toward daylight." {
+    :handed_in => "The sorting is over."
+    :none_left => "That was your last lamp. You can look at each again above the window."
+    :jammed => "A jammed shutter can't be moved."
+    :dark => "Raise a band or two to give the lamp some light."
+    :same_as_daylight => "An even mix is just daylight. Lower some bands."
+    :same_as(lamp) => "This is the mix of lamp {lamp + 1}. Change a band to build another."
+  }
+}
+
+view LampsLeft() {
+  live left = bench.game.lamps_left()
+
+  <p class="lamps-left">
+    for i in 0..bench.game.puzzle.lamp_limit {
+      <span class="flame" class.spent={i >= @left}><Icon name={icons.flame}/></span>
+    }
+    "{@left} left"
+  </p>
+}
+
+view Shutter(band: Band) {
+  live level = bench.draft.level(band)
+  live is_jammed = bench.game.puzzle.lantern.jam(band) is not none
+
+  <label class="shutter band-{band.name}" class.jammed={@is_jammed}>
+    <span class="slot">
+      <span class="beam" style.height="{@level * 100 / full_level}%"></span>
+      if @is_jammed { <Icon name={icons.lock}/> }
+      <input
+        type="range"
+        min="0"
+        max={full_level}
+        aria-label={if @is_jammed { "{band.label}, jammed" } else { band.label }}
+        disabled={@is_jammed}
+        value={@level}
+        on.input={bench.set_level(band, value)}
+      />
+    </span>
+    <small>{band.label}</small>
+  </label>
+}
+
+// A thumbnail of a lamp's bands.
+pub view Spectrum(lamp: Lamp) {
+  <span class="spectrum" aria-hidden="true">
+    for band in Band.all {
+      <span class="band-{band.name}" style.height="{lamp.level(band) * 100 / full_level}%"></span>
+    }
+  </span>
+}

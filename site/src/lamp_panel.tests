@@ -1,0 +1,87 @@
+import test_tabs { css, role, wait }
+import ./color { Color }
+import ./glass { Hue }
+import ./helpers { light_lamp, open_porch, open_window, patch_color, porch_workshops }
+
+with test_tabs
+
+test "a lamp parts the patches that daylight showed alike, and both can be seen again" {
+  tab = open_porch()
+  light_lamp(tab, ["Orange"])
+
+  // The original gold, ruby and cobalt pass 76%, 62% and 24% of orange, and both restorers' glass
+  // passes 24 points less. These are those shares of 255.
+  for pane, workshop in porch_workshops {
+    expected = if workshop == 0 { [194, 158, 61] } else { [133, 97, 0] }
+    drawn = patch_color(tab, :porch, pane).brightness()
+    expect (drawn - expected[pane / 6]).abs() <= 1
+  }
+
+  tab.click(role(:tab, "Daylight"))
+  expect patch_color(tab, :porch, 0) == Hue.gold.by_day()
+  tab.click(role(:tab, "Lamp 1"))
+  expect patch_color(tab, :porch, 12) == Color {}
+}
+
+test "a lamp shows nothing until it's lit" {
+  tab = open_porch()
+  tab.type("Orange", "4")
+  expect patch_color(tab, :porch, 0) == Hue.gold.by_day()
+  expect tab.texts(css(".lamps-left")) == ["3 left"]
+}
+
+test "the floor fades to the new light, even if the light is changed on the way" {
+  tab = open_porch()
+  tab.set_reduced_motion(false)
+  tab.set_frame_rate(10)
+  light_lamp(tab, ["Orange"])
+  wait(250ms)
+  expect 0 < patch_color(tab, :porch, 12).blue < Hue.cobalt.by_day().blue
+  tab.click(role(:tab, "Daylight"))
+  wait(1s)
+  expect patch_color(tab, :porch, 12) == Hue.cobalt.by_day()
+}
+
+test "a dark lamp, daylight and a repeat are refused, and the hint says why" {
+  tab = open_porch()
+  expect tab.is_disabled("Light the lamp") and tab.has_text(css("#lamp-hint"), "Raise a band")
+  for band in Band.all { tab.type(band.label, "2") }
+  expect tab.is_disabled("Light the lamp") and tab.has_text(css("#lamp-hint"), "just daylight")
+  light_lamp(tab, ["Red"])
+  tab.type("Red", "1")
+  expect tab.is_disabled("Light the lamp") and tab.has_text(css("#lamp-hint"), "mix of lamp 1")
+  expect tab.texts(css(".lamps-left")) == ["2 left"]
+}
+
+test "spent lamps don't come back with a reload, or from a visit to another window" {
+  tab = open_porch()
+  for band in ["Red", "Blue", "Lime"] { light_lamp(tab, [band]) }
+  tab.reload()
+  tab.click(css("nav button", showing: "The Chapel"))
+  expect tab.texts(css(".lamps-left")) == ["2 left"]
+  tab.click(css("nav button", showing: "The Porch"))
+  tab.type("Green", "4")
+  expect tab.is_disabled("Light the lamp") and tab.texts(css(".lamps-left")) == ["0 left"]
+  expect tab.texts(role(:tab)) == ["Daylight", "Lamp 1", "Lamp 2", "Lamp 3"]
+}
+
+test "a jammed shutter can't be moved, and its light is in the lamp" {
+  tab = open_window(:transept, 1)
+  expect tab.is_disabled("Violet, jammed") and tab.value("Violet, jammed") == "2"
+  tab.click("Light the lamp")
+
+  // The original emerald passes 24% of violet, and that's 61 out of 255.
+  patch = patch_color(tab, :transept, 0)
+  expect patch.blue > patch.red > patch.green and (patch.brightness() - 61).abs() <= 1
+}
+
+test "pressing on a slot moves its band to that height" {
+  tab = open_porch()
+  slot = tab.bounding_box("Green")
+  tab.point_at("Green", slot.width / 2.0, slot.height / 4.0)
+  tab.pointer_down()
+  expect tab.value("Green") == "3"
+  tab.point_at("Green", slot.width / 2.0, slot.height + 30.0)
+  tab.pointer_up()
+  expect tab.value("Green") == "0"
+}
