@@ -70,6 +70,13 @@ main > section { display: grid; gap: 0.6rem; min-width: 0 }
 .band-orange { --band: #ff8c1f }
 .band-red { --band: #ff3d36 }
 
+/* The ledger */
+
+.ledger { display: grid; gap: 0.4rem; margin: 0; padding-left: 0.8rem; border-left: 2px solid #6b5628 }
+.ledger dt { color: var(--ink); font: 1rem/1.25 var(--font-heading) }
+.ledger dd { margin: 0; color: var(--faint); font-size: 0.84rem; line-height: 1.3 }
+.ledger b { color: color-mix(in srgb, var(--band) 75%, white); font-weight: 600 }
+
 /* The lantern */
 
 .lantern { grid-area: lantern }

@@ -2,6 +2,7 @@
 import ./bench
 import ./commissions { Place }
 import ./lamp_panel { LampPanel }
+import ./ledger { Ledger }
 import ./nave { Nave }
 
 view Page() {
@@ -11,10 +12,7 @@ view Page() {
       <Windows/>
     </header>
     <main>
-      <section class="case" aria-label="The commission">
-        <h2>{bench.commission.title}</h2>
-        <p class="story">{bench.commission.story}</p>
-      </section>
+      <Ledger/>
       <LampPanel/>
       <Nave/>
     </main>

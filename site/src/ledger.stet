@@ -1,0 +1,44 @@
+// The commission, and the ledger's hints about each workshop's glass.
+import ./bench
+import ./glass { Recipe }
+import ./light { Band }
+
+pub view Ledger() {
+  <section class="case" aria-label="The commission">
+    <h2>{bench.commission.title}</h2>
+    <p class="story">{bench.commission.story}</p>
+    <dl class="ledger" aria-label="The ledger">
+      for workshop, recipe in bench.game.puzzle.recipes key workshop {
+        <div>
+          <dt>{bench.commission.workshops[workshop]}</dt>
+          <dd>
+            if workshop == 0 {
+              "The glass that the others matched."
+            } else if bench.commission.has_page_on(workshop) {
+              <Traits recipe={recipe}/>
+            } else {
+              <em>"This page is lost."</em>
+            }
+          </dd>
+        </div>
+      }
+    </dl>
+  </section>
+}
+
+view Traits(recipe: Recipe) {
+  "Passes less "
+  <Bands bands={recipe.weakest_bands()}/>
+  ", and more "
+  <Bands bands={recipe.strongest_bands()}/>
+  "."
+}
+
+view Bands(bands: [Band]) {
+  for i, band in bands key i {
+    if i > 0 {
+      if i == bands.size - 1 { " and " } else { ", " }
+    }
+    <b class="band-{band.name}">{band.name}</b>
+  }
+}
