@@ -55,7 +55,10 @@ main > section { display: grid; gap: 0.6rem; min-width: 0 }
 .nave { grid-area: nave }
 .story { color: var(--faint); font: italic 1.02rem/1.35 var(--font-heading) }
 
-#scene { display: block; width: 100%; height: auto; border-radius: 0.75rem }
+.scene { position: relative; user-select: none; -webkit-tap-highlight-color: transparent }
+.scene canvas { display: block; width: 100%; height: auto; border-radius: 0.75rem }
+#marks { position: absolute; inset: 0; touch-action: manipulation }
+#marks.on-pane { cursor: pointer }
 
 .panel { padding: 0.85rem 1rem 1rem; border: 1px solid var(--edge); border-radius: 0.75rem; background: var(--stone) }
 .panel > header { display: flex; align-items: center; justify-content: space-between; gap: 0.75rem }
@@ -143,3 +146,16 @@ main > section { display: grid; gap: 0.6rem; min-width: 0 }
 .nave [role="tabpanel"] { margin: 0; padding: 0 }
 .spectrum { display: inline-flex; flex: none; align-items: end; gap: 1px; height: 0.9rem }
 .spectrum span { width: 2px; min-height: 1px; background: var(--band) }
+
+/* Sorting */
+
+.sorting { grid-area: sorting }
+.sorting footer { display: flex; gap: 0.5rem; margin-top: 0.3rem }
+.sorting footer button { flex: 1 }
+.tally { font-size: 0.9rem }
+svg.mark { flex: none; width: 1.05rem; height: 1.05rem; fill: currentColor }
+
+.palette { display: flex; gap: 0.3rem }
+.palette button { flex: 1; gap: 0.25rem; min-width: 0; height: 2.5rem; padding: 0 }
+.palette button small { color: inherit; font-size: 0.75rem; font-variant-numeric: tabular-nums }
+.palette button[aria-pressed="true"] { border-color: var(--ink); background: var(--ink); color: var(--night) }

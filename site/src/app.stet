@@ -4,6 +4,7 @@ import ./commissions { Place }
 import ./lamp_panel { LampPanel }
 import ./ledger { Ledger }
 import ./nave { Nave }
+import ./sorting { Sorting }
 
 view Page() {
   <div class="page dark">
@@ -15,6 +16,7 @@ view Page() {
       <Ledger/>
       <LampPanel/>
       <Nave/>
+      <Sorting/>
     </main>
   </div>
 }

@@ -2,6 +2,7 @@
 import storage
 import ./commissions { Place }
 import ./game { Game }
+import ./judging { Mark }
 import ./light { Band, Lamp, Level, darkness, daylight }
 import ./progress { Notes, Progress, notes_on }
 
@@ -25,7 +26,14 @@ pub var game = (@saved.value.notes.get(@place) else Notes { seed: @seed }).repla
 pub var draft = @game.puzzle.lantern.nearest(darkness)
 pub var source = latest_source(@game)
 
+// The mark in hand, or none for the eraser.
+pub var brush: Mark? = :circle
+
+// The pane that's under the pointer.
+pub var pointed: Int? = none
+
 pub live commission = @place.commission()
+pub live marks = Mark.all[..@game.puzzle.recipes.size].list()
 pub live by_day = @game.puzzle.floor(daylight)
 pub live sources = [Source.day] + List.filled_by(@game.lamps.size, lamp => Source.lit(lamp))
 pub live shown_lamp = lamp_of(@source)
@@ -58,6 +66,28 @@ pub fn light_draft() {
   save()
 }
 
+pub fn pick_up(brush: Mark?) { @brush = brush }
+
+pub fn point_at(pane: Int?) { @pointed = pane }
+
+// Pressing a pane gives it the mark in hand, or rubs that out if it's already there.
+pub fn next_mark(pane: Int) -> Mark? {
+  if @game.marks[pane] == @brush { none } else { @brush }
+}
+
+pub fn toggle(pane: Int) { mark(pane, next_mark(pane)) }
+
+pub fn mark(pane: Int, mark: Mark?) {
+  if @game.marks[pane] == mark { return }
+  @game.mark(pane, mark)
+  save()
+}
+
+pub fn mark_the_rest() {
+  @game.mark_the_rest(@brush else return)
+  save()
+}
+
 // Each window keeps its own game, so nothing is lost by looking at another.
 pub fn go_to(place: Place) {
   if place == @place { return }
@@ -71,6 +101,8 @@ fn load(notes: Notes) {
   @game = notes.replay(@place)
   @draft = @game.puzzle.lantern.nearest(darkness)
   @source = latest_source(@game)
+  @brush = :circle
+  @pointed = none
 }
 
 fn save() {

@@ -1,6 +1,6 @@
 // What the page tests share.
 import json
-import test_tabs { BrowserTab, css, open_blank_tab }
+import test_tabs { BrowserTab, TestColor, css, open_blank_tab }
 import ./color { Color }
 import ./commissions { Place }
 import ./light { Band }
@@ -9,10 +9,11 @@ import ./stage { Stage }
 import ./tracery { Point }
 
 // Opens a window with a known deal. Fades are off, since they'd only make the tests wait.
-pub fn open_window(place: Place, seed: Int) -> BrowserTab {
+pub fn open_window(place: Place, seed: Int, has_touch: Bool = false) -> BrowserTab {
   var progress = Progress {}
   progress.record(place, Notes { seed })
   tab = open_blank_tab()
+  if has_touch { tab.add_touch_screen() }
   tab.resize(1280, 800)
   tab.set_reduced_motion(true)
   tab.store(:local, "replaced-panes", json.encode(progress))
@@ -50,4 +51,21 @@ pub fn patch_color(tab: BrowserTab, place: Place, pane: Int) -> Color {
   })
 
   samples.max_by(color => color.red + color.green + color.blue) else panic("there are three")
+}
+
+pub fn point_at(tab: BrowserTab, point: Point) {
+  pixel = on_canvas(tab, point)
+  tab.point_at(css("#marks"), pixel.x, pixel.y)
+}
+
+pub fn click_at(tab: BrowserTab, point: Point) {
+  point_at(tab, point)
+  tab.pointer_down()
+  tab.pointer_up()
+}
+
+// The color of the marks' canvas at a point of the picture. It's clear where there's no mark.
+pub fn overlay_at(tab: BrowserTab, point: Point) -> TestColor {
+  pixel = on_canvas(tab, point)
+  tab.color_at(css("#marks"), pixel.x, pixel.y)
 }

@@ -1,5 +1,6 @@
 // Judges how the player has grouped the panes. The marks mean nothing in themselves, so each
 // workshop is taken to have whichever mark does the player the most good.
+import json { Json }
 import ./puzzle { Workshop, most_workshops }
 
 pub table Mark | label: Str {
@@ -9,6 +10,8 @@ pub table Mark | label: Str {
   star         | "Star"
   cross        | "Cross"
 }
+
+pub Mark is Json
 
 // One pane, as the player marked it and as it really is.
 pub data Answer { mark: Mark, workshop: Workshop }

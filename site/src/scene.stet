@@ -1,17 +1,33 @@
-// The canvas that shows the window and the floor.
+// The picture of the window and the floor, on which the player marks panes. The marks have a canvas
+// of their own, so that following the pointer doesn't mean painting the whole church again.
 import browser
+import ./badges { draw_badge }
 import ./bench
 import ./color { glow_color }
+import ./judging { Mark }
 import ./painting { Picture, paint }
-import ./pen { fresh_pen, sharpness }
+import ./pen { Pen, fresh_pen, sharpness, stroke, trace_shape }
 import ./stage { Stage }
+import ./tracery { Point }
 
 const fade_ms = 450.0
 
-live layout = Stage.of(bench.commission)
-
 // The floor's colors as they're drawn, which take a moment to catch up with a change of light.
 var floor = bench.floor
+
+// A stroke lasts from a press until its release, and leaves one thing on every pane that it
+// crosses.
+data Stroke { mark: Mark? }
+
+var stroke_under_way: Stroke? = none
+
+live layout = Stage.of(bench.commission)
+
+live picture = Picture {
+  by_day: bench.by_day,
+  floor: if @floor.size == bench.floor.size { @floor } else { bench.floor },
+  glow: glow_color(bench.shown_lamp),
+}
 
 task fade {
   restart on bench.floor
@@ -29,10 +45,42 @@ task fade {
   @floor = to
 }
 
-live picture = Picture {
-  by_day: bench.by_day,
-  floor: if @floor.size == bench.floor.size { @floor } else { bench.floor },
-  glow: glow_color(bench.shown_lamp),
+fn pane_under(event: PointerEvent) -> Int? {
+  @layout.pane_at(Point { x: event.x, y: event.y } * (stage.width / event.width))
+}
+
+// A finger may be about to scroll the page, so it marks nothing until it's lifted.
+fn press(event: PointerEvent) {
+  if event.touch or event.button != 0 { return }
+  mark = if pane_under(event) is some(pane) { bench.next_mark(pane) } else { bench.brush }
+  @stroke_under_way = Stroke { mark }
+  follow(event)
+}
+
+fn follow(event: PointerEvent) {
+  if event.touch { return }
+  bench.point_at(pane_under(event))
+  if @stroke_under_way is some(it) and bench.pointed is some(pane) { bench.mark(pane, it.mark) }
+}
+
+fn release(event: PointerEvent) {
+  @stroke_under_way = none
+  if event.touch and pane_under(event) is some(pane) { bench.toggle(pane) }
+}
+
+fn draw_marks(pen: Pen) {
+  if bench.pointed is some(pane) {
+    for shape in [@layout.panes[pane], @layout.patches[pane]] {
+      trace_shape(pen, shape.outline)
+      stroke(pen, "#ffffff", 2.2)
+    }
+  }
+
+  for pane, marked in bench.game.marks {
+    mark = marked else continue
+    draw_badge(pen, mark, @layout.panes[pane].middle, 8.5)
+    draw_badge(pen, mark, @layout.patches[pane].middle, 9.5)
+  }
 }
 
 pub view Scene() {
@@ -40,15 +88,36 @@ pub view Scene() {
     restart on @picture
 
     await next_draw()
-    canvas = document.element("canvas#scene")
-    paint(fresh_pen(canvas) else return, @layout, @picture)
+    paint(fresh_pen(document.element("canvas#scene")) else return, @layout, @picture)
   }
 
-  <canvas
-    id="scene"
-    width={stage.width * sharpness}
-    height={stage.height * sharpness}
-    role="img"
-    aria-label="The window by day, and the patches on the floor under {bench.source.label()}"
-  ></canvas>
+  task redraw_marks {
+    restart on bench.game, bench.pointed
+
+    await next_draw()
+    draw_marks(fresh_pen(document.element("canvas#marks")) else return)
+  }
+
+  <div class="scene">
+    <canvas
+      id="scene"
+      width={stage.width * sharpness}
+      height={stage.height * sharpness}
+      role="img"
+      aria-label="The window by day, and the patches on the floor under {bench.source.label()}"
+    ></canvas>
+    <canvas
+      id="marks"
+      width={stage.width * sharpness}
+      height={stage.height * sharpness}
+      aria-hidden="true"
+      class.on-pane={bench.pointed is not none}
+      on.pointerdown={press(event)}
+      on.pointermove={follow(event)}
+      on.pointerup={release(event)}
+      on.pointercancel={@stroke_under_way = none}
+      on.lostpointercapture={@stroke_under_way = none}
+      on.pointerleave={bench.point_at(none)}
+    ></canvas>
+  </div>
 }

@@ -1,0 +1,100 @@
+import test_tabs { BrowserTab, css }
+import ./commissions { Place }
+import ./helpers { click_at, on_canvas, open_porch, open_window, overlay_at, point_at }
+
+with test_tabs
+
+const porch = Stage.of(Place.porch.commission())
+
+// The panes that show a mark, which has to be both in the window and on the floor.
+fn marked_panes(tab: BrowserTab) -> List<Int> {
+  var marked = List<Int>()
+  for i, pane in porch.panes {
+    in_window = overlay_at(tab, pane.middle).a > 0
+    expect in_window == (overlay_at(tab, porch.patches[i].middle).a > 0)
+    if in_window { marked.push(i) }
+  }
+
+  marked
+}
+
+fn counts(tab: BrowserTab) -> List<Text> { tab.texts(css(".palette small")) }
+
+test "a pane can be marked in the window or on the floor, and a second click rubs it out" {
+  tab = open_porch()
+  click_at(tab, porch.panes[2].middle)
+  tab.click("Square")
+  click_at(tab, porch.patches[13].middle)
+  expect marked_panes(tab) == [2, 13] and counts(tab) == ["1", "0", "1"]
+
+  // A pane has one mark at most, so the square replaces the circle.
+  click_at(tab, porch.patches[2].middle)
+  expect counts(tab) == ["0", "0", "2"]
+  click_at(tab, porch.panes[13].middle)
+  expect marked_panes(tab) == [2] and tab.texts(css(".tally")) == ["1 of 18 marked"]
+}
+
+test "each mark is drawn in its own shape" {
+  tab = open_porch()
+  for i, mark in ["Circle", "Triangle", "Square"] {
+    tab.click(mark)
+    click_at(tab, porch.patches[i].middle)
+  }
+
+  // Of the three, only the triangle is too narrow to reach up and to the left of its middle.
+  near = [0, 1, 2].map(i => overlay_at(tab, porch.patches[i].middle - Point { x: 3.0, y: 3.0 }).r)
+  expect near[0] > 200 and near[1] < 100 and near[2] > 200
+}
+
+test "a drag marks every pane that it crosses, and stops when it's let go outside the picture" {
+  tab = open_porch()
+  point_at(tab, porch.patches[0].middle)
+  tab.pointer_down()
+  for pane in [1, 2, 1] { point_at(tab, porch.patches[pane].middle) }
+  expect marked_panes(tab) == [0, 1, 2]
+  tab.point_at(css("#marks"), -60.0, 20.0)
+  tab.pointer_up()
+  before = marked_panes(tab)
+  point_at(tab, porch.patches[4].middle)
+  expect marked_panes(tab) == before and not before.has(4)
+}
+
+test "stone and the right button mark nothing" {
+  tab = open_porch()
+  click_at(tab, stage.window_center)
+  point_at(tab, porch.panes[0].middle)
+  tab.right_click(css("#marks"))
+  expect marked_panes(tab) == []
+}
+
+test "pointing at a pane outlines its patch" {
+  tab = open_porch()
+  expect overlay_at(tab, porch.patches[14].outline[8]).a == 0
+  point_at(tab, porch.panes[14].middle)
+  expect overlay_at(tab, porch.patches[14].outline[8]).a > 0
+  tab.hover(css("h1"))
+  expect overlay_at(tab, porch.patches[14].outline[8]).a == 0
+}
+
+test "a tap marks a pane, but a touch that's interrupted doesn't" {
+  tab = open_window(:porch, 3, has_touch: true)
+  (first, second) = (on_canvas(tab, porch.panes[6].middle), on_canvas(tab, porch.panes[9].middle))
+  tab.finger_down(css("#marks"), first.x, first.y)
+  tab.finger_up()
+  tab.finger_down(css("#marks"), second.x, second.y)
+  tab.cancel_touch()
+  expect marked_panes(tab) == [6]
+}
+
+test "the rest can be marked at once, and the eraser takes marks off" {
+  tab = open_porch()
+  click_at(tab, porch.panes[0].middle)
+  tab.click("Triangle")
+  tab.click("Mark the rest")
+  expect counts(tab) == ["1", "17", "0"] and tab.is_disabled("Mark the rest")
+  tab.click("Eraser")
+  click_at(tab, porch.panes[5].middle)
+  expect counts(tab) == ["1", "16", "0"] and tab.is_disabled("Mark the rest")
+  tab.reload()
+  expect counts(tab) == ["1", "16", "0"] and not marked_panes(tab).has(5)
+}

@@ -1,0 +1,42 @@
+// The panel where the player picks a mark to put on panes.
+import icons { Icon }
+import ./badges { MarkIcon }
+import ./bench
+
+pub view Sorting() {
+  live unmarked = bench.game.unmarked_count()
+
+  <section class="sorting panel" aria-label="Sorting">
+    <header>
+      <h3>"Sort the panes"</h3>
+      <p class="tally">"{bench.game.marks.size - @unmarked} of {bench.game.marks.size} marked"</p>
+    </header>
+    <p class="hint">
+      "Give each workshop a mark, and put it on their panes. It doesn't matter who gets which."
+    </p>
+    <Palette/>
+    <footer>
+      <button disabled={@unmarked == 0 or bench.brush is none} on.click={bench.mark_the_rest()}>
+        "Mark the rest"
+      </button>
+    </footer>
+  </section>
+}
+
+view Palette() {
+  <div class="palette" role="group" aria-label="Marks">
+    for mark in bench.marks {
+      <button
+        aria-label={mark.label}
+        aria-pressed={bench.brush == mark}
+        on.click={bench.pick_up(mark)}
+      >
+        <MarkIcon mark={mark}/>
+        <small>"{bench.game.marks.count(it => it == mark)}"</small>
+      </button>
+    }
+    <button aria-label="Eraser" aria-pressed={bench.brush is none} on.click={bench.pick_up(none)}>
+      <Icon name={icons.eraser}/>
+    </button>
+  </div>
+}
