@@ -91,9 +91,9 @@ main > section { display: grid; gap: 0.6rem; min-width: 0 }
 .flame.spent { color: #5a5262 }
 .flame.spent svg { fill: none }
 
-.shutters { display: grid; grid-template-columns: repeat(8, minmax(0, 1fr)); gap: 0.3rem }
-.shutter { gap: 0.3rem; justify-items: center }
-.shutter small { color: var(--faint); font-size: 0.66rem; letter-spacing: -0.02em }
+.shutters { display: grid; grid-template-columns: repeat(8, minmax(0, 1fr)); gap: 0.3rem; margin-inline: -0.25rem }
+.shutter { grid-template-columns: 100%; gap: 0.3rem; justify-items: center }
+.shutter small { color: var(--faint); font-size: 0.62rem; letter-spacing: -0.02em }
 
 .slot {
   position: relative;
@@ -159,3 +159,18 @@ svg.mark { flex: none; width: 1.05rem; height: 1.05rem; fill: currentColor }
 .palette button { flex: 1; gap: 0.25rem; min-width: 0; height: 2.5rem; padding: 0 }
 .palette button small { color: inherit; font-size: 0.75rem; font-variant-numeric: tabular-nums }
 .palette button[aria-pressed="true"] { border-color: var(--ink); background: var(--ink); color: var(--night) }
+
+/* The notebook */
+
+.notebook { display: grid; gap: 0.55rem; margin-block: 0.2rem }
+.ring { display: flex; gap: 3px }
+.row-names, button.entry { display: grid; grid-template-rows: 1.75rem; grid-auto-rows: 1.2rem; gap: 1px }
+.row-names { flex: none; align-items: center; width: 3.7rem; color: var(--faint); font-size: 0.72rem }
+.row-names b { color: var(--ink); font: 0.88rem var(--font-heading) }
+
+button.entry { flex: 1; min-width: 0; padding: 0; border-radius: 0.9rem 0.9rem 0.2rem 0.2rem; overflow: hidden }
+button.entry { grid-template-columns: 100%; align-items: stretch; justify-items: stretch }
+button.entry.pointed { outline: 2px solid white; outline-offset: 0 }
+.entry span { display: grid; place-items: center; color: white; font-size: 0.74rem; line-height: 1 }
+.entry .pale { color: black }
+.entry .mark { width: 1.2rem; height: 1.2rem; margin-top: 0.1rem; padding: 0.16rem; border-radius: 50%; background: #120f15 }

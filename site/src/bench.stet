@@ -35,6 +35,7 @@ pub var pointed: Int? = none
 pub live commission = @place.commission()
 pub live marks = Mark.all[..@game.puzzle.recipes.size].list()
 pub live by_day = @game.puzzle.floor(daylight)
+pub live floors = @game.lamps.map(lamp => @game.puzzle.floor(lamp))
 pub live sources = [Source.day] + List.filled_by(@game.lamps.size, lamp => Source.lit(lamp))
 pub live shown_lamp = lamp_of(@source)
 pub live floor = @game.puzzle.floor(@shown_lamp)

@@ -2,6 +2,7 @@
 import icons { Icon }
 import ./badges { MarkIcon }
 import ./bench
+import ./notebook { Notebook }
 
 pub view Sorting() {
   live unmarked = bench.game.unmarked_count()
@@ -15,12 +16,22 @@ pub view Sorting() {
       "Give each workshop a mark, and put it on their panes. It doesn't matter who gets which."
     </p>
     <Palette/>
+    <Notebook/>
+    <p class="hint">{advice(bench.game.lamps.size)}</p>
     <footer>
       <button disabled={@unmarked == 0 or bench.brush is none} on.click={bench.mark_the_rest()}>
         "Mark the rest"
       </button>
     </footer>
   </section>
+}
+
+fn advice(lamps_lit: Int) -> Str {
+  if lamps_lit == 0 {
+    "By day, the panes in a ring are perfect twins. Light a lamp to make them disagree."
+  } else {
+    "The numbers are brightness. Each ring has every workshop, and a workshop that's the darkest in one ring is the darkest in all."
+  }
 }
 
 view Palette() {

@@ -1,0 +1,31 @@
+import test_tabs { css }
+import ./commissions { Place }
+import ./helpers { light_lamp, open_porch, overlay_at }
+import ./stage { Stage }
+
+with test_tabs
+
+test "the notebook has the meter's reading of each pane under each lamp" {
+  tab = open_porch()
+  light_lamp(tab, ["Orange"])
+  light_lamp(tab, ["Azure"])
+
+  // The original ruby passes 62% of orange and 24% of azure, which read 158 / 24 and 61 / 24. Both
+  // restorers' pass 38% of orange, and the second one's passes no azure.
+  expect tab.texts(css("[aria-label=Ruby] .patch:nth-child(2)")) == ["4", "4", "4", "6", "4", "4"]
+  expect tab.texts(css("[aria-label=Ruby] .patch:nth-child(3)")) == ["2", "0", "2", "2", "0", "0"]
+  expect tab.is_visible("Ruby 4, reads 6, 2, unmarked")
+  swatch = tab.attribute(css("[aria-label^='Ruby 2'] .patch:nth-child(3)"), "style")
+  expect swatch == "background-color: rgb(0, 0, 0);"
+}
+
+test "a pane can be found and marked with the keyboard" {
+  tab = open_porch()
+  patch = Stage.of(Place.porch.commission()).patches[13]
+  tab.focus("Cobalt 2, unmarked")
+  expect overlay_at(tab, patch.outline[8]).a > 0
+  tab.press("enter")
+  expect tab.is_focused("Cobalt 2, circle") and overlay_at(tab, patch.middle).a > 0
+  tab.press("enter")
+  expect tab.is_focused("Cobalt 2, unmarked")
+}
