@@ -27,6 +27,9 @@ h3 { font-size: 1.15rem }
 .masthead nav { display: flex; gap: 0.25rem; margin-inline: auto }
 
 .masthead nav button {
+  display: grid;
+  justify-items: center;
+  gap: 0.15rem;
   padding: 0.35rem 0.8rem;
   border-radius: 0.5rem;
   color: var(--faint);
@@ -61,7 +64,7 @@ main > section { display: grid; gap: 0.6rem; min-width: 0 }
 #marks.on-pane { cursor: pointer }
 
 .panel { padding: 0.85rem 1rem 1rem; border: 1px solid var(--edge); border-radius: 0.75rem; background: var(--stone) }
-.panel > header { display: flex; align-items: center; justify-content: space-between; gap: 0.75rem }
+main header { display: flex; align-items: center; justify-content: space-between; gap: 0.75rem }
 .hint { color: var(--faint); font-size: 0.85rem; line-height: 1.35 }
 
 .band-violet { --band: #a564ff }
@@ -174,3 +177,17 @@ button.entry.pointed { outline: 2px solid white; outline-offset: 0 }
 .entry span { display: grid; place-items: center; color: white; font-size: 0.74rem; line-height: 1 }
 .entry .pale { color: black }
 .entry .mark { width: 1.2rem; height: 1.2rem; margin-top: 0.1rem; padding: 0.16rem; border-radius: 50%; background: #120f15 }
+
+/* The verdict */
+
+.rating { display: flex; gap: 0.1em; color: #5a5262; font-size: 1.25rem }
+.rating span { display: flex }
+.rating svg { width: 1em; height: 1em }
+.rating .won { color: var(--gilt) }
+.rating .won svg { fill: currentColor }
+nav .rating { font-size: 0.7rem }
+
+#verdict { outline: none }
+.remark { font: italic 1rem/1.3 var(--font-heading) }
+.outcome { border-color: #6b5628 }
+.outcome footer { margin: 0 }

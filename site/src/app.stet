@@ -1,9 +1,11 @@
 // The Replaced Panes: build lamps that show which panes of a window have been replaced.
+import widgets/dialog
 import ./bench
 import ./commissions { Place }
 import ./lamp_panel { LampPanel }
 import ./ledger { Ledger }
 import ./nave { Nave }
+import ./outcome { Outcome, Rating }
 import ./sorting { Sorting }
 
 view Page() {
@@ -16,8 +18,9 @@ view Page() {
       <Ledger/>
       <LampPanel/>
       <Nave/>
-      <Sorting/>
+      if bench.verdict is some(verdict) { <Outcome verdict={verdict}/> } else { <Sorting/> }
     </main>
+    <dialog.ConfirmDialog/>
   </div>
 }
 
@@ -26,6 +29,7 @@ view Windows() {
     for place in Place.all {
       <button class="plain" aria-current={place == bench.place} on.click={bench.go_to(place)}>
         {place.commission().title}
+        <Rating stars={bench.stars_at(place)}/>
       </button>
     }
   </nav>

@@ -13,7 +13,7 @@ test "by day, every patch in a ring is the same color" {
 
 test "another window can be chosen, and is still there after a reload" {
   tab = open_tab("/")
-  tab.click("The Great Rose")
+  tab.click(css("nav button", showing: "The Great Rose"))
   tab.reload()
   expect tab.texts(css(".case h2")) == ["The Great Rose"]
   expect patch_color(tab, :west_front, 16) == Hue.emerald.by_day()

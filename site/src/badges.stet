@@ -25,10 +25,12 @@ fn corners(count: Size, radii: [F64], first: F64 = 0.0) -> List<Point> {
   List.filled_by(count, i => around(origin, radii[i % radii.size], first + F64(i) / F64(count)))
 }
 
-// A mark is white on a dark disk, so that it shows on any color.
-pub fn draw_badge(pen: Pen, mark: Mark, center: Point, radius: F64) {
-  trace_circle(pen, center, radius)
-  fill(pen, "#120f15")
+// A mark is white on a dark disk, so that it shows on any color. One that's been corrected is red,
+// and has a rim for those who can't tell.
+pub fn draw_badge(pen: Pen, mark: Mark, center: Point, radius: F64, is_corrected: Bool = false) {
+  trace_circle(pen, center, if is_corrected { radius + 2.0 } else { radius })
+  fill(pen, if is_corrected { "#d0121c" } else { "#120f15" })
+  if is_corrected { stroke(pen, "#ffffff", 1.5) }
   trace_shape(pen, outline(mark).map(corner => center + corner * (radius * 0.68)))
   fill(pen, "#ffffff")
 }

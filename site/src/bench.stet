@@ -1,7 +1,7 @@
 // What the page knows, and everything that the player can do to it.
 import storage
 import ./commissions { Place }
-import ./game { Game }
+import ./game { Game, Stars }
 import ./judging { Mark }
 import ./light { Band, Lamp, Level, darkness, daylight }
 import ./progress { Notes, Progress, notes_on }
@@ -34,6 +34,7 @@ pub var pointed: Int? = none
 
 pub live commission = @place.commission()
 pub live marks = Mark.all[..@game.puzzle.recipes.size].list()
+pub live verdict = @game.verdict()
 pub live by_day = @game.puzzle.floor(daylight)
 pub live floors = @game.lamps.map(lamp => @game.puzzle.floor(lamp))
 pub live sources = [Source.day] + List.filled_by(@game.lamps.size, lamp => Source.lit(lamp))
@@ -89,6 +90,19 @@ pub fn mark_the_rest() {
   save()
 }
 
+pub fn hand_in() {
+  @game.hand_in()
+  @pointed = none
+  save()
+}
+
+pub fn deal_again() {
+  load(Notes { seed: new_seed() })
+  save()
+}
+
+pub fn stars_at(place: Place) -> Stars { @saved.value.stars_at(place) }
+
 // Each window keeps its own game, so nothing is lost by looking at another.
 pub fn go_to(place: Place) {
   if place == @place { return }
@@ -107,8 +121,8 @@ fn load(notes: Notes) {
 }
 
 fn save() {
-  (here, notes) = (@place, notes_on(@game, @seed))
-  @saved.change(progress => progress.record(here, notes))
+  (here, notes, stars) = (@place, notes_on(@game, @seed), @verdict?.stars else 0)
+  @saved.change(progress => progress.record(here, notes, stars: stars))
 }
 
 // Another tab has saved. If it was playing this window, its moves count here too.

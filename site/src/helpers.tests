@@ -69,3 +69,17 @@ pub fn overlay_at(tab: BrowserTab, point: Point) -> TestColor {
   pixel = on_canvas(tab, point)
   tab.color_at(css("#marks"), pixel.x, pixel.y)
 }
+
+// Marks each pane through the notebook. `marks` has a letter for each: c, t or s.
+pub fn sort_porch(tab: BrowserTab, marks: Str) {
+  for mark in ["Circle", "Triangle", "Square"] {
+    tab.click(mark)
+    for pane, letter in marks.bytes {
+      if letter != mark.lower_ascii()[0] { continue }
+      tab.click(css("[aria-label^='{Place.porch.commission().pane_name(pane)},']"))
+    }
+  }
+}
+
+// The true groups, with the first glaziers as squares, Thorne as circles and Marsh as triangles.
+pub const true_sorting = "csscctctcsttcctstt"

@@ -1,11 +1,17 @@
 // The commission, and the ledger's hints about each workshop's glass.
+import widgets/dialog
 import ./bench
 import ./glass { Recipe }
 import ./light { Band }
 
 pub view Ledger() {
   <section class="case" aria-label="The commission">
-    <h2>{bench.commission.title}</h2>
+    <header>
+      <h2>{bench.commission.title}</h2>
+      if bench.verdict is none {
+        <button class="ghost small" on.click={await start_over()}>"Start over"</button>
+      }
+    </header>
     <p class="story">{bench.commission.story}</p>
     <dl class="ledger" aria-label="The ledger">
       for workshop, recipe in bench.game.puzzle.recipes key workshop {
@@ -14,7 +20,7 @@ pub view Ledger() {
           <dd>
             if workshop == 0 {
               "The glass that the others matched."
-            } else if bench.commission.has_page_on(workshop) {
+            } else if bench.commission.has_page_on(workshop) or bench.verdict is not none {
               <Traits recipe={recipe}/>
             } else {
               <em>"This page is lost."</em>
@@ -24,6 +30,15 @@ pub view Ledger() {
       }
     </dl>
   </section>
+}
+
+fn start_over() {
+  has_begun = not bench.game.lamps.is_empty() or bench.game.marks.any(mark => mark is not none)
+  detail = "You'll get different glass, so this try's lamps and marks will be gone."
+  if not has_begun
+      or await dialog.confirm("Start over?", detail: detail, accept: "Deal new glass") {
+    bench.deal_again()
+  }
 }
 
 view Traits(recipe: Recipe) {

@@ -3,26 +3,43 @@
 import json { Json }
 import ./commissions { Place }
 import ./dealing { deal }
-import ./game { Game }
+import ./game { Game, Stars }
 import ./judging { Mark }
 import ./light { Lamp }
 
-pub data Notes is Json { seed: Int, lamps: List<Lamp> = [], marks: List<Mark?> = [] }
+pub data Notes is Json {
+  seed: Int,
+  lamps: List<Lamp> = [],
+  marks: List<Mark?> = [],
+  is_handed_in: Bool = false,
+}
 
-pub data Progress is Json { place: Place = :porch, notes: Map<Place, Notes> = Map() }
+pub data Progress is Json {
+  place: Place = :porch,
+  notes: Map<Place, Notes> = Map(),
+  best_stars: Map<Place, Stars> = Map(),
+}
 
 pub fn notes_on(game: Game, seed: Int) -> Notes {
-  Notes { seed, lamps: game.lamps, marks: game.marks }
+  Notes { seed, lamps: game.lamps, marks: game.marks, is_handed_in: game.is_handed_in }
 }
 
 pub fn Notes.replay(self, place: Place) -> Game {
   var game = Game(deal(place.commission(), @seed))
   for lamp in @lamps { _ = game.light(lamp) }
   for pane, mark in @marks.first_items(game.marks.size) { game.mark(pane, mark) }
+  if @is_handed_in { game.hand_in() }
   game
 }
 
-pub fn Progress.record(edit self, place: Place, take notes: Notes) {
+pub fn Progress.stars_at(self, place: Place) -> Stars { @best_stars.get(place) else 0 }
+
+pub fn Progress.record(edit self, place: Place, take notes: Notes, stars: Stars = 0) {
+  // Playing again never takes away a star.
+  claim every anywhere: Place { @stars_at(anywhere) >= (old self).stars_at(anywhere) }
+  claim @stars_at(place) == max(stars, (old self).stars_at(place))
+
   @place = place
   @notes[place] = notes
+  @best_stars[place] = max(stars, @stars_at(place))
 }

@@ -77,10 +77,15 @@ fn draw_marks(pen: Pen) {
   }
 
   for pane, marked in bench.game.marks {
-    mark = marked else continue
-    draw_badge(pen, mark, @layout.panes[pane].middle, 8.5)
-    draw_badge(pen, mark, @layout.patches[pane].middle, 9.5)
+    mark = true_mark(pane) else marked else continue
+    draw_badge(pen, mark, @layout.panes[pane].middle, 8.5, is_corrected: marked != mark)
+    draw_badge(pen, mark, @layout.patches[pane].middle, 9.5, is_corrected: marked != mark)
   }
+}
+
+// This is none until there's a verdict.
+fn true_mark(pane: Int) -> Mark? {
+  (try bench.verdict).workshop_marks[bench.game.puzzle.panes[pane].workshop]
 }
 
 pub view Scene() {
@@ -111,7 +116,7 @@ pub view Scene() {
       width={stage.width * sharpness}
       height={stage.height * sharpness}
       aria-hidden="true"
-      class.on-pane={bench.pointed is not none}
+      class.on-pane={bench.pointed is not none and bench.verdict is none}
       on.pointerdown={press(event)}
       on.pointermove={follow(event)}
       on.pointerup={release(event)}

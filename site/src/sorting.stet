@@ -1,4 +1,4 @@
-// The panel where the player picks a mark to put on panes.
+// The panel where the player sorts the panes, and hands the sorting in.
 import icons { Icon }
 import ./badges { MarkIcon }
 import ./bench
@@ -22,8 +22,14 @@ pub view Sorting() {
       <button disabled={@unmarked == 0 or bench.brush is none} on.click={bench.mark_the_rest()}>
         "Mark the rest"
       </button>
+      <button class="primary" disabled={@unmarked > 0} on.click={hand_in()}>"Hand it in"</button>
     </footer>
   </section>
+}
+
+fn hand_in() {
+  bench.hand_in()
+  Window.focus("verdict")
 }
 
 fn advice(lamps_lit: Int) -> Str {

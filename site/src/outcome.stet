@@ -1,0 +1,43 @@
+// What the player sees once the sorting has been handed in.
+import icons { Icon }
+import ./bench
+import ./game { Stars, Verdict }
+
+pub view Outcome(verdict: Verdict) {
+  live pane_count = bench.game.marks.size
+
+  <section class="sorting panel outcome" aria-label="The verdict">
+    <header>
+      <h3 id="verdict" tabindex="-1">"{verdict.right_count} of {@pane_count} panes right"</h3>
+      <Rating stars={verdict.stars}/>
+    </header>
+    <p class="remark">{remark(verdict.stars)}</p>
+    if not verdict.misplaced.is_empty() {
+      names = verdict.misplaced.map(pane => bench.commission.pane_name(pane))
+      <p class="hint misplaced">"Corrected in red: {names.join(", ")}."</p>
+    }
+    <footer>
+      <button class.primary={verdict.stars < 2} on.click={bench.deal_again()}>"New glass"</button>
+      if bench.place.next() is some(next) {
+        <button class.primary={verdict.stars >= 2} on.click={bench.go_to(next)}>
+          "Next window"
+        </button>
+      }
+    </footer>
+  </section>
+}
+
+table remark(stars: Stars) -> Str {
+  3 => "Flawless, and with a lamp to spare."
+  2 => "Flawless. Do it with a lamp to spare for the third star."
+  1 => "Close. Get every pane right for a second star."
+  0 => "The restorers keep their secret. Three quarters right earns a star."
+}
+
+pub view Rating(stars: Stars) {
+  <span class="rating" role="img" aria-label="{stars} of 3 stars">
+    for star in 1..=3 {
+      <span class.won={star <= stars}><Icon name={icons.star}/></span>
+    }
+  </span>
+}

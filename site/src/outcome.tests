@@ -1,0 +1,101 @@
+import test_tabs { BrowserTab, css, open_tab }
+import ./commissions { Place }
+import ./helpers {
+  click_at, light_lamp, open_porch, open_window, overlay_at, sort_porch, true_sorting,
+}
+import ./stage { Stage }
+import ./tracery { Point }
+
+with test_tabs
+
+const porch = Stage.of(Place.porch.commission())
+
+fn stars(tab: BrowserTab, within: Str) -> Int { tab.count(css("{within} .won")) }
+
+test "a true sorting with a lamp to spare wins three stars, whichever marks it uses" {
+  tab = open_porch()
+  light_lamp(tab, ["Azure", "Orange"])
+  sort_porch(tab, true_sorting)
+  tab.click("Hand it in")
+  expect tab.texts(css("#verdict")) == ["18 of 18 panes right"] and tab.is_focused(css("#verdict"))
+  expect stars(tab, ".outcome") == 3 and tab.count(css(".misplaced")) == 0
+  tab.click("Next window")
+  expect tab.texts(css(".case h2")) == ["The Chapel"]
+  expect stars(tab, "nav button:first-child") == 3 and stars(tab, "nav") == 3
+}
+
+test "using every lamp costs the third star" {
+  tab = open_porch()
+  for band in ["Red", "Blue", "Lime"] { light_lamp(tab, [band]) }
+  sort_porch(tab, true_sorting)
+  tab.click("Hand it in")
+  expect stars(tab, ".outcome") == 2 and tab.has_text(css(".remark"), "for the third star")
+}
+
+test "misplaced panes are named, and corrected in red" {
+  tab = open_porch()
+  sort_porch(tab, "tsscctctcsttcctsts")
+  tab.click("Hand it in")
+  expect tab.texts(css("#verdict")) == ["16 of 18 panes right"] and stars(tab, ".outcome") == 1
+  expect tab.texts(css(".misplaced")) == ["Corrected in red: Gold 1, Cobalt 6."]
+  for pane, patch in porch.patches {
+    disk = overlay_at(tab, patch.middle + Point { x: 7.5, y: 0.0 })
+    expect (disk.r > 150 and disk.g < 60) == (pane is 0 | 17)
+  }
+}
+
+test "a sorting can't be handed in half done, or changed afterward" {
+  tab = open_porch()
+  sort_porch(tab, true_sorting[..17])
+  expect tab.is_disabled("Hand it in")
+  tab.click("Mark the rest")
+  tab.click("Hand it in")
+  click_at(tab, porch.panes[1].middle)
+  tab.reload()
+  expect tab.texts(css(".misplaced")) == ["Corrected in red: Cobalt 6."]
+}
+
+test "new glass starts afresh, and a worse try keeps the best stars" {
+  tab = open_porch()
+  light_lamp(tab, ["Orange"])
+  sort_porch(tab, true_sorting)
+  tab.click("Hand it in")
+  ledger = tab.texts(css(".ledger dd"))
+  tab.click("New glass")
+  expect tab.texts(css(".tally, .lamps-left")) == ["3 left", "0 of 18 marked"]
+  expect tab.texts(css(".ledger dd")) != ledger
+  tab.click("Mark the rest")
+  tab.click("Hand it in")
+  expect stars(tab, ".outcome") == 0 and stars(tab, "nav") == 3
+}
+
+test "starting over asks first, once there's something to lose" {
+  tab = open_porch()
+  tab.click("Start over")
+  light_lamp(tab, ["Orange"])
+  tab.click("Start over")
+  tab.press("escape")
+  expect tab.texts(css(".lamps-left")) == ["2 left"]
+  tab.click("Start over")
+  tab.click("Deal new glass")
+  expect tab.texts(css(".lamps-left")) == ["3 left"]
+}
+
+test "the last window has no next, and its lost page turns up with the verdict" {
+  tab = open_window(:west_front, 1)
+  expect tab.is_visible("This page is lost.")
+  tab.click("Mark the rest")
+  tab.click("Hand it in")
+  expect tab.texts(css(".outcome footer button")) == ["New glass"]
+  expect not tab.is_visible("This page is lost.")
+}
+
+test "two tabs share one allowance of lamps, and one verdict" {
+  (first, second) = (open_porch(), open_tab("/"))
+  light_lamp(first, ["Red"])
+  light_lamp(second, ["Blue"])
+  expect first.texts(css(".lamps-left")) == ["1 left"]
+  first.click("Mark the rest")
+  second.click("Hand it in")
+  expect first.texts(css("#verdict")) == ["7 of 18 panes right"]
+}
