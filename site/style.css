@@ -67,21 +67,13 @@ main > section { display: grid; gap: 0.6rem; min-width: 0 }
 main header { display: flex; align-items: center; justify-content: space-between; gap: 0.75rem }
 .hint { color: var(--faint); font-size: 0.85rem; line-height: 1.35 }
 
-.band-violet { --band: #a564ff }
-.band-blue { --band: #4468ff }
-.band-azure { --band: #1eb2ff }
-.band-green { --band: #14d673 }
-.band-lime { --band: #8ee622 }
-.band-yellow { --band: #f7e02c }
-.band-orange { --band: #ff8c1f }
-.band-red { --band: #ff3d36 }
-
 /* The ledger */
 
 .ledger { display: grid; gap: 0.4rem; margin: 0; padding-left: 0.8rem; border-left: 2px solid #6b5628 }
 .ledger dt { color: var(--ink); font: 1rem/1.25 var(--font-heading) }
 .ledger dd { margin: 0; color: var(--faint); font-size: 0.84rem; line-height: 1.3 }
-.ledger b { color: color-mix(in srgb, var(--band) 75%, white); font-weight: 600 }
+.ledger b { font-weight: 600 }
+.ledger b span { color: color-mix(in srgb, currentColor 75%, white) }
 
 /* The lantern */
 
@@ -105,10 +97,10 @@ main header { display: flex; align-items: center; justify-content: space-between
   border-radius: 0.35rem;
   background:
     repeating-linear-gradient(to top, transparent 0 calc(25% - 1px), var(--stone) 0 25%),
-    color-mix(in srgb, var(--band) 17%, var(--night));
+    color-mix(in srgb, currentColor 17%, var(--night));
 }
 
-.slot:hover { background-color: color-mix(in srgb, var(--band) 27%, var(--night)) }
+.slot:hover { background-color: color-mix(in srgb, currentColor 27%, var(--night)) }
 .slot:has(:focus-visible) { outline: 2px solid var(--ink); outline-offset: 1px }
 
 .beam {
@@ -117,8 +109,8 @@ main header { display: flex; align-items: center; justify-content: space-between
   min-height: 0.45rem;
   border-top: 0.25rem solid #fffd;
   border-radius: 0.35rem;
-  background: var(--band);
-  box-shadow: 0 0 0.9rem color-mix(in srgb, var(--band) 60%, transparent);
+  background: currentColor;
+  box-shadow: 0 0 0.9rem color-mix(in srgb, currentColor 60%, transparent);
   transition: height 0.12s;
 }
 
@@ -148,7 +140,7 @@ main header { display: flex; align-items: center; justify-content: space-between
 .nave [role="tab"] { gap: 0.45rem; padding-inline: 0.6rem }
 .nave [role="tabpanel"] { margin: 0; padding: 0 }
 .spectrum { display: inline-flex; flex: none; align-items: end; gap: 1px; height: 0.9rem }
-.spectrum span { width: 2px; min-height: 1px; background: var(--band) }
+.spectrum span { width: 2px; min-height: 1px; background: currentColor }
 
 /* Sorting */
 
@@ -191,3 +183,14 @@ nav .rating { font-size: 0.7rem }
 .remark { font: italic 1rem/1.3 var(--font-heading) }
 .outcome { border-color: #6b5628 }
 .outcome footer { margin: 0 }
+
+/* The curves */
+
+.curves, .curves [role="tabpanel"] { display: grid; gap: 0.4rem; min-width: 0; margin: 0; padding: 0 }
+.curves h3 { margin-block: 0.3rem -0.4rem }
+.curves [role="tablist"] { gap: 0 }
+.curves [role="tab"] { flex: 1; justify-content: center; padding-inline: 0.3rem }
+.curves figure { display: grid; gap: 0.15rem; margin: 0 }
+.curves figcaption { display: flex; align-items: center; gap: 0.4rem; margin: 0; color: var(--ink); font: 0.95rem/1.2 var(--font-heading) }
+.curves figcaption small { margin-left: auto; color: var(--faint); font: 0.75rem var(--font-sans) }
+.curves canvas { display: block; width: 100%; height: auto; border-radius: 0.3rem }

@@ -53,7 +53,7 @@ view Shutter(band: Band) {
   live level = bench.draft.level(band)
   live is_jammed = bench.game.puzzle.lantern.jam(band) is not none
 
-  <label class="shutter band-{band.name}" class.jammed={@is_jammed}>
+  <label class="shutter" style.color={band.swatch} class.jammed={@is_jammed}>
     <span class="slot">
       <span class="beam" style.height="{@level * 100 / full_level}%"></span>
       if @is_jammed { <Icon name={icons.lock}/> }
@@ -75,7 +75,7 @@ view Shutter(band: Band) {
 pub view Spectrum(lamp: Lamp) {
   <span class="spectrum" aria-hidden="true">
     for band in Band.all {
-      <span class="band-{band.name}" style.height="{lamp.level(band) * 100 / full_level}%"></span>
+      <span style.color={band.swatch} style.height="{lamp.level(band) * 100 / full_level}%"></span>
     }
   </span>
 }

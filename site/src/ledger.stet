@@ -54,6 +54,6 @@ view Bands(bands: [Band]) {
     if i > 0 {
       if i == bands.size - 1 { " and " } else { ", " }
     }
-    <b class="band-{band.name}">{band.name}</b>
+    <b style.color={band.swatch}><span>{band.name}</span></b>
   }
 }

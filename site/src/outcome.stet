@@ -1,7 +1,10 @@
 // What the player sees once the sorting has been handed in.
 import icons { Icon }
 import ./bench
+import ./curves { Curves }
 import ./game { Stars, Verdict }
+
+const most_named = 6
 
 pub view Outcome(verdict: Verdict) {
   live pane_count = bench.game.marks.size
@@ -13,8 +16,7 @@ pub view Outcome(verdict: Verdict) {
     </header>
     <p class="remark">{remark(verdict.stars)}</p>
     if not verdict.misplaced.is_empty() {
-      names = verdict.misplaced.map(pane => bench.commission.pane_name(pane))
-      <p class="hint misplaced">"Corrected in red: {names.join(", ")}."</p>
+      <p class="hint misplaced">"Corrected in red: {list_panes(verdict.misplaced)}."</p>
     }
     <footer>
       <button class.primary={verdict.stars < 2} on.click={bench.deal_again()}>"New glass"</button>
@@ -24,7 +26,13 @@ pub view Outcome(verdict: Verdict) {
         </button>
       }
     </footer>
+    <Curves workshop_marks={verdict.workshop_marks} key={bench.place}/>
   </section>
+}
+
+fn list_panes(panes: [Int]) -> Text {
+  names = panes.first_items(most_named).map(pane => bench.commission.pane_name(pane)).join(", ")
+  if panes.size > most_named { "{names} and {panes.size - most_named} more" } else { names }
 }
 
 table remark(stars: Stars) -> Str {

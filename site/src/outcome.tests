@@ -99,3 +99,11 @@ test "two tabs share one allowance of lamps, and one verdict" {
   second.click("Hand it in")
   expect first.texts(css("#verdict")) == ["7 of 18 panes right"]
 }
+
+test "a long list of corrections is cut short" {
+  tab = open_porch()
+  sort_porch(tab, "cssccccccscccccccc")
+  tab.click("Hand it in")
+  expect tab.texts(css(".misplaced"))
+    == ["Corrected in red: Gold 6, Ruby 2, Ruby 5, Ruby 6, Cobalt 3, Cobalt 4 and 2 more."]
+}
