@@ -65,6 +65,8 @@ main > section { display: grid; gap: 0.6rem; min-width: 0 }
 
 .panel { padding: 0.85rem 1rem 1rem; border: 1px solid var(--edge); border-radius: 0.75rem; background: var(--stone) }
 main header { display: flex; align-items: center; justify-content: space-between; gap: 0.75rem }
+.panel footer { display: flex; gap: 0.5rem }
+.panel footer button { flex: 1 }
 .hint { color: var(--faint); font-size: 0.85rem; line-height: 1.35 }
 
 /* The ledger */
@@ -145,8 +147,6 @@ main header { display: flex; align-items: center; justify-content: space-between
 /* Sorting */
 
 .sorting { grid-area: sorting }
-.sorting footer { display: flex; gap: 0.5rem; margin-top: 0.3rem }
-.sorting footer button { flex: 1 }
 .tally { font-size: 0.9rem }
 svg.mark { flex: none; width: 1.05rem; height: 1.05rem; fill: currentColor }
 
@@ -182,7 +182,6 @@ nav .rating { font-size: 0.7rem }
 #verdict { outline: none }
 .remark { font: italic 1rem/1.3 var(--font-heading) }
 .outcome { border-color: #6b5628 }
-.outcome footer { margin: 0 }
 
 /* The curves */
 

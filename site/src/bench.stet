@@ -6,13 +6,14 @@ import ./judging { Mark }
 import ./light { Band, Lamp, Level, darkness, daylight }
 import ./progress { Notes, Progress, notes_on }
 
-// What's lighting the floor.
-pub type Source = day | lit(lamp: Int)
+// What's lighting the floor. After the verdict, the lamp that's being built can be tried for free.
+pub type Source = day | lit(lamp: Int) | trial
 
 pub fn Source.label(self) -> Text {
   match self {
     :day => "Daylight"
     :lit(lamp) => "Lamp {lamp + 1}"
+    :trial => "Trial"
   }
 }
 
@@ -38,6 +39,7 @@ pub live verdict = @game.verdict()
 pub live by_day = @game.puzzle.floor(daylight)
 pub live floors = @game.lamps.map(lamp => @game.puzzle.floor(lamp))
 pub live sources = [Source.day] + List.filled_by(@game.lamps.size, lamp => Source.lit(lamp))
+  + if @game.is_handed_in { [Source.trial] } else { [] }
 pub live shown_lamp = lamp_of(@source)
 pub live floor = @game.puzzle.floor(@shown_lamp)
 
@@ -51,6 +53,7 @@ pub fn lamp_of(source: Source) -> Lamp {
   match source {
     :day => daylight
     :lit(lamp) => @game.lamps[lamp]
+    :trial => @draft
   }
 }
 
@@ -59,7 +62,12 @@ pub fn show(source: Source) { @source = source }
 pub fn set_level(band: Band, level: Level) {
   var wanted = copy @draft
   wanted.levels[Int(band)] = level
+  build(wanted)
+}
+
+pub fn build(wanted: Lamp) {
   @draft = @game.puzzle.lantern.nearest(wanted)
+  if @game.is_handed_in { @source = :trial }
 }
 
 pub fn light_draft() {

@@ -5,31 +5,49 @@ import ./game { Refusal }
 import ./light { Band, Lamp, full_level }
 
 pub view LampPanel() {
+  live is_free = bench.game.is_handed_in
   live refusal = bench.game.refusal(bench.draft)
 
   <section class="lantern panel" aria-label="The lantern">
     <header>
-      <h3>"Build a lamp"</h3>
-      <LampsLeft/>
+      if @is_free { <h3>"Try any lamp"</h3> } else { <h3>"Build a lamp"</h3> <LampsLeft/> }
     </header>
     <div class="shutters">
       for band in Band.all { <Shutter band={band}/> }
     </div>
     <p class="hint" id="lamp-hint">{hint(@refusal)}</p>
-    <button
-      class="primary"
-      disabled={@refusal is not none}
-      aria-describedby="lamp-hint"
-      on.click={bench.light_draft()}
-    >
-      "Light the lamp"
-    </button>
+    if @is_free {
+      <KeyLamps/>
+    } else {
+      <button
+        class="primary"
+        disabled={@refusal is not none}
+        aria-describedby="lamp-hint"
+        on.click={bench.light_draft()}
+      >
+        "Light the lamp"
+      </button>
+    }
   </section>
+}
+
+view KeyLamps() {
+  live lamps = bench.game.puzzle.key_lamps
+
+  <footer>
+    for i, lamp in @lamps key i {
+      <button on.click={bench.build(lamp)}>
+        <Spectrum lamp={lamp}/>
+        if @lamps.size == 1 { "Key lamp" } else { "Key lamp {i + 1}" }
+      </button>
+    }
+  </footer>
 }
 
 fn hint(refusal: Refusal?) -> Text {
   match refusal else return "A few bands show more than many, which blur back toward daylight." {
-    :handed_in => "The sorting is over."
+    :handed_in =>
+      "Lamps are free now, and the floor follows as you build. The key shows every workshop."
     :none_left => "That was your last lamp. You can look at each again above the window."
     :jammed => "A jammed shutter can't be moved."
     :dark => "Raise a band or two to give the lamp some light."

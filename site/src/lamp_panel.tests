@@ -85,3 +85,24 @@ test "pressing on a slot moves its band to that height" {
   tab.pointer_up()
   expect tab.value("Green") == "0"
 }
+
+test "after the verdict, the floor follows the shutters, and that spends nothing" {
+  tab = open_porch()
+  tab.click("Mark the rest")
+  expect tab.texts(role(:tab)) == ["Daylight"] and not tab.is_visible("Key lamp")
+  tab.click("Hand it in")
+  tab.type("Orange", "4")
+  expect patch_color(tab, :porch, 12) == Color {}
+  expect tab.texts(css(".nave [role=tab]")) == ["Daylight", "Trial"]
+
+  // The key is azure and orange, which set the three workshops' cobalt 31 apart.
+  tab.click("Key lamp")
+  expect Band.all.map(band => tab.value(band.label)).join("") == "00400040"
+  for (pane, expected) in [(15, 118), (12, 87), (14, 57)] {
+    expect (patch_color(tab, :porch, pane).brightness() - expected).abs() <= 1
+  }
+
+  tab.click("New glass")
+  tab.type("Orange", "4")
+  expect patch_color(tab, :porch, 12) == Hue.cobalt.by_day()
+}
