@@ -193,3 +193,12 @@ nav .rating { font-size: 0.7rem }
 .curves figcaption { display: flex; align-items: center; gap: 0.4rem; margin: 0; color: var(--ink); font: 0.95rem/1.2 var(--font-heading) }
 .curves figcaption small { margin-left: auto; color: var(--faint); font: 0.75rem var(--font-sans) }
 .curves canvas { display: block; width: 100%; height: auto; border-radius: 0.3rem }
+
+/* Dialogs */
+
+dialog { border: 1px solid var(--edge); background: var(--stone); color: var(--ink) }
+dialog.help { width: min(38rem, 100vw - 2rem); max-width: none }
+.help h2 { color: var(--gilt); outline: none }
+.help > * + * { margin-top: 0.8rem }
+.help ol { display: grid; gap: 0.5rem; margin-bottom: 0; padding-left: 1.2rem }
+.help dl.shortcuts { font-size: 0.85rem }

@@ -1,7 +1,9 @@
 // The Replaced Panes: build lamps that show which panes of a window have been replaced.
 import widgets/dialog
+import widgets/shortcuts
 import ./bench
 import ./commissions { Place }
+import ./help { Help, Shortcut }
 import ./lamp_panel { LampPanel }
 import ./ledger { Ledger }
 import ./nave { Nave }
@@ -9,10 +11,25 @@ import ./outcome { Outcome, Rating }
 import ./sorting { Sorting }
 
 view Page() {
-  <div class="page dark">
+  var listener = shortcuts.Listener()
+  var shows_help = false
+
+  fn run(shortcut: Shortcut) {
+    match shortcut {
+      :pick_up(brush) => bench.pick_up(brush)
+      :next_light => bench.show_next()
+      :help => @shows_help = true
+    }
+  }
+
+  <div
+    class="page dark"
+    on.keydown={if @listener.press(event, help.commands) is some(it) { run(it) }}
+  >
     <header class="masthead">
       <h1>"The Replaced Panes"</h1>
       <Windows/>
+      <button class="ghost" on.click={@shows_help = true}>"How to play"</button>
     </header>
     <main>
       <Ledger/>
@@ -20,6 +37,7 @@ view Page() {
       <Nave/>
       if bench.verdict is some(verdict) { <Outcome verdict={verdict}/> } else { <Sorting/> }
     </main>
+    if @shows_help { <Help on.close={@shows_help = false}/> }
     <dialog.ConfirmDialog/>
   </div>
 }

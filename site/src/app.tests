@@ -1,6 +1,6 @@
 import test_tabs { css, open_tab }
 import ./glass { Hue }
-import ./helpers { patch_color }
+import ./helpers { light_lamp, open_porch, patch_color }
 
 with test_tabs
 
@@ -24,4 +24,30 @@ test "a save that can't be read starts the player at the porch" {
   tab.store(:local, "replaced-panes", `{"place": "crypt"}`)
   tab.reload()
   expect tab.texts(css(".case h2")) == ["The Porch"]
+}
+
+test "keys pick up the window's marks, and go round the lights" {
+  tab = open_porch()
+  for (key, held) in [("3", "Square"), ("4", "Square"), ("e", "Eraser"), ("2", "Triangle")] {
+    tab.press(key)
+    expect tab.name_of(css(".palette [aria-pressed=true]")) == held
+  }
+
+  light_lamp(tab, ["Red"])
+  for shown in ["Daylight", "Lamp 1"] {
+    tab.press("l")
+    expect tab.texts(css("[role=tab][aria-selected=true]")) == [shown]
+  }
+}
+
+test "the help opens by its button or its key, and closes again" {
+  tab = open_porch()
+  tab.click("How to play")
+  expect tab.has_text(css("dialog"), "Study the floor.")
+  tab.click("Back to the window")
+  expect tab.count(css("dialog")) == 0
+  tab.press("?")
+  expect tab.count(css("dialog")) == 1
+  tab.press("escape")
+  expect tab.count(css("dialog")) == 0
 }

@@ -38,8 +38,11 @@ pub live marks = Mark.all[..@game.puzzle.recipes.size].list()
 pub live verdict = @game.verdict()
 pub live by_day = @game.puzzle.floor(daylight)
 pub live floors = @game.lamps.map(lamp => @game.puzzle.floor(lamp))
-pub live sources = [Source.day] + List.filled_by(@game.lamps.size, lamp => Source.lit(lamp))
+
+pub live sources = [Source.day]
+  + List.filled_by(@game.lamps.size, lamp => Source.lit(lamp))
   + if @game.is_handed_in { [Source.trial] } else { [] }
+
 pub live shown_lamp = lamp_of(@source)
 pub live floor = @game.puzzle.floor(@shown_lamp)
 
@@ -58,6 +61,11 @@ pub fn lamp_of(source: Source) -> Lamp {
 }
 
 pub fn show(source: Source) { @source = source }
+
+pub fn show_next() {
+  shown = @sources.find(@source) else panic("the light that's shown isn't on offer")
+  @source = @sources[(shown + 1) % @sources.size]
+}
 
 pub fn set_level(band: Band, level: Level) {
   var wanted = copy @draft

@@ -9,14 +9,14 @@ pub const full_level = 4
 // The numbers say how strongly a band stirs the eye's three senses. Each column adds up to 12, so
 // an even mix of the bands is white. The swatch is only for labels and charts.
 pub table Band | label: Str | redness: Int | greenness: Int | blueness: Int | swatch: Literal {
-  violet       | "Violet"   | 2            | 0              | 4 | "#a564ff"
-  blue         | "Blue"     | 0            | 1              | 4 | "#4468ff"
-  azure        | "Azure"    | 0            | 2              | 3 | "#1eb2ff"
-  green        | "Green"    | 0            | 3              | 1 | "#14d673"
-  lime         | "Lime"     | 1            | 3              | 0 | "#8ee622"
-  yellow       | "Yellow"   | 2            | 2              | 0 | "#f7e02c"
-  orange       | "Orange"   | 3            | 1              | 0 | "#ff8c1f"
-  red          | "Red"      | 4            | 0              | 0 | "#ff3d36"
+  violet       | "Violet"   | 2            | 0              | 4             | "#a564ff"
+  blue         | "Blue"     | 0            | 1              | 4             | "#4468ff"
+  azure        | "Azure"    | 0            | 2              | 3             | "#1eb2ff"
+  green        | "Green"    | 0            | 3              | 1             | "#14d673"
+  lime         | "Lime"     | 1            | 3              | 0             | "#8ee622"
+  yellow       | "Yellow"   | 2            | 2              | 0             | "#f7e02c"
+  orange       | "Orange"   | 3            | 1              | 0             | "#ff8c1f"
+  red          | "Red"      | 4            | 0              | 0             | "#ff3d36"
 }
 
 pub type Level = Int where 0 <= it <= full_level
