@@ -202,3 +202,44 @@ dialog.help { width: min(38rem, 100vw - 2rem); max-width: none }
 .help > * + * { margin-top: 0.8rem }
 .help ol { display: grid; gap: 0.5rem; margin-bottom: 0; padding-left: 1.2rem }
 .help dl.shortcuts { font-size: 0.85rem }
+
+/* On a tablet, the picture stays in view while the panels scroll beside it. */
+@media (width < 68rem) {
+  .masthead { flex-wrap: wrap; justify-content: space-between; padding-block: 0.6rem }
+  .masthead nav { order: 1; width: 100%; justify-content: center }
+
+  main {
+    grid-template:
+      "nave case" auto
+      "nave lantern" auto
+      "nave sorting" 1fr
+      / minmax(0, max(20rem, (100dvh - 4rem) * 5 / 6)) 20rem;
+  }
+
+  .nave { position: sticky; top: 0 }
+}
+
+/* On a phone there's one column, and once a lamp is lit, the marks stay under the thumb. */
+@media (width < 44rem) {
+  .page { padding: 0 0.75rem 4.5rem }
+  h1 { font-size: 1.35rem }
+  .masthead { column-gap: 0.5rem }
+  .masthead nav { justify-content: space-between; gap: 0 }
+  .masthead nav button { padding-inline: 0.4rem; font-size: 0.9rem }
+  .masthead nav .article { display: none }
+
+  main { grid-template: "nave" "case" "lantern" "sorting" / minmax(0, 1fr) }
+  main:has(.outcome) { grid-template-areas: "nave" "lantern" "sorting" "case" }
+  .nave { position: static; scroll-margin-bottom: 4rem }
+  .nave [role="tablist"] { justify-content: safe center; gap: 0 }
+  .nave [role="tab"] { flex-direction: column; gap: 0.15rem; height: auto; padding: 0.3rem 0.5rem }
+
+  .has-evidence .palette {
+    position: fixed;
+    inset: auto 0 0;
+    z-index: 1;
+    padding: 0.5rem 0.75rem;
+    border-top: 1px solid var(--edge);
+    background: var(--stone);
+  }
+}

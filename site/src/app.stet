@@ -46,7 +46,7 @@ view Windows() {
   <nav aria-label="Windows">
     for place in Place.all {
       <button class="plain" aria-current={place == bench.place} on.click={bench.go_to(place)}>
-        {place.commission().title}
+        <span><span class="article">"The "</span>{place.commission().name}</span>
         <Rating stars={bench.stars_at(place)}/>
       </button>
     }

@@ -1,6 +1,6 @@
 import test_tabs { css, open_tab }
 import ./glass { Hue }
-import ./helpers { light_lamp, open_porch, patch_color }
+import ./helpers { light_lamp, open_porch, open_window, patch_color }
 
 with test_tabs
 
@@ -50,4 +50,23 @@ test "the help opens by its button or its key, and closes again" {
   expect tab.count(css("dialog")) == 1
   tab.press("escape")
   expect tab.count(css("dialog")) == 0
+}
+
+test "the largest window fits a phone and a tablet, before and after the verdict" {
+  for width in [340, 768] {
+    tab = open_window(:west_front, 6, browser: "{width}")
+    tab.resize(width, 700)
+    for band in ["Red", "Lime", "Green"] {
+      tab.type(band, "4")
+      tab.click("Light the lamp")
+    }
+
+    // Lighting a lamp brings the floor into view.
+    floor = tab.bounding_box(css("#scene"))
+    expect 0.0 <= floor.y and floor.y + floor.height <= 700.0
+    expect not tab.overflows_horizontally(css("html"))
+    tab.click("Mark the rest")
+    tab.click("Hand it in")
+    expect not tab.overflows_horizontally(css("html"))
+  }
 }

@@ -8,7 +8,7 @@ pub type Place = porch | chapel | library | transept | west_front
 pub Place is Json
 
 pub data Commission {
-  title: Text,
+  name: Text,
   story: Text,
   // A window is a rose, with one color to each ring. The innermost ring is first.
   rings: List<Hue>,
@@ -28,7 +28,7 @@ pub data Commission {
 pub fn Place.commission(self) -> Commission {
   match self {
     :porch => Commission {
-      title: "The Porch",
+      name: "Porch",
       story: "Two restorers have mended this little rose, and by day nobody can find their work.",
       rings: [:gold, :ruby, :cobalt],
       panes_per_ring: 6,
@@ -38,7 +38,7 @@ pub fn Place.commission(self) -> Commission {
       needs_mixing: false,
     }
     :chapel => Commission {
-      title: "The Chapel",
+      name: "Chapel",
       story: "Two gales, two repairs, and oil for just two lamps. One band alone won't do it.",
       rings: [:ruby, :gold, :emerald],
       panes_per_ring: 7,
@@ -48,7 +48,7 @@ pub fn Place.commission(self) -> Commission {
       jams: [0],
     }
     :library => Commission {
-      title: "The Library",
+      name: "Library",
       story: "Three restorers have been at this star, and mice have been at the ledger.",
       rings: [:gold, :cobalt, :amethyst],
       panes_per_ring: 8,
@@ -64,7 +64,7 @@ pub fn Place.commission(self) -> Commission {
       jams: [0, 0],
     }
     :transept => Commission {
-      title: "The Transept",
+      name: "Transept",
       story: "The lantern was dropped on the stairs, and one shutter leaks into every lamp.",
       rings: [:emerald, :amethyst, :gold],
       panes_per_ring: 9,
@@ -79,7 +79,7 @@ pub fn Place.commission(self) -> Commission {
       jams: [2],
     }
     :west_front => Commission {
-      title: "The Great Rose",
+      name: "Great Rose",
       story: "Eight centuries of fire, hail and war, and every repair a perfect match.",
       rings: [:gold, :ruby, :emerald, :cobalt],
       panes_per_ring: 8,

@@ -23,12 +23,18 @@ pub view LampPanel() {
         class="primary"
         disabled={@refusal is not none}
         aria-describedby="lamp-hint"
-        on.click={bench.light_draft()}
+        on.click={light_and_look()}
       >
         "Light the lamp"
       </button>
     }
   </section>
+}
+
+// On a phone, the floor is off the top of the screen by now.
+fn light_and_look() {
+  bench.light_draft()
+  Window.scroll_into_view("nave")
 }
 
 view KeyLamps() {

@@ -7,7 +7,7 @@ import ./light { Band }
 pub view Ledger() {
   <section class="case" aria-label="The commission">
     <header>
-      <h2>{bench.commission.title}</h2>
+      <h2>"The {bench.commission.name}"</h2>
       if bench.verdict is none {
         <button class="ghost small" on.click={await start_over()}>"Start over"</button>
       }

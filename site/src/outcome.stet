@@ -1,6 +1,7 @@
 // What the player sees once the sorting has been handed in.
 import icons { Icon }
 import ./bench
+import ./commissions { Place }
 import ./curves { Curves }
 import ./game { Stars, Verdict }
 
@@ -19,15 +20,25 @@ pub view Outcome(verdict: Verdict) {
       <p class="hint misplaced">"Corrected in red: {list_panes(verdict.misplaced)}."</p>
     }
     <footer>
-      <button class.primary={verdict.stars < 2} on.click={bench.deal_again()}>"New glass"</button>
+      <button class.primary={verdict.stars < 2} on.click={play_again()}>"New glass"</button>
       if bench.place.next() is some(next) {
-        <button class.primary={verdict.stars >= 2} on.click={bench.go_to(next)}>
+        <button class.primary={verdict.stars >= 2} on.click={move_on(next)}>
           "Next window"
         </button>
       }
     </footer>
     <Curves workshop_marks={verdict.workshop_marks} key={bench.place}/>
   </section>
+}
+
+fn play_again() {
+  bench.deal_again()
+  Window.scroll_into_view("nave")
+}
+
+fn move_on(place: Place) {
+  bench.go_to(place)
+  Window.scroll_into_view("nave")
 }
 
 fn list_panes(panes: [Int]) -> Text {
