@@ -63,6 +63,11 @@ main > section { display: grid; gap: 0.6rem; min-width: 0 }
 #marks { position: absolute; inset: 0; touch-action: manipulation }
 #marks.on-pane { cursor: pointer }
 
+.caption { position: absolute; left: 2.5%; color: var(--faint); font: italic 0.85rem/1.15 var(--font-heading); pointer-events: none }
+.caption b { display: block; color: var(--ink); font-style: normal; font-weight: 500 }
+.of-window { top: 2% }
+.of-floor { top: 53.5% }
+
 .panel { padding: 0.85rem 1rem 1rem; border: 1px solid var(--edge); border-radius: 0.75rem; background: var(--stone) }
 main header { display: flex; align-items: center; justify-content: space-between; gap: 0.75rem }
 .panel footer { display: flex; gap: 0.5rem }

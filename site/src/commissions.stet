@@ -29,7 +29,7 @@ pub fn Place.commission(self) -> Commission {
   match self {
     :porch => Commission {
       name: "Porch",
-      story: "Two restorers have mended this little rose, and by day nobody can find their work.",
+      story: "Two restorers mended this rose so well that daylight can't show where. Build a lamp that can.",
       rings: [:gold, :ruby, :cobalt],
       panes_per_ring: 6,
       style: Style { arch: :pointed },

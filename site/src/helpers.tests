@@ -9,7 +9,12 @@ import ./stage { Stage }
 import ./tracery { Point }
 
 // Opens a window with a known deal. Fades are off, since they'd only make the tests wait.
-pub fn open_window(place: Place, seed: Int, has_touch: Bool = false, browser: Str = "tab") -> BrowserTab {
+pub fn open_window(
+  place: Place,
+  seed: Int,
+  has_touch: Bool = false,
+  browser: Str = "tab",
+) -> BrowserTab {
   var progress = Progress {}
   progress.record(place, Notes { seed })
   tab = open_blank_tab(browser: browser)

@@ -65,7 +65,7 @@ fn hint(refusal: Refusal?) -> Text {
 view LampsLeft() {
   live left = bench.game.lamps_left()
 
-  <p class="lamps-left">
+  <p class="lamps-left" role="status">
     for i in 0..bench.game.puzzle.lamp_limit {
       <span class="flame" class.spent={i >= @left}><Icon name={icons.flame}/></span>
     }

@@ -17,6 +17,7 @@ test "a lamp parts the patches that daylight showed alike, and both can be seen 
     expect (drawn - expected[pane / 6]).abs() <= 1
   }
 
+  expect tab.texts(css(".caption b")) == ["Daylight", "Lamp 1"]
   tab.click(role(:tab, "Daylight"))
   expect patch_color(tab, :porch, 0) == Hue.gold.by_day()
   tab.click(role(:tab, "Lamp 1"))

@@ -22,9 +22,7 @@ pub view Outcome(verdict: Verdict) {
     <footer>
       <button class.primary={verdict.stars < 2} on.click={play_again()}>"New glass"</button>
       if bench.place.next() is some(next) {
-        <button class.primary={verdict.stars >= 2} on.click={move_on(next)}>
-          "Next window"
-        </button>
+        <button class.primary={verdict.stars >= 2} on.click={move_on(next)}>"Next window"</button>
       }
     </footer>
     <Curves workshop_marks={verdict.workshop_marks} key={bench.place}/>

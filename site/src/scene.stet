@@ -124,5 +124,7 @@ pub view Scene() {
       on.lostpointercapture={@stroke_under_way = none}
       on.pointerleave={bench.point_at(none)}
     ></canvas>
+    <p class="caption of-window" aria-hidden="true">"The window" <b>"Daylight"</b></p>
+    <p class="caption of-floor" aria-hidden="true">"The floor" <b>{bench.source.label()}</b></p>
   </div>
 }

@@ -7,7 +7,11 @@ import ./notebook { Notebook }
 pub view Sorting() {
   live unmarked = bench.game.unmarked_count()
 
-  <section class="sorting panel" class.has-evidence={not bench.game.lamps.is_empty()} aria-label="Sorting">
+  <section
+    class="sorting panel"
+    class.has-evidence={not bench.game.lamps.is_empty()}
+    aria-label="Sorting"
+  >
     <header>
       <h3>"Sort the panes"</h3>
       <p class="tally">"{bench.game.marks.size - @unmarked} of {bench.game.marks.size} marked"</p>
