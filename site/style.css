@@ -60,7 +60,8 @@ main > section { display: grid; gap: 0.6rem; min-width: 0 }
 
 .scene { position: relative; user-select: none; -webkit-tap-highlight-color: transparent }
 .scene canvas { display: block; width: 100%; height: auto; border-radius: 0.75rem }
-#marks { position: absolute; inset: 0; touch-action: manipulation }
+#old-scene, #marks { position: absolute; inset: 0 }
+#marks { touch-action: manipulation }
 #marks.on-pane { cursor: pointer }
 
 .caption { position: absolute; left: 2.5%; color: var(--faint); font: italic 0.85rem/1.15 var(--font-heading); pointer-events: none }

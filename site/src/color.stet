@@ -12,19 +12,6 @@ pub data Color { red: Channel = 0, green: Channel = 0, blue: Channel = 0 }
 
 pub fn Color.css(self, opacity: F64 = 1.0) -> Text { "rgb({@red} {@green} {@blue} / {opacity})" }
 
-// The color that's this share of the way to another, from 0 to 1.
-pub fn Color.toward(self, other: Color, share: F64) -> Color {
-  Color {
-    red: blend(@red, other.red, share),
-    green: blend(@green, other.green, share),
-    blue: blend(@blue, other.blue, share),
-  }
-}
-
-fn blend(from: Channel, to: Channel, share: F64) -> Channel {
-  (F64(from) + F64(to - from) * share).round().to_int_clamped(0, 255)
-}
-
 // This is the color's luma, from 0 to 255, which is the gray that a photograph would show.
 pub fn Color.brightness(self) -> Int { (299 * @red + 587 * @green + 114 * @blue) / 1000 }
 

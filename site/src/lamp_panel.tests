@@ -1,4 +1,4 @@
-import test_tabs { css, role, wait }
+import test_tabs { BrowserTab, css, role, wait }
 import ./color { Color }
 import ./glass { Hue }
 import ./helpers { light_lamp, open_porch, open_window, patch_color, porch_workshops }
@@ -37,10 +37,15 @@ test "the floor fades to the new light, even if the light is changed on the way"
   tab.set_frame_rate(10)
   light_lamp(tab, ["Orange"])
   wait(250ms)
-  expect 0 < patch_color(tab, :porch, 12).blue < Hue.cobalt.by_day().blue
+  expect 0.0 < old_opacity(tab) < 1.0
   tab.click(role(:tab, "Daylight"))
   wait(1s)
-  expect patch_color(tab, :porch, 12) == Hue.cobalt.by_day()
+  expect old_opacity(tab) == 0.0 and patch_color(tab, :porch, 12) == Hue.cobalt.by_day()
+}
+
+fn old_opacity(tab: BrowserTab) -> F64 {
+  style = tab.attribute(css("#old-scene"), "style") else panic("it has no style")
+  style.replace("opacity:", "").replace(";", "").trim().to_float() else panic("it has no opacity")
 }
 
 test "a dark lamp, daylight and a repeat are refused, and the hint says why" {

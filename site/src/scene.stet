@@ -3,17 +3,13 @@
 import browser
 import ./badges { draw_badge }
 import ./bench
+import ./church { Church }
 import ./color { glow_color }
 import ./judging { Mark }
-import ./painting { Picture, paint }
+import ./painting { Picture }
 import ./pen { Pen, fresh_pen, sharpness, stroke, trace_shape }
 import ./stage { Stage }
 import ./tracery { Point }
-
-const fade_ms = 450.0
-
-// The floor's colors as they're drawn, which take a moment to catch up with a change of light.
-var floor = bench.floor
 
 // A stroke lasts from a press until its release, and leaves one thing on every pane that it
 // crosses.
@@ -25,24 +21,8 @@ live layout = Stage.of(bench.commission)
 
 live picture = Picture {
   by_day: bench.by_day,
-  floor: if @floor.size == bench.floor.size { @floor } else { bench.floor },
+  floor: bench.floor,
   glow: glow_color(bench.shown_lamp),
-}
-
-task fade {
-  restart on bench.floor
-
-  (from, to) = (@floor, bench.floor)
-  if from != to and from.size == to.size and not Window.matches_media("(prefers-reduced-motion)") {
-    start = await Window.next_frame()
-    loop {
-      share = (await Window.next_frame() - start) / fade_ms
-      if share >= 1.0 { break }
-      @floor = List.filled_by(to.size, i => from[i].toward(to[i], share))
-    }
-  }
-
-  @floor = to
 }
 
 fn pane_under(event: PointerEvent) -> Int? {
@@ -89,13 +69,6 @@ fn true_mark(pane: Int) -> Mark? {
 }
 
 pub view Scene() {
-  task repaint {
-    restart on @picture
-
-    await next_draw()
-    paint(fresh_pen(document.element("canvas#scene")) else return, @layout, @picture)
-  }
-
   task redraw_marks {
     restart on bench.game, bench.pointed
 
@@ -104,13 +77,11 @@ pub view Scene() {
   }
 
   <div class="scene">
-    <canvas
-      id="scene"
-      width={stage.width * sharpness}
-      height={stage.height * sharpness}
-      role="img"
-      aria-label="The window by day, and the patches on the floor under {bench.source.label()}"
-    ></canvas>
+    <Church
+      layout={@layout}
+      picture={@picture}
+      label="The window by day, and the patches on the floor under {bench.source.label()}"
+    />
     <canvas
       id="marks"
       width={stage.width * sharpness}
