@@ -1,5 +1,5 @@
 // One try at a puzzle: the lamps that have been lit, the marks on the panes, and the verdict.
-import ./judging { Answer, Mark, best_naming }
+import ./judging { Answer, Mark, best_naming, score }
 import ./light { Lamp, darkness, daylight }
 import ./puzzle { Puzzle }
 
@@ -80,15 +80,30 @@ pub data Verdict {
   stars: Stars,
 }
 
-pub fn Game.verdict(self) -> Verdict? {
-  claim (result is not none) == @is_handed_in
+// Sets each pane's mark beside its workshop.
+fn Game.answers(self) -> List<Answer> {
+  require @is_handed_in
+  claim never panics
+  claim result.size == @marks.size
+  claim every i, it in result {
+    it.mark == @marks[i] and it.workshop == @puzzle.panes[i].workshop
+  }
 
-  if not @is_handed_in { return none }
-  answers = List.filled_by(@marks.size, i => Answer {
+  List.filled_by(@marks.size, i => Answer {
     mark: @marks[i] else panic("a pane has no mark"),
     workshop: @puzzle.panes[i].workshop,
   })
+}
 
+pub fn Game.verdict(self) -> Verdict? {
+  claim (result is not none) == @is_handed_in
+  claim if result is some(verdict) {
+    verdict.right_count == score(@answers())
+      and (verdict.stars >= 2) == (verdict.right_count == @marks.size)
+  }
+
+  if not @is_handed_in { return none }
+  answers = @answers()
   naming = best_naming(answers)
   right_count = naming.count_right(answers)
   Verdict {
