@@ -1,4 +1,4 @@
-import test_tabs { css, open_tab }
+import test_tabs { css, open_tab, role }
 import ./glass { Hue }
 import ./helpers { light_lamp, open_porch, open_window, patch_color }
 
@@ -69,4 +69,19 @@ test "the largest window fits a phone and a tablet, before and after the verdict
     tab.click("Hand it in")
     expect not tab.overflows_horizontally(css("html"))
   }
+}
+
+test "the game goes on when the browser has no room to save it" {
+  tab = open_porch()
+  tab.set_storage_full(true)
+  light_lamp(tab, ["Orange"])
+  tab.click("Mark the rest")
+  tab.click("Hand it in")
+  expect tab.texts(css("#verdict")) == ["7 of 18 panes right"]
+  expect tab.is_visible(role(:tab, "Lamp 1"))
+}
+
+test "clicking about at random breaks nothing" {
+  set_time_limit(120s)
+  open_porch().run_random_steps(150)
 }
