@@ -198,6 +198,8 @@ nav .rating { font-size: 0.7rem }
 .curves figure { display: grid; gap: 0.15rem; margin: 0 }
 .curves figcaption { display: flex; align-items: center; gap: 0.4rem; margin: 0; color: var(--ink); font: 0.95rem/1.2 var(--font-heading) }
 .curves figcaption small { margin-left: auto; color: var(--faint); font: 0.75rem var(--font-sans) }
+.percents { display: grid; grid-template-columns: repeat(8, 1fr); color: var(--faint); font-size: 0.68rem; line-height: 1; text-align: center }
+.percents .changed { color: white; font-weight: 600 }
 .curves canvas { display: block; width: 100%; height: auto; border-radius: 0.3rem }
 
 /* Dialogs */

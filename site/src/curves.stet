@@ -11,10 +11,10 @@ import ./pen { Pen, fill, fill_along, fresh_pen, sharpness, stroke, trace_circle
 import ./tracery { Point }
 
 const chart_width = 300.0
-const chart_height = 64.0
+const chart_height = 54.0
 const band_width = chart_width / F64(band_count)
 
-// These are the heights of 100% and 0%. The figures go underneath.
+// These are the heights of 100% and 0%.
 const top = 3.0
 const baseline = 51.0
 
@@ -78,11 +78,18 @@ view Chart(id: Int, glass: Glass, original: Glass, lamp: Lamp) {
     role="img"
     aria-label={Band.all.map(band => "{band.name} {glass.passes(band)}%").join(", ")}
   ></canvas>
+  <div class="percents" aria-hidden="true">
+    for band in Band.all {
+      <span class.changed={glass.passes(band) != original.passes(band)}>
+        "{glass.passes(band)}"
+      </span>
+    }
+  </div>
 }
 
 fn draw_chart(pen: Pen, glass: Glass, original: Glass, lamp: Lamp) {
   pen.fill_style = "#0e0c11"
-  pen.fill_rect(0, 0, chart_width, baseline)
+  pen.fill_rect(0, 0, chart_width, chart_height)
   fill_under(pen, glass, lamp)
   pen.set_line_dash([2.5, 3.5])
   trace_line(pen, curve_of(original))
@@ -90,13 +97,9 @@ fn draw_chart(pen: Pen, glass: Glass, original: Glass, lamp: Lamp) {
   pen.set_line_dash(List<F64>())
   trace_line(pen, curve_of(glass))
   stroke(pen, "#ffffff", 1.5)
-  pen.font = "10px system-ui, sans-serif"
-  pen.text_align = :center
   for band in Band.all {
-    point = point_of(glass, band)
-    trace_circle(pen, point, 2.2)
-    fill(pen, if glass.passes(band) == original.passes(band) { "#a79eab" } else { "#ffffff" })
-    pen.fill_text("{glass.passes(band)}", point.x, chart_height - 2.0)
+    trace_circle(pen, point_of(glass, band), 2.2)
+    fill(pen, "#ffffff")
   }
 }
 

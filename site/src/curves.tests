@@ -16,6 +16,7 @@ test "the curves are hidden until the verdict, and then each workshop has its ow
   expect tab.count(css(".curves")) == 0
   tab.click("Hand it in")
   expect tab.texts(css(".curves small")) == ["4 panes", "7 panes", "7 panes"]
+  expect tab.texts(css("figcaption span")) == tab.texts(css(".ledger dt"))
   expect tab.attribute(css("figure:has(#curve-0) polygon"), "points")
     == "0.65,-0.65 0.65,0.65 -0.65,0.65 -0.65,-0.65"
   tab.click(role(:tab, "Ruby"))
@@ -23,6 +24,8 @@ test "the curves are hidden until the verdict, and then each workshop has its ow
     == "violet 32%, blue 24%, azure 24%, green 24%, lime 24%, yellow 26%, orange 62%, red 76%"
   expect tab.name_of(css("#curve-2"))
     == "violet 44%, blue 24%, azure 0%, green 48%, lime 24%, yellow 26%, orange 38%, red 88%"
+  expect tab.texts(css("#curve-1 + .percents span")).join(" ") == "32 24 24 24 24 38 38 88"
+  expect tab.texts(css("#curve-1 + .percents .changed")) == ["38", "38", "88"]
 }
 
 test "a curve is drawn at its glass's height, and is lit where the lamp is" {

@@ -112,3 +112,25 @@ test "after the verdict, the floor follows the shutters, and that spends nothing
   tab.type("Orange", "4")
   expect patch_color(tab, :porch, 12) == Hue.cobalt.by_day()
 }
+
+test "the beams, the flames and each tab's thumbnail show the lamps as they are" {
+  tab = open_porch()
+  tab.type("Blue", "1")
+  tab.type("Red", "3")
+  tab.click("Light the lamp")
+  expect heights(tab, ".shutter", ".beam") == "0 25 0 0 0 0 0 75"
+  expect tab.count(css(".flame")) == 3 and tab.count(css(".flame.spent")) == 1
+  light_lamp(tab, ["Green"])
+  expect heights(tab, "[role=tab]:nth-child(2) .spectrum > span", "") == "0 25 0 0 0 0 0 75"
+  expect heights(tab, "[role=tab]:nth-child(3) .spectrum > span", "") == "0 0 0 100 0 0 0 0"
+}
+
+// Reads the height in percent of a bar for each band.
+fn heights(tab: BrowserTab, each_band: Str, bar: Str) -> Text {
+  List
+    .filled_by(8, i => {
+      style = tab.attribute(css("{each_band}:nth-child({i + 1}) {bar}"), "style") else "none"
+      style.cut_last(' ').1?.replace("%;", "") else style
+    })
+    .join(" ")
+}

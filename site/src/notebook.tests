@@ -1,5 +1,6 @@
 import test_tabs { css }
 import ./commissions { Place }
+import ./glass { Hue }
 import ./helpers { light_lamp, open_porch, overlay_at }
 import ./stage { Stage }
 
@@ -28,4 +29,14 @@ test "a pane can be found and marked with the keyboard" {
   expect tab.is_focused("Cobalt 2, circle") and overlay_at(tab, patch.middle).a > 0
   tab.press("enter")
   expect tab.is_focused("Cobalt 2, unmarked")
+}
+
+test "the notebook's panes keep their daylight color under a lamp" {
+  tab = open_porch()
+  light_lamp(tab, ["Orange"])
+  day = Hue.ruby.by_day()
+  for pane in 1..=6 {
+    swatch = tab.attribute(css("[aria-label^='Ruby {pane}'] .pane"), "style")
+    expect swatch == "background-color: rgb({day.red}, {day.green}, {day.blue});"
+  }
 }

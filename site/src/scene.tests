@@ -1,6 +1,6 @@
-import test_tabs { BrowserTab, css }
+import test_tabs { BrowserTab, TestColor, css }
 import ./commissions { Place }
-import ./helpers { click_at, on_canvas, open_porch, open_window, overlay_at, point_at }
+import ./helpers { click_at, light_lamp, on_canvas, open_porch, open_window, overlay_at, point_at }
 
 with test_tabs
 
@@ -97,4 +97,29 @@ test "the rest can be marked at once, and the eraser takes marks off" {
   expect counts(tab) == ["1", "16", "0"] and tab.is_disabled("Mark the rest")
   tab.reload()
   expect counts(tab) == ["1", "16", "0"] and not marked_panes(tab).has(5)
+}
+
+test "the window keeps its daylight colors under a lamp, and gives nothing away" {
+  tab = open_porch()
+  before = window_colors(tab)
+  expect before[0].r > before[0].g > 2 * before[0].b
+  expect before[6].r > 2 * before[6].g and before[12].b > 2 * before[12].r
+  light_lamp(tab, ["Orange"])
+  expect window_colors(tab) == before
+}
+
+// Each sample is off to one side, where the pane's highlight doesn't wash it out.
+fn window_colors(tab: BrowserTab) -> List<TestColor> {
+  porch.panes.map(pane => {
+    pixel = on_canvas(tab, (pane.middle + pane.outline[8]) * 0.5)
+    tab.color_at(css("#scene"), pixel.x, pixel.y)
+  })
+}
+
+test "a mark that the next window doesn't have is put down" {
+  tab = open_window(:west_front, 1)
+  tab.click("Cross")
+  tab.click(css("nav button", showing: "Porch"))
+  tab.click("Mark the rest")
+  expect counts(tab) == ["18", "0", "0"]
 }
