@@ -85,3 +85,20 @@ test "clicking about at random breaks nothing" {
   set_time_limit(120s)
   open_porch().run_random_steps(150)
 }
+
+test "on a first visit, the porch keeps its glass while another window is looked at" {
+  tab = open_tab("/")
+  ledger = tab.texts(css(".ledger dd"))
+  for name in ["Chapel", "Porch"] { tab.click(css("nav button", showing: name)) }
+  expect tab.texts(css(".ledger dd")) == ledger
+}
+
+test "a move in another tab leaves a half-built lamp alone, but new glass doesn't" {
+  (first, second) = (open_porch(), open_tab("/"))
+  first.type("Lime", "3")
+  second.click("Mark the rest")
+  expect first.texts(css(".tally")) == ["18 of 18 marked"] and first.value("Lime") == "3"
+  second.click("Hand it in")
+  second.click("New glass")
+  expect first.texts(css(".tally")) == ["0 of 18 marked"] and first.value("Lime") == "0"
+}

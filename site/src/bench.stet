@@ -122,6 +122,7 @@ pub fn stars_at(place: Place) -> Stars { @saved.value.stars_at(place) }
 // Each window keeps its own game, so nothing is lost by looking at another.
 pub fn go_to(place: Place) {
   if place == @place { return }
+  save()
   @place = place
   load(@saved.value.notes.get(place) else Notes { seed: new_seed() })
   save()
@@ -144,5 +145,10 @@ fn save() {
 // Another tab has saved. If it was playing this window, its moves count here too.
 fn catch_up() {
   notes = @saved.value.notes.get(@place) else return
-  if notes != notes_on(@game, @seed) { load(notes) }
+  if notes == notes_on(@game, @seed) { return }
+  if notes.seed != @seed { return load(notes) }
+
+  // It's the same glass, so the lamp that's being built here and the mark in hand can stay.
+  @game = notes.replay(@place)
+  @source = latest_source(@game)
 }
