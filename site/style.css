@@ -21,7 +21,15 @@ h1 { font-size: 1.6rem; color: var(--gilt); white-space: nowrap }
 h2 { font-size: 1.45rem }
 h3 { font-size: 1.15rem }
 
-.page { max-width: 108rem; margin: auto; padding: 0 1.5rem 1rem }
+/* The picture is as wide as it can be without running off the bottom of the window. */
+.page {
+  --left: clamp(18rem, 23.5vw, 23rem);
+  --picture: max(26rem, (100dvh - 8.25rem) * 5 / 6);
+  --right: clamp(19rem, 26vw, 25rem);
+  max-width: calc(var(--left) + var(--picture) + var(--right) + 6rem);
+  margin: auto;
+  padding: 0 1.5rem 1rem;
+}
 
 .masthead { display: flex; align-items: center; gap: 0 1.5rem; min-height: 4rem }
 .masthead nav { display: flex; gap: 0.25rem; margin-inline: auto }
@@ -41,13 +49,12 @@ h3 { font-size: 1.15rem }
 .masthead nav button:hover { color: var(--ink) }
 .masthead nav button[aria-current="true"] { background: #272230; color: var(--ink) }
 
-/* The middle column is as wide as the picture can be without running off the bottom. */
 main {
   display: grid;
   grid-template:
     "case nave sorting" auto
     "lantern nave sorting" 1fr
-    / clamp(18rem, 23.5vw, 23rem) minmax(0, max(26rem, (100dvh - 8.25rem) * 5 / 6)) clamp(19rem, 26vw, 25rem);
+    / var(--left) minmax(0, 1fr) var(--right);
   justify-content: center;
   align-items: start;
   gap: 1rem 1.5rem;

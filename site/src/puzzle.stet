@@ -17,7 +17,7 @@ pub type Puzzle {
   pub readonly panes: List<Pane>,
   pub readonly lantern: Lantern,
   pub readonly lamp_limit: Int,
-  // These lamps are enough to solve it. They're the par for the player, and are shown at the end.
+  // These lamps are enough to solve it. The player sees them after the verdict.
   pub readonly key_lamps: List<Lamp>,
 }
   // Each pane names one workshop, and that's one of this window's.
