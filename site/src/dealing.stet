@@ -17,6 +17,7 @@ pub fn deal(commission: Commission, seed: Int) -> Puzzle {
 fn propose(commission: Commission, edit rng: Rng) -> Puzzle? {
   recipes = [original_recipe] + rng.sample(restorers_recipes, commission.workshops.size - 1)
   lantern = jam_shutters(commission, edit rng)
+  if pairs_of(recipes).any(((one, other)) => read_alike(one, other)) { return none }
   if commission.needs_mixing and falls_to_one_band(recipes, lantern) { return none }
 
   // The key leaves a lamp to spare, so that the best rating can always be won.
@@ -51,6 +52,11 @@ fn glaze(commission: Commission, edit rng: Rng) -> List<Pane> {
   }
 
   panes
+}
+
+// Two pages of the ledger that said the same would give no hint of how to part their workshops.
+fn read_alike(one: Recipe, other: Recipe) -> Bool {
+  one.weakest_bands() == other.weakest_bands() and one.strongest_bands() == other.strongest_bands()
 }
 
 fn falls_to_one_band(recipes: [Recipe], lantern: Lantern) -> Bool {

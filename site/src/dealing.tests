@@ -42,3 +42,9 @@ test "a seed repeats its deal, and another seed gives another" {
   expect deal(porch, 1) == deal(porch, 1)
   expect deal(porch, 1).panes != deal(porch, 2).panes
 }
+
+test "no two workshops have the same page in the ledger" (place: Place, seed: u32) {
+  pages =
+    deal(place.commission(), seed).recipes.map(it => (it.weakest_bands(), it.strongest_bands()))
+  expect pairs_of(pages).all(((one, other)) => one != other)
+}
