@@ -108,7 +108,7 @@ main header { display: flex; align-items: center; justify-content: space-between
 .slot {
   position: relative;
   width: 100%;
-  height: 8.5rem;
+  height: clamp(6rem, 17dvh, 10rem);
   border-radius: 0.35rem;
   background:
     repeating-linear-gradient(to top, transparent 0 calc(25% - 1px), var(--stone) 0 25%),
