@@ -47,9 +47,9 @@ lamp's strength, there's no gamma, and colors are made more vivid without changi
 24 of 255 in the luma of the screen's color. Each puzzle is checked for this as it's made, and one
 that fails is thrown away. It's proved that no puzzle gets around that check: each has key lamps, no
 more than the player may light, and for any two workshops one of those separates their glass in every
-color. It's proved too that such a gap always moves the meter. That dealing finds a puzzle at all,
-and that its key can be lit with a lamp to spare, are only tested. The ledger doesn't always say
-enough to work the key out, so a third star can take a good guess.
+color. It's proved too that such a gap always moves the meter. The formula for luma, that dealing
+finds a puzzle at all, and that its key can be lit with a lamp to spare are only tested. The ledger
+doesn't always say enough to work the key out, so a third star can take a good guess.
 
 **There are only a few lamps to spend.** It's proved that a game never has more lamps than its limit,
 or one that the lantern can't make, and that a refused lamp costs nothing. That holds for a game
