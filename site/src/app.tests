@@ -102,3 +102,24 @@ test "a move in another tab leaves a half-built lamp alone, but new glass doesn'
   second.click("New glass")
   expect first.texts(css(".tally")) == ["0 of 18 marked"] and first.value("Lime") == "0"
 }
+
+// The marks in these saves are the true groups of the glass that the first release dealt.
+test "a game that the first release saved still has the glass that its player sorted" {
+  set_time_limit(120s)
+  tab = open_porch()
+  for (place, workshops) in [
+    ("porch", "212102102101212210"),
+    ("chapel", "010000221220111122011"),
+    ("library", "031003222220311002213031"),
+    ("transept", "301320012103113202112031022"),
+    ("west_front", "12231043331200412330341011020343"),
+  ] {
+    names = ["circle", "triangle", "square", "star", "cross"]
+    marks = workshops.bytes.map(digit => "\"{names[digit - '0']}\"").join(",")
+    save = `{"place":"PLACE","notes":[["PLACE",{"seed":987654321,"marks":[MARKS]}]]}`
+    tab.store(:local, "replaced-panes", save.replace("PLACE", place).replace("MARKS", marks))
+    tab.reload()
+    tab.click("Hand it in")
+    expect tab.texts(css("#verdict")) == ["{workshops.size} of {workshops.size} panes right"]
+  }
+}

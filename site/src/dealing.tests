@@ -1,3 +1,5 @@
+import codec
+import sha256 { sha256 }
 import ./commissions { Place }
 
 test "every deal is the window that its commission describes" (place: Place, seed: u32) {
@@ -47,4 +49,55 @@ test "no two workshops have the same page in the ledger" (place: Place, seed: u3
   pages =
     deal(place.commission(), seed).recipes.map(it => (it.weakest_bands(), it.strongest_bands()))
   expect pairs_of(pages).all(((one, other)) => one != other)
+}
+
+// A save holds only a seed. So if one of the tests from here down fails, the change would put other
+// glass under the lamps and marks of games in progress. Don't paste in the new answer, unless old
+// saves are first given a way to keep their glass.
+
+// Everything about a deal that a saved game's lamps and marks depend on. The key isn't part of it.
+fn describe(puzzle: Puzzle) -> Text {
+  jams = puzzle.lantern.jams.map(jam => jam.map(level => "{level}") else "-").join("")
+  panes = puzzle.panes.map(pane => {
+    "{pane.workshop}: {puzzle.glass(pane).curve.map(share => "{share}").join(" ")}"
+  })
+
+  "{puzzle.lamp_limit} lamps, jams {jams}, panes {panes.join(", ")}"
+}
+
+fn fingerprint(text: Str) -> Text { codec.hex(sha256(text)[..8]) }
+
+// These seeds run from 0 to nearly the largest that the page picks.
+fn fingerprint_of_deals(place: Place) -> Text {
+  deals = List.filled_by(25, i => describe(deal(place.commission(), i * 41_666_666)))
+  fingerprint(deals.join("\n"))
+}
+
+test fingerprint_of_deals {
+  :porch      => "210c656209585434"
+  :chapel     => "83767ab0479b14f3"
+  :library    => "1d15152c01610eb1"
+  :transept   => "a3cac30634c07587"
+  :west_front => "c74cd3cc24b95e0e"
+}
+
+// A small change to the colors can tip one close pair of recipes, and so change a few seeds in a
+// thousand, which a sample would miss. This has every pair, under every lamp that dealing tries.
+test "the lamps that dealing tries separate the same recipes as ever" {
+  var lamps = Set.of(simple_lamps())
+  for band in Band.all {
+    var leaking = Lantern {}
+    leaking.jams[Int(band)] = 2
+    for lamp in simple_lamps() { lamps.add(leaking.nearest(lamp)) }
+  }
+
+  pairs = pairs_of([original_recipe] + restorers_recipes)
+  var answers = ""
+  for lamp in lamps {
+    for (one, other) in pairs {
+      answers.push(if separates(lamp, one, other) { 'y' } else { 'n' })
+    }
+  }
+
+  expect fingerprint(answers) == "257a4f4a4b60f7e8"
 }
