@@ -12,6 +12,23 @@ test "a red lamp casts pure red through dark glass" {
   expect floor_color(Lamp.of([:red]), Glass { curve: [20; 8] }) == Color { red: 171 }
 }
 
+test "a pale tint is pushed 2.4 times as far from gray" {
+  // The light is (2400, 1920, 1920) of 4800, so its gray is 109.6, and it's off by 17.9 and -7.6.
+  expect floor_color(daylight, Glass { curve: [40, 40, 40, 40, 40, 40, 40, 70] })
+    == Color { red: 153, green: 91, blue: 91 }
+}
+
+test "a red lamp casts pink through pale glass, since red alone can't be that bright" {
+  // The brightness is 229.5. Full red supplies 76.2 of it, and the rest is 0.701 of 219.
+  expect floor_color(Lamp.of([:red]), Glass { curve: [90; 8] })
+    == Color { red: 255, green: 219, blue: 219 }
+}
+
+test "green looks the brightest of the screen's colors, and blue the darkest" {
+  colors = [Color { red: 255 }, Color { green: 255 }, Color { blue: 255 }]
+  expect colors.map(color => color.brightness()) == [76, 149, 29]
+}
+
 test "a patch's brightness is the share of the lamp that gets through" (lamp: Lamp, glass: Glass) {
   if lamp == darkness { return }
   var given = 0, passed = 0

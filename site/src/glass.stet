@@ -1,6 +1,6 @@
 // The glass that the workshops make. Each has a recipe, which moves light from some bands to others
 // in a way that daylight can't show, and it uses that recipe for every color.
-import ./color { Color, floor_color }
+import ./color { Color, floor_color, same_light_looks_the_same }
 import ./light { Band, Glass, Lamp, band_count, daylight, light_through }
 
 // A step in a recipe changes a band's transmission by this many points of percent.
@@ -79,6 +79,10 @@ pub fn Hue.by_day(self) -> Color { floor_color(daylight, original_recipe.glass(s
 // Every restorer's match is perfect, down to the last digit of the color.
 pub proof fn alike_by_day(one: Recipe, other: Recipe, hue: Hue) {
   claim floor_color(daylight, one.glass(hue)) == floor_color(daylight, other.glass(hue))
+
+  prove light_through(daylight, one.glass(hue)) == light_through(daylight, other.glass(hue))
+
+  same_light_looks_the_same(daylight, one.glass(hue), other.glass(hue))
 }
 
 // Under any lamp, a recipe adds the same light to every color. That's what lets a player tell that

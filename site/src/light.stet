@@ -51,8 +51,9 @@ pub const clear_glass = Glass { curve: [100; band_count] }
 
 pub fn Glass.passes(self, band: Band) -> Percent { @curve[Int(band)] }
 
-// How much the eye's three senses are stirred.
-pub data Light { red: Int = 0, green: Int = 0, blue: Int = 0 }
+// How much the eye's three senses are stirred. Daylight through clear glass does so the most.
+pub type Stir = Int where 0 <= it <= 4800
+pub data Light { red: Stir = 0, green: Stir = 0, blue: Stir = 0 }
 
 pub fn light_through(lamp: Lamp, glass: Glass) -> Light {
   claim never panics
