@@ -38,6 +38,7 @@ pub live marks = Mark.all[..@game.puzzle.recipes.size].list()
 pub live verdict = @game.verdict()
 pub live by_day = @game.puzzle.floor(daylight)
 pub live floors = @game.lamps.map(lamp => @game.puzzle.floor(lamp))
+pub live readings = @game.lamps.map(lamp => @game.puzzle.readings(lamp))
 
 pub live sources = [Source.day]
   + List.filled_by(@game.lamps.size, lamp => Source.lit(lamp))

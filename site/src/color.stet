@@ -1,11 +1,13 @@
 // Turns light into the color of a patch on the floor, and measures how bright that color is.
 import ./light { Glass, Lamp, Light, Stir, clear_glass, light_through }
 
+part proofs/color
+
 // Two colors differ clearly if their brightness is this far apart, out of 255.
 pub const clear_gap = 24
 
 // Colors are worked out in exact fractions, so that the only rounding is the last one.
-type Amount = Int where 0 <= it <= 4_800_000
+pub type Amount = Int where 0 <= it <= 4_800_000
 data Fraction { top: Amount, bottom: Amount } where bottom > 0
 
 // Eight broad bands make dull colors, so each is pushed this much further from gray.
@@ -34,18 +36,8 @@ pub spec fn luma_through(lamp: Lamp, glass: Glass) -> Int {
   luma(light.red, light.green, light.blue)
 }
 
-// The light meter is coarse on purpose, so that only a good lamp moves it far.
-pub fn Color.meter_reading(self) -> Int {
-  claim 0 <= result <= 10
-
-  @brightness() / clear_gap
-}
-
 pub fn Color.clearly_outshines(self, other: Color) -> Bool {
   claim result == (@brightness() - other.brightness() >= 24)
-
-  // Nobody has to rely on their eyes, since the meter shows every clear difference.
-  claim if result { @meter_reading() > other.meter_reading() }
 
   @brightness() >= other.brightness() + clear_gap
 }
@@ -69,13 +61,9 @@ pub fn floor_color(lamp: Lamp, glass: Glass) -> Color {
   as_seen(light_through(lamp, glass), white)
 }
 
-// A color gives away nothing about a glass but the light that came through it.
-pub proof fn same_light_looks_the_same(lamp: Lamp, one: Glass, other: Glass) {
-  require light_through(lamp, one) == light_through(lamp, other)
-  claim floor_color(lamp, one) == floor_color(lamp, other)
-}
+pub spec fn brightness_of(lamp: Lamp, glass: Glass) -> Int { floor_color(lamp, glass).brightness() }
 
-pub spec fn shows_share(color: Color, passed: Int, given: Int) -> Bool {
+spec fn shows_share(color: Color, passed: Int, given: Int) -> Bool {
   (luma(color.red, color.green, color.blue) * given - 255_000 * passed).abs() <= 500 * given
 }
 
@@ -157,12 +145,6 @@ fn Fraction.at_most(self, top: Amount, bottom: Amount) -> Fraction {
   if top * @bottom < @top * bottom { Fraction { top, bottom } } else { self }
 }
 
-proof fn at_most_is_transitive(least: Fraction, middle: Fraction, top: Amount, bottom: Amount) {
-  require least.top * middle.bottom <= middle.top * least.bottom
-  require middle.top * bottom <= top * middle.bottom
-  claim least.top * bottom <= top * least.bottom
-}
-
 fn channel(amount: Stir, gray: Amount, white: Amount, push: Fraction) -> Channel {
   require white > 0
   proved require 0 <= pushed(amount, gray, push) <= white * push.bottom
@@ -174,7 +156,8 @@ fn channel(amount: Stir, gray: Amount, white: Amount, push: Fraction) -> Channel
   (510 * top + bottom) / (2 * bottom)
 }
 
-fn strength(light: Light) -> Amount { 299 * light.red + 587 * light.green + 114 * light.blue }
+// A light's luma, in thousandths.
+pub fn strength(light: Light) -> Amount { 299 * light.red + 587 * light.green + 114 * light.blue }
 
 // The color of a lamp's own glow, at the most that a screen can give.
 pub fn glow_color(lamp: Lamp) -> Color {

@@ -1,6 +1,7 @@
 import codec
 import sha256 { sha256 }
 import ./commissions { Place }
+import ./meter { meter_reading }
 
 test "every deal is the window that its commission describes" (place: Place, seed: u32) {
   commission = place.commission()
@@ -18,7 +19,7 @@ test "every deal is the window that its commission describes" (place: Place, see
 test "under the key lamps, a ring's twins read alike and no others do" (place: Place, seed: u32) {
   puzzle = deal(place.commission(), seed)
   readings = puzzle.panes.map(pane => {
-    puzzle.key_lamps.map(lamp => puzzle.patch(lamp, pane).meter_reading())
+    puzzle.key_lamps.map(lamp => meter_reading(lamp, puzzle.glass(pane)))
   })
 
   for i, a in puzzle.panes {

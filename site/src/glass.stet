@@ -1,6 +1,8 @@
 // The glass that the workshops make. Each has a recipe, which moves light from some bands to others
 // in a way that daylight can't show, and it uses that recipe for every color.
-import ./color { Color, floor_color, same_light_looks_the_same }
+import ./color {
+  Color, brightness_of, equal_gaps_look_alike, floor_color, luma_through, same_light_looks_the_same,
+}
 import ./light { Band, Glass, Lamp, band_count, daylight, light_through }
 
 // A step in a recipe changes a band's transmission by this many points of percent.
@@ -93,4 +95,22 @@ pub proof fn shifts_every_hue_alike(lamp: Lamp, one: Recipe, other: Recipe, a: H
   claim one_a.red - other_a.red == one_b.red - other_b.red
   claim one_a.green - other_a.green == one_b.green - other_b.green
   claim one_a.blue - other_a.blue == one_b.blue - other_b.blue
+}
+
+pub proof fn shifts_luma_alike(lamp: Lamp, one: Recipe, other: Recipe, a: Hue, b: Hue) {
+  claim luma_through(lamp, one.glass(a)) - luma_through(lamp, other.glass(a))
+    == luma_through(lamp, one.glass(b)) - luma_through(lamp, other.glass(b))
+
+  shifts_every_hue_alike(lamp, one, other, a, b)
+}
+
+// On the screen, that holds as nearly as rounding allows. A gap of 3 in 255 is never reversed in
+// another color, and a larger one never closes.
+pub proof fn dims_every_hue_alike(lamp: Lamp, one: Recipe, other: Recipe, a: Hue, b: Hue) {
+  spec gap_in_a = brightness_of(lamp, one.glass(a)) - brightness_of(lamp, other.glass(a))
+  spec gap_in_b = brightness_of(lamp, one.glass(b)) - brightness_of(lamp, other.glass(b))
+  claim (gap_in_a - gap_in_b).abs() <= 3
+
+  shifts_luma_alike(lamp, one, other, a, b)
+  equal_gaps_look_alike(lamp, one.glass(a), other.glass(a), one.glass(b), other.glass(b))
 }

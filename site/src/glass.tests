@@ -1,3 +1,5 @@
+import ./meter { meter_reading }
+
 fn recipe_with(steps: [Step; band_count]) -> Recipe {
   restorers_recipes.first_where(recipe => recipe.steps == steps) else panic("no such recipe")
 }
@@ -17,8 +19,8 @@ test "a recipe that trades orange for yellow and red shows under an orange lamp"
 
   // The original passes 62% of orange, and this passes 38%.
   orange = Lamp.of([:orange])
-  expect floor_color(orange, original_recipe.glass(:ruby)).meter_reading() == 6
-  expect floor_color(orange, ruby).meter_reading() == 4
+  expect meter_reading(orange, original_recipe.glass(:ruby)) == 7
+  expect meter_reading(orange, ruby) == 4
 }
 
 test "only a recipe's furthest steps are named" {
@@ -43,5 +45,15 @@ test "a lamp parts two workshops as far in one color as in another" (lamp: Lamp,
   })
 
   // Each of the four colors in a comparison is rounded to what a screen can show.
-  for gap in gaps { expect (gap - gaps[0]).abs() <= 2 }
+  for gap in gaps { expect (gap - gaps[0]).abs() <= 3 }
+}
+
+test "rounding can make two gaps differ by as much as 3" {
+  lamp = Lamp { levels: [3, 3, 2, 0, 1, 0, 0, 0] }
+  gaps = [Hue.ruby, Hue.emerald].map(hue => {
+    floor_color(lamp, restorers_recipes[39].glass(hue)).brightness()
+      - floor_color(lamp, restorers_recipes[10].glass(hue)).brightness()
+  })
+
+  expect (gaps[0] - gaps[1]).abs() == 3
 }

@@ -5,6 +5,7 @@ import ./badges { MarkIcon }
 import ./bench
 import ./color { Color }
 import ./judging { Mark }
+import ./meter { Reading }
 
 pub view Notebook() {
   live per_ring = bench.commission.panes_per_ring
@@ -25,11 +26,12 @@ pub view Notebook() {
 view Entry(pane: Int) {
   mark = bench.game.marks.get(pane) else return
   patches = bench.floors.map(floor => floor[pane])
+  readings = bench.readings.map(under_lamp => under_lamp[pane])
 
   <button
     class="plain entry"
     class.pointed={bench.pointed == pane}
-    aria-label={describe(bench.commission.pane_name(pane), patches, mark)}
+    aria-label={describe(bench.commission.pane_name(pane), readings, mark)}
     on.click={bench.toggle(pane)}
     on.pointerenter={if not event.touch { bench.point_at(pane) }}
     on.pointerleave={bench.point_at(none)}
@@ -45,15 +47,15 @@ view Entry(pane: Int) {
         class.pale={patch.brightness() > 118}
         style.background-color="{for_style(patch)}"
       >
-        "{patch.meter_reading()}"
+        "{readings[lamp]}"
       </span>
     }
   </button>
 }
 
-fn describe(name: Str, patches: [Color], mark: Mark?) -> Text {
-  readings = patches.map(patch => "{patch.meter_reading()}, ").join("")
-  "{name}, {if patches.is_empty() { "" } else { "reads " }}{readings}{mark?.name else "unmarked"}"
+fn describe(name: Str, readings: [Reading], mark: Mark?) -> Text {
+  numbers = readings.map(reading => "{reading}, ").join("")
+  "{name}, {if readings.is_empty() { "" } else { "reads " }}{numbers}{mark?.name else "unmarked"}"
 }
 
 fn for_style(color: Color) -> colors.Color {

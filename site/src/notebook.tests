@@ -1,7 +1,7 @@
 import test_tabs { css }
 import ./commissions { Place }
 import ./glass { Hue }
-import ./helpers { light_lamp, open_porch, overlay_at }
+import ./helpers { light_lamp, open_porch, open_window, overlay_at }
 import ./stage { Stage }
 
 with test_tabs
@@ -11,13 +11,29 @@ test "the notebook has the meter's reading of each pane under each lamp" {
   light_lamp(tab, ["Orange"])
   light_lamp(tab, ["Azure"])
 
-  // The original ruby passes 62% of orange and 24% of azure, which read 158 / 24 and 61 / 24. Both
+  // The original ruby passes 62% of orange and 24% of azure, which read 158 / 21 and 61 / 21. Both
   // restorers' pass 38% of orange, and the second one's passes no azure.
-  expect tab.texts(css("[aria-label=Ruby] .patch:nth-child(2)")) == ["4", "4", "4", "6", "4", "4"]
+  expect tab.texts(css("[aria-label=Ruby] .patch:nth-child(2)")) == ["4", "4", "4", "7", "4", "4"]
   expect tab.texts(css("[aria-label=Ruby] .patch:nth-child(3)")) == ["2", "0", "2", "2", "0", "0"]
-  expect tab.is_visible("Ruby 4, reads 6, 2, unmarked")
+  expect tab.is_visible("Ruby 4, reads 7, 2, unmarked")
   swatch = tab.attribute(css("[aria-label^='Ruby 2'] .patch:nth-child(3)"), "style")
   expect swatch == "background-color: rgb(0, 0, 0);"
+}
+
+test "two workshops that a lamp dims alike don't swap places from ring to ring" {
+  tab = open_window(:porch, 24)
+  for (band, level) in [("Violet", "1"), ("Green", "3"), ("Lime", "3"), ("Orange", "4")] {
+    tab.type(band, level)
+  }
+
+  tab.click("Light the lamp")
+
+  // On the screen, the first restorer's gold is 168 to the original's 167, but their cobalt is 71
+  // to its 72. A meter that went by the screen read those as 7 to 6, and 2 to 3. Before rounding,
+  // the golds are 168.1 and 168.0, and both cobalts are near 71.5.
+  for name in ["Gold 3, reads 8", "Gold 5, reads 8", "Cobalt 1, reads 3", "Cobalt 4, reads 3"] {
+    expect tab.is_visible("{name}, unmarked")
+  }
 }
 
 test "a pane can be found and marked with the keyboard" {

@@ -4,6 +4,7 @@ import ./color { Color, floor_color }
 import ./glass { Hue, Recipe }
 import ./lantern { Lantern }
 import ./light { Glass, Lamp, daylight }
+import ./meter { Reading, meter_reading }
 
 pub const most_workshops = 5
 
@@ -101,6 +102,14 @@ pub fn Puzzle.floor(self, lamp: Lamp) -> List<Color> {
   claim every i, pane in @panes { result[i] == @patch(lamp, pane) }
 
   @panes.map(pane => @patch(lamp, pane))
+}
+
+// What the meter reads for every pane's patch, in the order of the panes.
+pub fn Puzzle.readings(self, lamp: Lamp) -> List<Reading> {
+  claim result.size == @panes.size
+  claim every i, pane in @panes { result[i] == meter_reading(lamp, @glass(pane)) }
+
+  @panes.map(pane => meter_reading(lamp, @glass(pane)))
 }
 
 // This is the rule as a player meets it. If two panes of one color are from different workshops,

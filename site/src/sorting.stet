@@ -40,7 +40,7 @@ fn advice(lamps_lit: Int) -> Str {
   if lamps_lit == 0 {
     "By day, the panes in a ring are perfect twins. Light a lamp to make them disagree."
   } else {
-    "The numbers are brightness. Each ring has every workshop, and a workshop that's the darkest in one ring is the darkest in all."
+    "The numbers are brightness, and close shades can tie. Each ring has every workshop, and a workshop that's the darkest in one ring is the darkest in all."
   }
 }
 
