@@ -48,6 +48,7 @@ pub fn floor_color(lamp: Lamp, glass: Glass) -> Color {
   spec light = light_through(lamp, glass)
   spec given = luma_through(lamp, clear_glass)
   claim never panics
+  claim terminates
   claim if given == 0 { result == Color {} } else { is_picture_of(result, light, given) }
 
   // Its luma is the share of the lamp that gets through, out of 255, to within a half.
@@ -112,6 +113,7 @@ spec fn rounds_to(whole: Int, top: Int, bottom: Int) -> Bool {
 fn as_seen(light: Light, white: Amount) -> Color {
   require white > 0 and strength(light) <= white
   claim never panics
+  claim terminates
   claim is_picture_of(result, light, white)
   claim shows_share(result, luma(light.red, light.green, light.blue), white)
   claim keeps_order(result, light)
@@ -128,6 +130,7 @@ fn as_seen(light: Light, white: Amount) -> Color {
 fn push_for(light: Light, white: Amount) -> Fraction {
   require strength(light) <= white
   claim never panics
+  claim terminates
   claim is_right_push(result, light, white)
 
   gray = strength(light)
@@ -149,6 +152,7 @@ fn channel(amount: Stir, gray: Amount, white: Amount, push: Fraction) -> Channel
   require white > 0
   proved require 0 <= pushed(amount, gray, push) <= white * push.bottom
   claim never panics
+  claim terminates
   claim rounds_to(result, 255 * pushed(amount, gray, push), white * push.bottom)
 
   top = gray * push.bottom + (1000 * amount - gray) * push.top

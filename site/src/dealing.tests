@@ -1,6 +1,7 @@
 import codec
 import sha256 { sha256 }
 import ./commissions { Place }
+import ./glass { Hue }
 import ./meter { meter_reading }
 
 test "every deal is the window that its commission describes" (place: Place, seed: u32) {
@@ -85,6 +86,34 @@ test fingerprint_of_deals {
 // A small change to the colors can tip one close pair of recipes, and so change a few seeds in a
 // thousand, which a sample would miss. This has every pair, under every lamp that dealing tries.
 test "the lamps that dealing tries separate the same recipes as ever" {
+  pairs = pairs_of(every_recipe)
+  var answers = ""
+  for lamp in lamps_that_are_tried() {
+    for (one, other) in pairs {
+      answers.push(if separates(lamp, one, other) { 'y' } else { 'n' })
+    }
+  }
+
+  expect fingerprint(answers) == "257a4f4a4b60f7e8"
+}
+
+// With these readings, no key that dealing finds allows a wrong match between rings. With a step of
+// 22, about 1 Great Rose in 60,000 would, and so would be dealt again.
+test "the lamps that dealing tries give the same readings as ever" {
+  var readings = ""
+  for lamp in lamps_that_are_tried() {
+    for recipe in every_recipe {
+      for hue in Hue.all { readings.add("{meter_reading(lamp, recipe.glass(hue))} ") }
+    }
+  }
+
+  expect fingerprint(readings) == "d982df16717d376b"
+}
+
+const every_recipe = [original_recipe] + restorers_recipes
+
+// A shutter that's jammed shut only turns one of these into another, or into darkness.
+fn lamps_that_are_tried() -> Set<Lamp> {
   var lamps = Set.of(simple_lamps())
   for band in Band.all {
     var leaking = Lantern {}
@@ -92,13 +121,5 @@ test "the lamps that dealing tries separate the same recipes as ever" {
     for lamp in simple_lamps() { lamps.add(leaking.nearest(lamp)) }
   }
 
-  pairs = pairs_of([original_recipe] + restorers_recipes)
-  var answers = ""
-  for lamp in lamps {
-    for (one, other) in pairs {
-      answers.push(if separates(lamp, one, other) { 'y' } else { 'n' })
-    }
-  }
-
-  expect fingerprint(answers) == "257a4f4a4b60f7e8"
+  lamps
 }

@@ -67,6 +67,7 @@ pub fn Recipe.strongest_bands(self) -> List<Band> {
 
 pub fn Recipe.glass(self, hue: Hue) -> Glass {
   claim never panics
+  claim terminates
   claim every band: Band {
     result.passes(band) == hue.base[Int(band)] + step_size * @step(band)
   }

@@ -59,6 +59,22 @@ proof fn has_a_number(naming: Naming) {
   claim Naming.numbered(number_of(naming)) == naming
 }
 
+pub fn all_namings() -> List<Naming> {
+  claim every naming: Naming { result.has(naming) }
+
+  var namings = List<Naming>()
+  for number in 0..naming_numbers {
+    invariant every earlier in 0..number {
+      if Naming.numbered(earlier) is some(it) { namings.has(it) }
+    }
+
+    namings.push(Naming.numbered(number) else continue)
+  }
+
+  prove every naming: Naming { namings.has(naming) } by { has_a_number(naming) }
+  namings
+}
+
 pub fn Naming.mark_of(self, workshop: Workshop) -> Mark { @marks[workshop] }
 
 pub fn Naming.accepts(self, answer: Answer) -> Bool { @mark_of(answer.workshop) == answer.mark }
@@ -72,19 +88,11 @@ pub fn best_naming(answers: [Answer]) -> Naming {
   claim every other: Naming { other.count_right(answers) <= result.count_right(answers) }
 
   var best = Naming { marks: [:circle, :triangle, :square, :star, :cross] }
-  for number in 0..naming_numbers {
-    invariant every earlier in 0..number {
-      if Naming.numbered(earlier) is some(it) {
-        it.count_right(answers) <= best.count_right(answers)
-      }
-    }
+  namings = all_namings()
+  for at, naming in namings {
+    invariant every it in namings[..at] { it.count_right(answers) <= best.count_right(answers) }
 
-    naming = Naming.numbered(number) else continue
     if naming.count_right(answers) > best.count_right(answers) { best = naming }
-  }
-
-  prove every other: Naming { other.count_right(answers) <= best.count_right(answers) } by {
-    has_a_number(other)
   }
 
   best

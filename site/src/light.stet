@@ -57,6 +57,7 @@ pub data Light { red: Stir = 0, green: Stir = 0, blue: Stir = 0 }
 
 pub fn light_through(lamp: Lamp, glass: Glass) -> Light {
   claim never panics
+  claim terminates
   claim result.red == Band.all.sum(band => lamp.level(band) * glass.passes(band) * band.redness)
   claim result.green == Band.all.sum(band => lamp.level(band) * glass.passes(band) * band.greenness)
   claim result.blue == Band.all.sum(band => lamp.level(band) * glass.passes(band) * band.blueness)

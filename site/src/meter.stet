@@ -1,6 +1,8 @@
 // The light meter. It reads the light itself and not the color on the screen, whose rounding could
 // rank two close workshops one way in one ring, and the other way in the next.
-import ./color { brightness_is_the_share, floor_color, is_near, luma_through, strength }
+import ./color {
+  brightness_is_the_share, brightness_of, floor_color, is_near, luma_through, strength,
+}
 import ./glass { Hue, Recipe, shifts_luma_alike }
 import ./light { Glass, Lamp, clear_glass, light_through }
 
@@ -11,10 +13,17 @@ const brightness_per_step = 21
 pub type Reading = Int where 0 <= it <= 12
 
 // The share of the lamp that gets through, out of 255, in whole steps.
+pub spec fn reading_of(lamp: Lamp, glass: Glass) -> Int {
+  opaque
+
+  given = luma_through(lamp, clear_glass)
+  if given == 0 { 0 } else { 255 * luma_through(lamp, glass) / (21 * given) }
+}
+
 pub fn meter_reading(lamp: Lamp, glass: Glass) -> Reading {
-  spec given = luma_through(lamp, clear_glass)
   claim never panics
-  claim result == if given == 0 { 0 } else { 255 * luma_through(lamp, glass) / (21 * given) }
+  claim terminates
+  claim result == reading_of(lamp, glass)
 
   white = strength(light_through(lamp, clear_glass))
   if white == 0 { return 0 }
@@ -23,12 +32,12 @@ pub fn meter_reading(lamp: Lamp, glass: Glass) -> Reading {
 
 // The number on a patch agrees with the color that it's written on, apart from rounding.
 pub proof fn reads_the_brightness(lamp: Lamp, glass: Glass) {
-  spec reading = meter_reading(lamp, glass)
-  claim 21 * reading - 1 <= floor_color(lamp, glass).brightness() <= 21 * (reading + 1)
+  spec reading = reading_of(lamp, glass)
+  claim 21 * reading - 1 <= brightness_of(lamp, glass) <= 21 * (reading + 1)
 
   brightness_is_the_share(lamp, glass)
   near_in_steps(
-    floor_color(lamp, glass).brightness(),
+    brightness_of(lamp, glass),
     255 * luma_through(lamp, glass),
     luma_through(lamp, clear_glass),
   )
@@ -43,7 +52,7 @@ proof fn near_in_steps(whole: Int, top: Int, bottom: Int) {
 // Nobody has to rely on their eyes, since the meter shows every clear difference.
 pub proof fn shows_every_clear_gap(lamp: Lamp, one: Glass, other: Glass) {
   require floor_color(lamp, one).clearly_outshines(floor_color(lamp, other))
-  claim meter_reading(lamp, one) > meter_reading(lamp, other)
+  claim reading_of(lamp, one) > reading_of(lamp, other)
 
   reads_the_brightness(lamp, one)
   reads_the_brightness(lamp, other)
@@ -52,8 +61,8 @@ pub proof fn shows_every_clear_gap(lamp: Lamp, one: Glass, other: Glass) {
 // Under any lamp, two workshops' readings are as far apart in one color as in another, to within a
 // step. They may tie, but they never swap places.
 pub proof fn ranks_every_hue_alike(lamp: Lamp, one: Recipe, other: Recipe, a: Hue, b: Hue) {
-  spec gap_in_a = meter_reading(lamp, one.glass(a)) - meter_reading(lamp, other.glass(a))
-  spec gap_in_b = meter_reading(lamp, one.glass(b)) - meter_reading(lamp, other.glass(b))
+  spec gap_in_a = reading_of(lamp, one.glass(a)) - reading_of(lamp, other.glass(a))
+  spec gap_in_b = reading_of(lamp, one.glass(b)) - reading_of(lamp, other.glass(b))
   claim if gap_in_a < 0 { gap_in_b <= 0 }
   claim (gap_in_a - gap_in_b).abs() <= 1
 

@@ -1,10 +1,11 @@
 // A repaired window, and what the player is given to examine it with. A Puzzle can only be made
 // here, and only if it's fair.
-import ./color { Color, floor_color }
+import ./color { Color, brightness_of, floor_color }
 import ./glass { Hue, Recipe }
 import ./lantern { Lantern }
 import ./light { Glass, Lamp, daylight }
-import ./meter { Reading, meter_reading }
+import ./matching { leave_one_match, only_the_truth_fits }
+import ./meter { Reading, meter_reading, reading_of, shows_every_clear_gap }
 
 pub const most_workshops = 5
 
@@ -38,6 +39,8 @@ pub type Puzzle {
       i == j or any lamp in @key_lamps { separates(lamp, @recipes[i], @recipes[j]) }
     }
   }
+  // Their readings leave just one way to match the groups of one ring to those of another.
+  claim only_the_truth_fits(@key_lamps, @recipes)
 
 // Returns none unless these make a fair puzzle.
 pub fn Puzzle.if_fair(
@@ -55,6 +58,7 @@ pub fn Puzzle.if_fair(
   }
 
   if not separate_all(key_lamps, recipes) { return none }
+  if not leave_one_match(key_lamps, recipes) { return none }
   Puzzle { recipes, panes, lantern, lamp_limit, key_lamps }
 }
 
@@ -86,9 +90,19 @@ pub fn separates(lamp: Lamp, one: Recipe, other: Recipe) -> Bool {
 }
 
 fn outshines(lamp: Lamp, one: Recipe, other: Recipe) -> Bool {
-  Hue.all.all(hue => {
-    floor_color(lamp, one.glass(hue)).clearly_outshines(floor_color(lamp, other.glass(hue)))
-  })
+  claim if result {
+    every hue: Hue { is_ahead(lamp, one.glass(hue), other.glass(hue)) }
+  }
+
+  for at, hue in Hue.all {
+    invariant every done in Hue.all[..at] { is_ahead(lamp, one.glass(done), other.glass(done)) }
+
+    (bright, dim) = (one.glass(hue), other.glass(hue))
+    if not floor_color(lamp, bright).clearly_outshines(floor_color(lamp, dim)) { return false }
+    proof shows_every_clear_gap(lamp, bright, dim)
+  }
+
+  true
 }
 
 pub fn Puzzle.glass(self, pane: Pane) -> Glass { @recipes[pane.workshop].glass(pane.hue) }
@@ -107,7 +121,7 @@ pub fn Puzzle.floor(self, lamp: Lamp) -> List<Color> {
 // What the meter reads for every pane's patch, in the order of the panes.
 pub fn Puzzle.readings(self, lamp: Lamp) -> List<Reading> {
   claim result.size == @panes.size
-  claim every i, pane in @panes { result[i] == meter_reading(lamp, @glass(pane)) }
+  claim every i, pane in @panes { result[i] == reading_of(lamp, @glass(pane)) }
 
   @panes.map(pane => meter_reading(lamp, @glass(pane)))
 }
@@ -126,6 +140,25 @@ pub proof fn lookalikes_can_be_told_apart(puzzle: Puzzle, i: Size, j: Size) {
   }
 }
 
+// So in a ring, two panes read alike under the key lamps just when they're from one workshop.
+pub proof fn the_key_sorts_each_ring(puzzle: Puzzle, i: Size, j: Size) {
+  require i < puzzle.panes.size and j < puzzle.panes.size
+
+  spec (a, b) = (puzzle.panes[i], puzzle.panes[j])
+
+  require a.hue == b.hue
+
+  claim (a.workshop == b.workshop) == every lamp in puzzle.key_lamps {
+    reading_of(lamp, puzzle.glass(a)) == reading_of(lamp, puzzle.glass(b))
+  }
+}
+
 spec fn differ_clearly(lamp: Lamp, one: Glass, other: Glass) -> Bool {
-  (floor_color(lamp, one).brightness() - floor_color(lamp, other).brightness()).abs() >= 24
+  is_ahead(lamp, one, other) or is_ahead(lamp, other, one)
+}
+
+// One is at least 24 brighter on the screen, and reads higher on the meter.
+spec fn is_ahead(lamp: Lamp, one: Glass, other: Glass) -> Bool {
+  brightness_of(lamp, one) - brightness_of(lamp, other) >= 24
+    and reading_of(lamp, one) > reading_of(lamp, other)
 }
