@@ -1,5 +1,8 @@
 // One try at a puzzle: the lamps that have been lit, the marks on the panes, and the verdict.
-import ./judging { Answer, Mark, best_naming, score }
+import ./judging {
+  Answer, Mark, are_true_groups, best_naming, full_score_means_true_groups, score,
+  true_groups_get_a_full_score,
+}
 import ./light { Lamp, darkness, daylight }
 import ./puzzle { Puzzle }
 
@@ -97,9 +100,28 @@ fn Game.answers(self) -> List<Answer> {
 
 pub fn Game.verdict(self) -> Verdict? {
   claim (result is not none) == @is_handed_in
+  claim if result is some(verdict) { verdict.right_count == score(@answers()) }
+
+  // One star is for three quarters right, two are for all, and three for all with a lamp to spare.
   claim if result is some(verdict) {
-    verdict.right_count == score(@answers())
+    (verdict.stars >= 1) == (4 * verdict.right_count >= 3 * @marks.size)
       and (verdict.stars >= 2) == (verdict.right_count == @marks.size)
+      and (verdict.stars == 3) == (verdict.stars >= 2 and @lamps.size < @puzzle.lamp_limit)
+  }
+
+  // Each workshop is shown with a mark of its own.
+  claim if result is some(verdict) {
+    verdict.workshop_marks.size == @puzzle.recipes.size
+      and every i, mark in verdict.workshop_marks { not verdict.workshop_marks[..i].has(mark) }
+  }
+
+  // A pane is corrected just when it lacks its workshop's mark, and each one cost just one point.
+  claim if result is some(verdict) {
+    verdict.misplaced.size == @marks.size - verdict.right_count
+      and (every i in verdict.misplaced { 0 <= i < @marks.size })
+      and every i, pane in @puzzle.panes {
+        verdict.misplaced.has(i) == (@marks[i] != verdict.workshop_marks[pane.workshop])
+      }
   }
 
   if not @is_handed_in { return none }
@@ -112,6 +134,26 @@ pub fn Game.verdict(self) -> Verdict? {
     right_count,
     stars: rating(right_count, answers.size, @lamps_left()),
   }
+}
+
+// This is the rule as a player meets it. The true groups, and no others, win a second star and have
+// nothing corrected.
+pub proof fn only_the_true_groups_are_flawless(game: Game, verdict: Verdict) {
+  require game.verdict() == verdict
+
+  spec is_true = every i, a in game.puzzle.panes {
+    every j, b in game.puzzle.panes {
+      (game.marks[i] == game.marks[j]) == (a.workshop == b.workshop)
+    }
+  }
+
+  claim (verdict.stars >= 2) == is_true
+  claim verdict.misplaced.is_empty() == is_true
+
+  spec answers = game.answers()
+  prove is_true == are_true_groups(answers)
+  if is_true { true_groups_get_a_full_score(answers) }
+  if verdict.stars >= 2 { full_score_means_true_groups(answers) }
 }
 
 fn rating(right_count: Int, pane_count: Int, lamps_left: Int) -> Stars {

@@ -101,12 +101,55 @@ pub fn best_naming(answers: [Answer]) -> Naming {
 // How many panes are in the right group.
 pub fn score(answers: [Answer]) -> Int { best_naming(answers).count_right(answers) }
 
+// Whether two panes share a mark just when they share a workshop.
+pub spec fn are_true_groups(answers: [Answer]) -> Bool {
+  every a in answers {
+    every b in answers { (a.mark == b.mark) == (a.workshop == b.workshop) }
+  }
+}
+
 // A full score is never given to a grouping that parts a workshop or mixes two.
 pub proof fn full_score_means_true_groups(answers: [Answer]) {
   require score(answers) == answers.size
-  claim every a in answers {
-    every b in answers { (a.mark == b.mark) == (a.workshop == b.workshop) }
+  claim are_true_groups(answers)
+}
+
+// The true groups always get it, whichever marks they have.
+pub proof fn true_groups_get_a_full_score(answers: [Answer]) {
+  require are_true_groups(answers)
+  claim score(answers) == answers.size
+
+  // If the best naming missed a pane, giving its workshop that pane's mark would do better still.
+  spec best = best_naming(answers)
+  if answers.first_where(answer => not best.accepts(answer)) is some(missed) {
+    spec better = best.giving(missed.workshop, missed.mark)
+    accepting_more_counts_more(answers, best, better)
   }
+}
+
+proof fn accepting_more_counts_more(answers: [Answer], one: Naming, other: Naming) {
+  require every answer in answers { not one.accepts(answer) or other.accepts(answer) }
+  claim other.count_right(answers) >= one.count_right(answers)
+  claim if any answer in answers { other.accepts(answer) and not one.accepts(answer) } {
+    other.count_right(answers) > one.count_right(answers)
+  }
+}
+
+// Gives a workshop this mark. Whichever had it gets that workshop's old one.
+fn Naming.giving(self, workshop: Workshop, mark: Mark) -> Naming {
+  claim never panics
+  claim result.marks[workshop] == mark
+  claim every w in 0..most_workshops {
+    w == workshop or @marks[w] == mark or result.marks[w] == @marks[w]
+  }
+
+  var marks = @marks
+  for w in 0..most_workshops {
+    if @marks[w] == mark { marks[w] = @marks[workshop] }
+  }
+
+  marks[workshop] = mark
+  Naming { marks }
 }
 
 // Swapping the marks around never costs a point. A swap can be undone by another, so it never
