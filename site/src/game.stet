@@ -3,7 +3,7 @@ import ./judging {
   Answer, Mark, are_true_groups, best_naming, full_score_means_true_groups, score,
   true_groups_get_a_full_score,
 }
-import ./light { Lamp, darkness, daylight }
+import ./light { Lamp, are_in_proportion, darkness, daylight, is_even }
 import ./puzzle { Puzzle }
 
 pub type Game {
@@ -14,6 +14,11 @@ pub type Game {
 }
   claim @lamps.size <= @puzzle.lamp_limit
   claim every lamp in @lamps { @puzzle.lantern.can_make(lamp) }
+  // No lamp has been spent on darkness, on daylight or on a mix that was lit before.
+  claim every lamp in @lamps { not is_even(lamp) }
+  claim every later in 0..@lamps.size {
+    every earlier in 0..later { not are_in_proportion(@lamps[earlier], @lamps[later]) }
+  }
   claim @marks.size == @puzzle.panes.size
   // Only a sorting that puts every pane in one group is judged.
   claim not @is_handed_in or every mark in @marks { mark is not none }
@@ -28,7 +33,29 @@ pub type Refusal = handed_in | none_left | jammed | dark | same_as_daylight | sa
 
 pub fn Game.lamps_left(self) -> Int { @puzzle.lamp_limit - @lamps.size }
 
+spec fn Game.is_worth_lighting(self, lamp: Lamp) -> Bool {
+  not @is_handed_in
+    and @lamps.size < @puzzle.lamp_limit
+    and @puzzle.lantern.can_make(lamp)
+    and not is_even(lamp)
+    and every earlier in @lamps { not are_in_proportion(earlier, lamp) }
+}
+
 pub fn Game.refusal(self, lamp: Lamp) -> Refusal? {
+  claim (result is none) == @is_worth_lighting(lamp)
+
+  // The reason that the player is given is true.
+  claim if result is some(reason) {
+    match reason {
+      :handed_in => @is_handed_in
+      :none_left => @lamps.size == @puzzle.lamp_limit
+      :jammed => not @puzzle.lantern.can_make(lamp)
+      :dark => lamp == darkness
+      :same_as_daylight => is_even(lamp) and lamp != darkness
+      :same_as(at) => 0 <= at < @lamps.size and are_in_proportion(@lamps[at], lamp)
+    }
+  }
+
   if @is_handed_in { return :handed_in }
   if @lamps_left() <= 0 { return :none_left }
   if not @puzzle.lantern.can_make(lamp) { return :jammed }
@@ -40,6 +67,7 @@ pub fn Game.refusal(self, lamp: Lamp) -> Refusal? {
 // Returns false, and spends nothing, if the lamp is refused.
 pub fn Game.light(edit self, lamp: Lamp) -> Bool {
   claim result == ((old self).refusal(lamp) is none)
+  claim result == (old self).is_worth_lighting(lamp)
   claim @lamps == if result { old @lamps + [lamp] } else { old @lamps }
   claim identical(self, Game { ..old self, lamps: @lamps })
   claim not (result and @is_handed_in)

@@ -3,6 +3,8 @@
 // glasses can look the same.
 import json { Json }
 
+part proofs/light
+
 pub const band_count = 8
 pub const full_level = 4
 
@@ -39,9 +41,26 @@ pub fn Lamp.of(bands: [Band]) -> Lamp {
 // Whether two lamps mix the bands in the same proportions. The eye adjusts to a lamp's strength, so
 // such lamps show the same thing.
 pub fn Lamp.is_same_mix(self, other: Lamp) -> Bool {
+  claim result == are_in_proportion(self, other)
+  claim if other == daylight { result == (is_even(self) and self != darkness) }
+
   (mine, theirs) = (@levels.sum(), other.levels.sum())
+  proof shares_give_proportions(self, other)
   if mine == 0 or theirs == 0 { return mine == theirs }
   Band.all.all(band => @level(band) * theirs == other.level(band) * mine)
+}
+
+pub spec fn are_in_proportion(one: Lamp, other: Lamp) -> Bool {
+  (one == darkness) == (other == darkness) and every a: Band {
+    every b: Band {
+      one.level(a) * other.level(b) == one.level(b) * other.level(a)
+    }
+  }
+}
+
+// An even lamp is darkness, or daylight of some strength.
+pub spec fn is_even(lamp: Lamp) -> Bool {
+  every band: Band { lamp.level(band) == lamp.level(:violet) }
 }
 
 // A glass is its transmission curve.
