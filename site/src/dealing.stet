@@ -6,12 +6,27 @@ import ./lantern { Lantern }
 import ./light { Band, Lamp }
 import ./puzzle { Pane, Puzzle, separates }
 
-// The same seed always gives the same puzzle.
-pub fn deal(commission: Commission, seed: Int) -> Puzzle {
+// The Chapel is the hardest to deal, and 1 try in 71 succeeds. So the chance that any of the page's
+// billion seeds needs this many is under one in a billion, and the limit changes no saved game.
+const most_tries = 3000
+
+// For each of the five windows, this seed's first try succeeds.
+const spare_seed = 258
+
+// The same seed always gives the same puzzle. One that runs out of tries gets the spare seed's.
+pub fn deal(commission: Commission, seed: Int, tries: Size = most_tries) -> Puzzle {
+  claim terminates
+  claim propose.calls.size <= tries + 1
+  claim result.lamp_limit == commission.lamp_limit
+  claim if result.lamp_limit > 0 { result.key_lamps.size < result.lamp_limit }
+
   var rng = random.new(seed)
-  loop {
+  for _ in 0..tries {
     if propose(commission, edit rng) is some(puzzle) { return puzzle }
   }
+
+  rng = random.new(spare_seed)
+  propose(commission, edit rng) else panic("the spare seed doesn't suit this window")
 }
 
 fn propose(commission: Commission, edit rng: Rng) -> Puzzle? {
@@ -66,6 +81,8 @@ fn falls_to_one_band(recipes: [Recipe], lantern: Lantern) -> Bool {
 
 // Keeps taking whichever lamp leaves the fewest pairs of workshops alike.
 fn find_key(recipes: [Recipe], lantern: Lantern, most_lamps: Int) -> List<Lamp>? {
+  claim if result is some(lamps) { lamps.size <= max(0, most_lamps) }
+
   candidates = simple_lamps().map(lamp => lantern.nearest(lamp))
   var alike = pairs_of(recipes), key = List<Lamp>()
   while not alike.is_empty() {

@@ -53,6 +53,31 @@ test "no two workshops have the same page in the ledger" (place: Place, seed: u3
   expect pairs_of(pages).all(((one, other)) => one != other)
 }
 
+test "a deal that runs out of tries gets the spare glass, which suits every window" {
+  for place in Place.all {
+    commission = place.commission()
+    expect deal(commission, 148, tries: 0) == deal(commission, spare_seed)
+  }
+
+  // This is the costliest of the Transept's first 200 seeds.
+  transept = Place.transept.commission()
+  expect deal(transept, 148, tries: 100) == deal(transept, spare_seed)
+  expect deal(transept, 148) != deal(transept, spare_seed)
+}
+
+// Were tries to succeed more rarely, dealing would be slow, and some seeds might reach the limit.
+test "at least 1 try in 100 succeeds, for every window" {
+  set_time_limit(120s)
+  for place in Place.all {
+    var rng = random.new(1), successes = 0
+    for _ in 0..2000 {
+      if successes < 20 and propose(place.commission(), edit rng) is not none { successes += 1 }
+    }
+
+    expect successes == 20
+  }
+}
+
 // A save holds only a seed. So if one of the tests from here down fails, the change would put other
 // glass under the lamps and marks of games in progress. Don't paste in the new answer, unless old
 // saves are first given a way to keep their glass.

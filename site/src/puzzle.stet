@@ -50,6 +50,14 @@ pub fn Puzzle.if_fair(
   lamp_limit: Int,
   take key_lamps: List<Lamp>,
 ) -> Puzzle? {
+  claim if result is some(it) {
+    it.recipes == recipes
+      and it.panes == panes
+      and it.lantern == lantern
+      and it.lamp_limit == lamp_limit
+      and it.key_lamps == key_lamps
+  }
+
   if recipes.size > most_workshops { return none }
   if panes.any(pane => pane.workshop >= recipes.size) { return none }
   if not panes.all(pane => has_every_workshop(panes, pane.hue, recipes.size)) { return none }
