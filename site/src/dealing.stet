@@ -76,7 +76,7 @@ fn read_alike(one: Recipe, other: Recipe) -> Bool {
 
 fn falls_to_one_band(recipes: [Recipe], lantern: Lantern) -> Bool {
   pairs = pairs_of(recipes)
-  Band.all.any(band => left_alike(pairs, lantern.nearest(Lamp.of([band]))).is_empty())
+  Band.all.any(band => parts_all(pairs, lantern.nearest(Lamp.of([band]))))
 }
 
 // Keeps taking whichever lamp leaves the fewest pairs of workshops alike.
@@ -87,7 +87,14 @@ fn find_key(recipes: [Recipe], lantern: Lantern, most_lamps: Int) -> List<Lamp>?
   var alike = pairs_of(recipes), key = List<Lamp>()
   while not alike.is_empty() {
     if key.size >= most_lamps { return none }
-    best = try candidates.min_by(lamp => left_alike(alike, lamp).size)
+
+    // Most tries fail here. The last lamp has to finish the job, so its first miss rules it out.
+    best = try if key.size + 1 == most_lamps {
+      candidates.first_where(lamp => parts_all(alike, lamp))
+    } else {
+      candidates.min_by(lamp => left_alike(alike, lamp).size)
+    }
+
     alike = left_alike(alike, best)
     key.push(best)
   }
@@ -98,6 +105,10 @@ fn find_key(recipes: [Recipe], lantern: Lantern, most_lamps: Int) -> List<Lamp>?
 // The lamps that have one band raised, and then those that have two.
 fn simple_lamps() -> List<Lamp> {
   Band.all.map(band => Lamp.of([band])) + pairs_of(Band.all).map(((a, b)) => Lamp.of([a, b]))
+}
+
+fn parts_all(pairs: [(Recipe, Recipe)], lamp: Lamp) -> Bool {
+  pairs.all(((one, other)) => separates(lamp, one, other))
 }
 
 fn left_alike(pairs: [(Recipe, Recipe)], lamp: Lamp) -> List<(Recipe, Recipe)> {
