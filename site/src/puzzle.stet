@@ -79,6 +79,14 @@ fn has_every_workshop(panes: [Pane], hue: Hue, workshop_count: Size) -> Bool {
 }
 
 fn separate_all(lamps: [Lamp], recipes: [Recipe]) -> Bool {
+  claim if result {
+    every i in 0..recipes.size {
+      every j in 0..recipes.size {
+        i == j or any lamp in lamps { separates(lamp, recipes[i], recipes[j]) }
+      }
+    }
+  }
+
   for i, one in recipes {
     for j, other in recipes {
       if i != j and not lamps.any(lamp => separates(lamp, one, other)) { return false }
