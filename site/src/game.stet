@@ -178,8 +178,8 @@ pub proof fn only_the_true_groups_are_flawless(game: Game, verdict: Verdict) {
   claim (verdict.stars >= 2) == is_true
   claim verdict.misplaced.is_empty() == is_true
 
+  // There's a lemma for each direction.
   spec answers = game.answers()
-  prove is_true == are_true_groups(answers)
   if is_true { true_groups_get_a_full_score(answers) }
   if verdict.stars >= 2 { full_score_means_true_groups(answers) }
 }

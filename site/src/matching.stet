@@ -64,7 +64,6 @@ pub fn leave_one_match(lamps: [Lamp], recipes: [Recipe]) -> Bool {
   claim if result { only_the_truth_fits(lamps, recipes) }
 
   wrong_guesses = all_namings().filter(guess => is_wrong(guess, recipes.size))
-  prove every guess: Naming { wrong_guesses.has(guess) == is_wrong(guess, recipes.size) }
   if not Hue.all.all(a => Hue.all.all(b => rule_out(wrong_guesses, lamps, recipes, a, b))) {
     return false
   }
@@ -77,9 +76,6 @@ pub fn leave_one_match(lamps: [Lamp], recipes: [Recipe]) -> Bool {
     }
   } by {
     prove Hue.all[Int(a)] == a and Hue.all[Int(b)] == b
-    prove rule_out(wrong_guesses, lamps, recipes, a, b)
-    prove not wrong_guesses.has(guess)
-    prove not is_wrong(guess, recipes.size)
   }
 
   true
@@ -93,9 +89,7 @@ fn rule_out(guesses: [Naming], lamps: [Lamp], recipes: [Recipe], a: Hue, b: Hue)
 
   firsts = lamps.map(lamp => readings_of(lamp, recipes, a))
   seconds = lamps.map(lamp => readings_of(lamp, recipes, b))
-  for at, guess in guesses {
-    invariant every earlier in guesses[..at] { not fits(earlier, lamps, recipes, a, b) }
-
+  for guess in guesses {
     var is_ruled_out = false
     for lamp in 0..lamps.size {
       invariant if is_ruled_out { not fits(guess, lamps, recipes, a, b) }

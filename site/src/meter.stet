@@ -54,6 +54,7 @@ pub proof fn shows_every_clear_gap(lamp: Lamp, one: Glass, other: Glass) {
   require floor_color(lamp, one).clearly_outshines(floor_color(lamp, other))
   claim reading_of(lamp, one) > reading_of(lamp, other)
 
+  // One step spans at most 22 of brightness, so it can't hold both.
   reads_the_brightness(lamp, one)
   reads_the_brightness(lamp, other)
 }

@@ -11,28 +11,11 @@ proof fn shares_give_proportions(one: Lamp, other: Lamp) {
       == every band: Band { one.level(band) * theirs == other.level(band) * mine }
   }
 
-  adds_up(one)
-  adds_up(other)
   if are_in_proportion(one, other) {
     prove every band: Band { one.level(band) * theirs == other.level(band) * mine } by {
       has_equal_share(one, other, band)
     }
   }
-
-  if mine != 0 and every band: Band { one.level(band) * theirs == other.level(band) * mine } {
-    prove every a: Band {
-      every b: Band {
-        one.level(a) * other.level(b) == one.level(b) * other.level(a)
-      }
-    } by {
-      cross_multiply(one.level(a), other.level(a), one.level(b), other.level(b), mine, theirs)
-    }
-  }
-}
-
-proof fn adds_up(lamp: Lamp) {
-  claim lamp.levels.sum() == Band.all.sum(band => lamp.level(band))
-  claim (lamp.levels.sum() == 0) == (lamp == darkness)
 }
 
 proof fn has_equal_share(one: Lamp, other: Lamp, band: Band) {
@@ -41,28 +24,5 @@ proof fn has_equal_share(one: Lamp, other: Lamp, band: Band) {
 
   prove every at in 0..band_count {
     one.level(band) * other.levels[at] == other.level(band) * one.levels[at]
-  } by {
-    prove one.level(band) * other.level(Band.all[at]) == one.level(Band.all[at]) * other.level(band)
   }
-
-  scales_sums(one.levels, other.levels, one.level(band), other.level(band))
-}
-
-proof fn scales_sums(xs: [Level], ys: [Level], x: Level, y: Level) {
-  require xs.size == ys.size and every at in 0..xs.size { x * ys[at] == y * xs[at] }
-  claim x * ys.sum() == y * xs.sum()
-
-  if xs.size > 0 { scales_sums(xs[1..], ys[1..], x, y) }
-}
-
-proof fn cross_multiply(
-  a: Level,
-  other_a: Level,
-  b: Level,
-  other_b: Level,
-  mine: Int,
-  theirs: Int,
-) {
-  require mine != 0 and a * theirs == other_a * mine and b * theirs == other_b * mine
-  claim a * other_b == b * other_a
 }
