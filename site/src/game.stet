@@ -82,12 +82,14 @@ pub fn Game.mark(edit self, pane: Int, mark: Mark?) {
   require 0 <= pane < @marks.size
   claim if @is_handed_in { identical(self, old self) } else { @marks[pane] == mark }
   claim every other in 0..@marks.size { other == pane or @marks[other] == (old @marks)[other] }
+  claim identical(self, Game { ..old self, marks: @marks })
 
   if not @is_handed_in { @marks[pane] = mark }
 }
 
 pub fn Game.mark_the_rest(edit self, mark: Mark) {
   claim @marks == (old @marks).map(earlier => some(earlier else mark))
+  claim identical(self, Game { ..old self, marks: @marks })
 
   @marks = @marks.map(earlier => some(earlier else mark))
 }
@@ -97,6 +99,7 @@ pub fn Game.unmarked_count(self) -> Int { @marks.count(mark => mark is none) }
 // Does nothing while there's a pane with no mark.
 pub fn Game.hand_in(edit self) {
   claim @is_handed_in == every mark in @marks { mark is not none }
+  claim identical(self, Game { ..old self, is_handed_in: @is_handed_in })
 
   if @marks.all(mark => mark is not none) { @is_handed_in = true }
 }
