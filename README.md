@@ -31,30 +31,61 @@ mark on every pane is judged.
 
 **Groupings are judged regardless of their labels.** The score is the most panes that are right
 under any way of giving each workshop a mark of its own. It's proved that the verdict has that score,
-that swapping marks around never lowers it, and that a full score, or a second star, goes only to the
-true groups. That the true groups always get a full score, the other stars, and the list of
-misplaced panes are only tested.
+that swapping marks around never lowers it, and that the true groups, and no others, get a full
+score. It's proved that one star is for three quarters right, two for all, and three for all with a
+lamp to spare. The verdict's list of corrections is proved to have just the panes that lack their
+workshop's mark, one for each point that was lost. Drawing those in red is only tested.
 
 **Floor colors are computed from lamp and glass, band by band.** It's proved that the light on the
 floor is the sum, over the bands, of the lamp's level times the glass's transmission times the eye's
-response. It's also proved that all workshops' glass of one color gives exactly the same color by
-day, and that under any lamp two workshops' light differs by the same amount in every color. Turning
-that light into a color for the screen is only tested. It's a simple model: the eye adjusts to each
-lamp's strength, there's no gamma, and colors are made more vivid without changing their brightness.
+response, and that all workshops' glass of one color gives exactly the same color by day. The step
+from light to screen is proved too. The eye adjusts to each lamp's strength, and each color is pushed
+2.4 times as far from gray, or as far as a screen can show. Its luma stays within a half of the share
+of the lamp that gets through, out of 255. It's a simple model, with no gamma. The tables of the
+eye's response and the original glass, and the glow around the window, are only tested.
+
+**A lamp that dims a workshop dims it in every ring.** These are proved for any lamp and any two
+workshops:
+
+- Their light differs by the same amount in every color.
+- Their meter readings never swap places from ring to ring, and the gap varies by a step at most. So
+  a workshop that reads lower than all others in one ring has none below it in another, though it
+  may tie there. The meter reads the light before it's rounded, in steps of 21 of 255.
+- On the screen, their gap in brightness varies by at most 3 of 255. Rounding can reverse a gap of 1
+  or 2, and never a larger one.
 
 **Lookalike glasses are used only if an available lamp separates them clearly in brightness.** Here
 "available" means that the window's lantern can make it, jams and all, and "clearly" means at least
-24 of 255 in the luma of the screen's color. Each puzzle is checked for this as it's made, and one
-that fails is thrown away. It's proved that no puzzle gets around that check: each has key lamps, no
-more than the player may light, and for any two workshops one of those separates their glass in every
-color. It's proved too that such a gap always moves the meter. The formula for luma, that dealing
-finds a puzzle at all, and that its key can be lit with a lamp to spare are only tested. The ledger
-doesn't always say enough to work the key out, so a third star can take a good guess.
+24 of 255 in the luma of the screen's color. It's proved that brightness is Rec. 601's luma, rounded
+down, and that such a gap always moves the meter. Each puzzle is checked for the rule at run time, as
+it's made, and one that fails is thrown away. It's proved that no puzzle gets around that check: each
+has key lamps, no more than the player may light, and for any two workshops one of those separates
+their glass in every color.
+
+**Every window can be solved by brightness alone.** Under the key lamps, it's proved that two panes
+in a ring read alike just when they're from one workshop. Each puzzle is also checked, as it's made,
+for a wrong way to match two rings' groups in which no workshops swap places. It's proved that a
+puzzle which passes has none, that the true match always fits, and that a dealt key is shorter than
+the allowance of lamps. That none of the key's lamps is refused is only tested, by a player that sees
+only the readings and has to win three stars. The ledger doesn't always say enough to work the key
+out, so a third star can take a good guess.
 
 **There are only a few lamps to spend.** It's proved that a game never has more lamps than its limit,
-or one that the lantern can't make, and that a refused lamp costs nothing. That holds for a game
-that's loaded from an edited save, too. That a reload or a second tab doesn't give lamps back is only
-tested, and needs a browser that lets the page save.
+or one that the lantern can't make, or one that's darkness, an even mix or an earlier mix. That holds
+for a game that's loaded from an edited save, too. It's also proved that any other lamp is accepted
+until the sorting is handed in, that the reason for a refusal is true, and that a refused lamp costs
+nothing. That a reload or a second tab doesn't give lamps back is only tested, and needs a browser
+that lets the page save.
+
+**Dealing always ends.** It's proved to end, after at most 3,000 tries with its own seed and one with
+a spare seed. That the spare seed gives a puzzle is tested for each of the five windows, and dealing
+would panic if it didn't. A test samples how often a try succeeds. The work in one try has no proved
+limit. Of each window's first 200 seeds, the costliest takes 49 million units of work.
+
+**A saved game keeps its glass.** This is only tested. A save holds a seed, so dealing.tests pins 25
+deals of each window, and how every lamp that dealing tries treats every recipe. A page test loads a
+save for each window, with marks for the glass that the first release dealt. If one of those fails,
+the change would spoil games in progress.
 
 The page tests play in Chromium, with a mouse, a finger and the keys, and read back the canvases'
 pixels, the notebook, the verdict and the curves.
@@ -65,7 +96,8 @@ It's all in site/src.
 
 | Part | Files |
 |-|-|
-| The rules | light, color, glass, lantern, puzzle, judging, game |
+| The rules | light, color, meter, glass, lantern, puzzle, matching, judging, game |
+| Longer lemmas | proofs/light, proofs/color |
 | Windows, deals and saves | commissions, dealing, progress |
 | The page's state | bench |
 | Shapes and drawing | tracery, stage, pen, masonry, painting, badges |

@@ -7,7 +7,7 @@ import ./light { Band, Lamp }
 import ./puzzle { Pane, Puzzle, separates }
 
 // The Chapel is the hardest to deal, and 1 try in 71 succeeds. So the chance that any of the page's
-// billion seeds needs this many is under one in a billion, and the limit changes no saved game.
+// billion seeds needs this many is under one in a billion, and saved games keep their glass.
 const most_tries = 3000
 
 // For each of the five windows, this seed's first try succeeds.
