@@ -73,9 +73,9 @@ out, so a third star can take a good guess.
 **There are only a few lamps to spend.** It's proved that a game never has more lamps than its limit,
 or one that the lantern can't make, or one that's darkness, an even mix or an earlier mix. That holds
 for a game that's loaded from an edited save, too. It's also proved that any other lamp is accepted
-until the sorting is handed in, that the reason for a refusal is true, and that a refused lamp costs
-nothing. That a reload or a second tab doesn't give lamps back is only tested, and needs a browser
-that lets the page save.
+while one is left and the sorting isn't handed in, that the reason for a refusal is true, and that a
+refused lamp costs nothing. That a reload or a second tab doesn't give lamps back is only tested, and
+needs a browser that lets the page save.
 
 **Dealing always ends.** It's proved to end, after at most 3,000 tries with its own seed and one with
 a spare seed. That the spare seed gives a puzzle is tested for each of the five windows, and dealing
