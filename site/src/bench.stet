@@ -17,7 +17,7 @@ pub fn Source.label(self) -> Text {
   }
 }
 
-live saved = storage.slot("replaced-panes", Progress {}, on.outside_change: catch_up())
+live saved = storage.slot("replaced-panes", Progress(), on.outside_change: catch_up())
 
 pub var place = @saved.value.place
 var seed = @saved.value.notes.get(@place)?.seed else new_seed()
@@ -140,7 +140,8 @@ fn load(notes: Notes) {
 
 fn save() {
   (here, notes, stars) = (@place, notes_on(@game, @seed), @verdict?.stars else 0)
-  @saved.change(progress => progress.record(here, notes, stars: stars))
+  seen = copy @saved.value.notes.get(here)
+  _ = @saved.change(progress => progress.record(here, notes, seen, stars: stars))
 }
 
 // Another tab has saved. If it was playing this window, its moves count here too.

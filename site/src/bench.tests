@@ -1,13 +1,14 @@
 import json
 import test_tabs { BrowserTab, css }
-import ./helpers { light_lamp, open_porch }
+import ./helpers { open_porch }
 
 with test_tabs
 
 // A tab that's frozen, or kept for the Back button, doesn't hear when another one saves.
 fn save_unheard(tab: BrowserTab, place: Place, notes: Notes) {
   var progress = saved_by(tab)
-  progress.record(place, notes)
+  seen = copy progress.notes.get(place)
+  expect progress.record(place, notes, seen)
   tab.store(:local, "replaced-panes", json.encode(progress), is_heard: false)
 }
 
@@ -44,4 +45,37 @@ test "a tab that's looked at again shows the moves that it slept through" {
   save_unheard(tab, :porch, two_lamps_in)
   tab.show()
   expect standing(tab) == ["1 left", "2 of 18 marked"]
+}
+
+// Each of these makes the page save, and all but the last one in its list get it ready to.
+const presses: List<List<Text>> = [
+  ["Light the lamp"],
+  ["Gold 3, unmarked"],
+  ["Mark the rest"],
+  ["Start over"],
+  ["Mark the rest", "Hand it in"],
+  ["Mark the rest", "Hand it in", "New glass"],
+  ["Mark the rest", "Hand it in", "Next window"],
+]
+
+const newer_games: List<Notes> = [
+  two_lamps_in,
+  Notes { ..two_lamps_in, seed: 4 },
+  Notes { ..two_lamps_in, marks: List.filled(18, Mark.square), is_handed_in: true },
+]
+
+test "no press in a tab that slept undoes a newer game, and the tab then shows that game" {
+  set_time_limit(120s)
+  (steps, newer) = (presses[each(0..presses.size)], newer_games[each(0..newer_games.size)])
+  tab = open_porch()
+  tab.type("Orange", "4")
+  for control in steps[..steps.size - 1] { tab.click(control) }
+  save_unheard(tab, :porch, newer)
+  tab.click(steps[steps.size - 1])
+  tab.click(css("nav button", showing: "Porch"))
+  expect saved_by(tab).notes.get(:porch)?.replay(:porch) == newer.replay(:porch)
+
+  shown = tab.texts(css(".ledger, .sorting, .nave"))
+  tab.reload()
+  expect tab.texts(css(".ledger, .sorting, .nave")) == shown
 }

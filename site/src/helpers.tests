@@ -15,8 +15,8 @@ pub fn open_window(
   has_touch: Bool = false,
   browser: Str = "tab",
 ) -> BrowserTab {
-  var progress = Progress {}
-  progress.record(place, Notes { seed })
+  var progress = Progress()
+  expect progress.record(place, Notes { seed }, none)
   tab = open_blank_tab(browser: browser)
   if has_touch { tab.add_touch_screen() }
   tab.resize(1280, 800)

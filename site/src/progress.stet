@@ -14,11 +14,16 @@ pub data Notes is Json {
   is_handed_in: Bool = false,
 }
 
-pub data Progress is Json {
-  place: Place = :porch,
-  notes: Map<Place, Notes> = Map(),
+// Other files can only change this by `record`.
+pub type Progress {
+  pub readonly place: Place = :porch,
+  pub readonly notes: Map<Place, Notes> = Map(),
   best_stars: Map<Place, Stars> = Map(),
 }
+
+pub Progress is Json
+
+pub fn Progress.new() -> Progress { Progress {} }
 
 pub fn notes_on(game: Game, seed: Int) -> Notes {
   Notes { seed, lamps: game.lamps, marks: game.marks, is_handed_in: game.is_handed_in }
@@ -34,12 +39,30 @@ pub fn Notes.replay(self, place: Place) -> Game {
 
 pub fn Progress.stars_at(self, place: Place) -> Stars { @best_stars.get(place) else 0 }
 
-pub fn Progress.record(edit self, place: Place, take notes: Notes, stars: Stars = 0) {
+// `seen` is what the tab last knew to be saved for this window. If another tab has played there
+// since, this returns false.
+pub fn Progress.record(
+  edit self,
+  place: Place,
+  take notes: Notes,
+  seen: Notes?,
+  stars: Stars = 0,
+) -> Bool {
+  // No game is ever saved over by a tab that hasn't seen it.
+  claim every anywhere, earlier in old @notes {
+    @notes.get(anywhere) == earlier or (anywhere == place and seen == earlier)
+  }
+
+  // Every other save is made.
+  claim result == (not (old @notes).has(place) or (old @notes).get(place) == seen)
+  claim if result { @place == place and @notes.get(place) == notes }
+
   // Playing again never takes away a star.
   claim every anywhere: Place { @stars_at(anywhere) >= (old self).stars_at(anywhere) }
-  claim @stars_at(place) == max(stars, (old self).stars_at(place))
+  claim if result { @stars_at(place) == max(stars, (old self).stars_at(place)) }
 
   @place = place
   @notes[place] = notes
   @best_stars[place] = max(stars, @stars_at(place))
+  true
 }
