@@ -20,8 +20,11 @@ pub fn Source.label(self) -> Text {
 live saved = storage.slot("replaced-panes", Progress(), on.outside_change: catch_up())
 
 pub var place = @saved.value.place
-var seed = @saved.value.notes.get(@place)?.seed else new_seed()
-pub var game = (@saved.value.notes.get(@place) else Notes { seed: @seed }).replay(@place)
+
+// What this tab last saved for this window, or last took from the save.
+var seen = @saved.value.notes.get(@place)
+var seed = @seen?.seed else new_seed()
+pub var game = (@seen else Notes { seed: @seed }).replay(@place)
 
 // The lamp that's being built.
 pub var draft = @game.puzzle.lantern.nearest(darkness)
@@ -125,7 +128,8 @@ pub fn go_to(place: Place) {
   if place == @place { return }
   save()
   @place = place
-  load(@saved.value.notes.get(place) else Notes { seed: new_seed() })
+  @seen = @saved.value.notes.get(place)
+  load(@seen else Notes { seed: new_seed() })
   save()
 }
 
@@ -138,16 +142,26 @@ fn load(notes: Notes) {
   @pointed = none
 }
 
+// A move that was made on an out-of-date game is dropped, and the newer game is shown.
 fn save() {
-  (here, notes, stars) = (@place, notes_on(@game, @seed), @verdict?.stars else 0)
-  seen = copy @saved.value.notes.get(here)
-  _ = @saved.change(progress => progress.record(here, notes, seen, stars: stars))
+  (here, notes, known, stars) = (@place, notes_on(@game, @seed), @seen, @verdict?.stars else 0)
+  is_saved = @saved.change(progress => progress.record(here, notes, known, stars: stars))
+  if is_saved { @seen = notes } else { catch_up() }
+}
+
+// A tab that's frozen, or kept for the Back button, doesn't hear other tabs save.
+task look_again {
+  loop {
+    await Window.wait_for(["visibilitychange", "pageshow"])
+    @saved.read_again()
+  }
 }
 
 // Another tab has saved. If it was playing this window, its moves count here too.
 fn catch_up() {
   notes = @saved.value.notes.get(@place) else return
-  if notes == notes_on(@game, @seed) { return }
+  if notes == @seen { return }
+  @seen = notes
   if notes.seed != @seed { return load(notes) }
 
   // It's the same glass, so the lamp that's being built here and the mark in hand can stay.

@@ -1,14 +1,14 @@
 import json
 import test_tabs { BrowserTab, css }
-import ./helpers { open_porch }
+import ./helpers { light_lamp, open_porch }
 
 with test_tabs
 
 // A tab that's frozen, or kept for the Back button, doesn't hear when another one saves.
 fn save_unheard(tab: BrowserTab, place: Place, notes: Notes) {
   var progress = saved_by(tab)
-  seen = copy progress.notes.get(place)
-  expect progress.record(place, notes, seen)
+  known = copy progress.notes.get(place)
+  expect progress.record(place, notes, known)
   tab.store(:local, "replaced-panes", json.encode(progress), is_heard: false)
 }
 
@@ -78,4 +78,15 @@ test "no press in a tab that slept undoes a newer game, and the tab then shows t
   shown = tab.texts(css(".ledger, .sorting, .nave"))
   tab.reload()
   expect tab.texts(css(".ledger, .sorting, .nave")) == shown
+}
+
+test "with no room to save, a game outlasts a look at another tab and another window" {
+  tab = open_porch()
+  tab.set_storage_full(true)
+  light_lamp(tab, ["Orange"])
+  tab.hide()
+  tab.show()
+  tab.click("Mark the rest")
+  for name in ["Chapel", "Porch"] { tab.click(css("nav button", showing: name)) }
+  expect standing(tab) == ["2 left", "18 of 18 marked"]
 }

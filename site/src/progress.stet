@@ -61,6 +61,7 @@ pub fn Progress.record(
   claim every anywhere: Place { @stars_at(anywhere) >= (old self).stars_at(anywhere) }
   claim if result { @stars_at(place) == max(stars, (old self).stars_at(place)) }
 
+  if @notes.has(place) and @notes.get(place) != seen { return false }
   @place = place
   @notes[place] = notes
   @best_stars[place] = max(stars, @stars_at(place))
