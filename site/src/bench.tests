@@ -90,3 +90,12 @@ test "with no room to save, a game outlasts a look at another tab and another wi
   for name in ["Chapel", "Porch"] { tab.click(css("nav button", showing: name)) }
   expect standing(tab) == ["2 left", "18 of 18 marked"]
 }
+
+test "a half-built lamp is still there after a look at another window, and after a reload" {
+  tab = open_porch()
+  tab.type("Lime", "3")
+  for name in ["Chapel", "Porch"] { tab.click(css("nav button", showing: name)) }
+  expect tab.value("Lime") == "3"
+  tab.reload()
+  expect tab.value("Lime") == "3"
+}
