@@ -99,3 +99,38 @@ test "a half-built lamp is still there after a look at another window, and after
   tab.reload()
   expect tab.value("Lime") == "3"
 }
+
+type Step = shutter(Band, Level) | light | mark(Mark, pane: u8) | finish | new_glass
+
+fn take_step(tab: BrowserTab, step: Step) {
+  is_judged = tab.count(css("#verdict")) == 1
+  match step {
+    :shutter(band, level) => tab.type(band.label, "{level}")
+    :light => if not is_judged and tab.is_enabled("Light the lamp") { tab.click("Light the lamp") }
+    :mark(mark, pane) => if not is_judged {
+      tab.press("{Int(mark) + 1}")
+      tab.click(css("[aria-label^='{Place.porch.commission().pane_name(pane % 18)},']"))
+    }
+    :finish => for control in ["Mark the rest", "Hand it in"] {
+      if not is_judged and tab.is_enabled(control) { tab.click(control) }
+    }
+    :new_glass => if is_judged { tab.click("New glass") }
+  }
+}
+
+// The mark in hand and the light that's being looked at are all that this leaves out.
+fn work_shown(tab: BrowserTab) -> List<Text> {
+  tab.texts(css(".case, .lantern, .sorting, .nave [role=tab]"))
+    + Band.all.map(band => tab.value(band.label))
+}
+
+test "whatever the player has made outlasts another window and a reload" (steps: [Step; 6]) {
+  set_time_limit(300s)
+  tab = open_porch()
+  for step in steps { take_step(tab, step) }
+  made = work_shown(tab)
+  for name in ["Chapel", "Porch"] { tab.click(css("nav button", showing: name)) }
+  expect work_shown(tab) == made
+  tab.reload()
+  expect work_shown(tab) == made
+}
