@@ -27,7 +27,7 @@ var seed = @seen?.seed else new_seed()
 pub var game = (@seen else Notes { seed: @seed }).replay(@place)
 
 // The lamp that's being built.
-pub var draft = @game.puzzle.lantern.nearest(darkness)
+pub var draft = @game.puzzle.lantern.nearest(@seen?.draft else darkness)
 pub var source = latest_source(@game)
 
 // The mark in hand, or none for the eraser.
@@ -80,6 +80,7 @@ pub fn set_level(band: Band, level: Level) {
 pub fn build(wanted: Lamp) {
   @draft = @game.puzzle.lantern.nearest(wanted)
   if @game.is_handed_in { @source = :trial }
+  save()
 }
 
 pub fn light_draft() {
@@ -136,7 +137,7 @@ pub fn go_to(place: Place) {
 fn load(notes: Notes) {
   @seed = notes.seed
   @game = notes.replay(@place)
-  @draft = @game.puzzle.lantern.nearest(darkness)
+  @draft = @game.puzzle.lantern.nearest(notes.draft)
   @source = latest_source(@game)
   @brush = :circle
   @pointed = none
@@ -144,7 +145,8 @@ fn load(notes: Notes) {
 
 // A move that was made on an out-of-date game is dropped, and the newer game is shown.
 fn save() {
-  (here, notes, known, stars) = (@place, notes_on(@game, @seed), @seen, @verdict?.stars else 0)
+  notes = notes_on(@game, @seed, @draft)
+  (here, known, stars) = (@place, @seen, @verdict?.stars else 0)
   is_saved = @saved.change(progress => progress.record(here, notes, known, stars: stars))
   if is_saved { @seen = notes } else { catch_up() }
 }
@@ -164,7 +166,8 @@ fn catch_up() {
   @seen = notes
   if notes.seed != @seed { return load(notes) }
 
-  // It's the same glass, so the lamp that's being built here and the mark in hand can stay.
+  // It's the same glass, so the mark in hand can stay.
   @game = notes.replay(@place)
+  @draft = @game.puzzle.lantern.nearest(notes.draft)
   @source = latest_source(@game)
 }

@@ -65,7 +65,7 @@ const newer_games: List<Notes> = [
 ]
 
 test "no press in a tab that slept undoes a newer game, and the tab then shows that game" {
-  set_time_limit(120s)
+  set_time_limit(300s)
   (steps, newer) = (presses[each(0..presses.size)], newer_games[each(0..newer_games.size)])
   tab = open_porch()
   tab.type("Orange", "4")

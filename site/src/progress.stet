@@ -5,13 +5,15 @@ import ./commissions { Place }
 import ./dealing { deal }
 import ./game { Game, Stars }
 import ./judging { Mark }
-import ./light { Lamp }
+import ./light { Lamp, darkness }
 
 pub data Notes is Json {
   seed: Int,
   lamps: List<Lamp> = [],
   marks: List<Mark?> = [],
   is_handed_in: Bool = false,
+  // The lamp that's being built.
+  draft: Lamp = darkness,
 }
 
 // Other files can only change this by `record`.
@@ -25,8 +27,8 @@ pub Progress is Json
 
 pub fn Progress.new() -> Progress { Progress {} }
 
-pub fn notes_on(game: Game, seed: Int) -> Notes {
-  Notes { seed, lamps: game.lamps, marks: game.marks, is_handed_in: game.is_handed_in }
+pub fn notes_on(game: Game, seed: Int, draft: Lamp) -> Notes {
+  Notes { seed, lamps: game.lamps, marks: game.marks, is_handed_in: game.is_handed_in, draft }
 }
 
 pub fn Notes.replay(self, place: Place) -> Game {

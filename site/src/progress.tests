@@ -17,7 +17,7 @@ test "any game comes back from its save just as it was" (
     }
   }
 
-  expect json.decode<Notes>(json.encode(notes_on(game, seed))).replay(place) == game
+  expect json.decode<Notes>(json.encode(notes_on(game, seed, darkness))).replay(place) == game
 }
 
 test "whatever a save holds, it loads" (place: Place, notes: Notes) {
