@@ -47,7 +47,7 @@ test "a tab that's looked at again shows the moves that it slept through" {
   expect standing(tab) == ["1 left", "2 of 18 marked"]
 }
 
-// Each of these makes the page save, and all but the last one in its list get it ready to.
+// The last press in each list is the one that's tried. The others lead up to it.
 const presses: List<List<Text>> = [
   ["Light the lamp"],
   ["Gold 3, unmarked"],
@@ -100,23 +100,7 @@ test "a half-built lamp is still there after a look at another window, and after
   expect tab.value("Lime") == "3"
 }
 
-type Step = shutter(Band, Level) | light | mark(Mark, pane: u8) | finish | new_glass
-
-fn take_step(tab: BrowserTab, step: Step) {
-  is_judged = tab.count(css("#verdict")) == 1
-  match step {
-    :shutter(band, level) => tab.type(band.label, "{level}")
-    :light => if not is_judged and tab.is_enabled("Light the lamp") { tab.click("Light the lamp") }
-    :mark(mark, pane) => if not is_judged {
-      tab.press("{Int(mark) + 1}")
-      tab.click(css("[aria-label^='{Place.porch.commission().pane_name(pane % 18)},']"))
-    }
-    :finish => for control in ["Mark the rest", "Hand it in"] {
-      if not is_judged and tab.is_enabled(control) { tab.click(control) }
-    }
-    :new_glass => if is_judged { tab.click("New glass") }
-  }
-}
+type Step = shutter(Band, Level) | press(Text)
 
 // The mark in hand and the light that's being looked at are all that this leaves out.
 fn work_shown(tab: BrowserTab) -> List<Text> {
@@ -124,13 +108,33 @@ fn work_shown(tab: BrowserTab) -> List<Text> {
     + Band.all.map(band => tab.value(band.label))
 }
 
-test "whatever the player has made outlasts another window and a reload" (steps: [Step; 6]) {
+// These steps use every control that changes a game, before the verdict and after it.
+test "whatever the player has made outlasts another window and a reload" {
   set_time_limit(300s)
   tab = open_porch()
-  for step in steps { take_step(tab, step) }
-  made = work_shown(tab)
-  for name in ["Chapel", "Porch"] { tab.click(css("nav button", showing: name)) }
-  expect work_shown(tab) == made
-  tab.reload()
-  expect work_shown(tab) == made
+  steps: List<Step> = [
+    :shutter(:blue, 1),
+    :press("Light the lamp"),
+    :press("Ruby 2, reads 2, unmarked"),
+    :shutter(:red, 4),
+    :press("Mark the rest"),
+    :press("Hand it in"),
+    :shutter(:lime, 2),
+    :press("Key lamp"),
+    :press("New glass"),
+    :press("Start over"),
+  ]
+
+  for step in steps {
+    match step {
+      :shutter(band, level) => tab.type(band.label, "{level}")
+      :press(control) => tab.click(control)
+    }
+
+    made = work_shown(tab)
+    for name in ["Chapel", "Porch"] { tab.click(css("nav button", showing: name)) }
+    expect work_shown(tab) == made
+    tab.reload()
+    expect work_shown(tab) == made
+  }
 }
