@@ -123,3 +123,14 @@ test "a mark that the next window doesn't have is put down" {
   tab.click("Mark the rest")
   expect counts(tab) == ["18", "0", "0"]
 }
+
+test "a quick drag marks the panes that lie between two of the pointer's positions" {
+  tab = open_porch()
+  point_at(tab, porch.patches[12].middle)
+  tab.pointer_down()
+  point_at(tab, porch.patches[14].middle)
+  tab.pointer_up()
+
+  // The line from Cobalt 1 to Cobalt 3 runs over Ruby 2, Gold 3 and Ruby 3.
+  expect marked_panes(tab) == [2, 7, 8, 12, 14]
+}
