@@ -13,7 +13,7 @@ import ./tracery { Point }
 
 // A stroke lasts from a press until its release, and leaves one thing on every pane that it
 // crosses.
-data Stroke { mark: Mark? }
+data Stroke { mark: Mark?, end: Point }
 
 var stroke_under_way: Stroke? = none
 
@@ -25,22 +25,26 @@ live picture = Picture {
   glow: glow_color(bench.shown_lamp),
 }
 
-fn pane_under(event: PointerEvent) -> Int? {
-  @layout.pane_at(Point { x: event.x, y: event.y } * (stage.width / event.width))
+fn point_of(event: PointerEvent) -> Point {
+  Point { x: event.x, y: event.y } * (stage.width / event.width)
 }
+
+fn pane_under(event: PointerEvent) -> Int? { @layout.pane_at(point_of(event)) }
 
 // A finger may be about to scroll the page, so it marks nothing until it's lifted.
 fn press(event: PointerEvent) {
   if event.touch or event.button != 0 { return }
   mark = if pane_under(event) is some(pane) { bench.next_mark(pane) } else { bench.brush }
-  @stroke_under_way = Stroke { mark }
+  @stroke_under_way = Stroke { mark, end: point_of(event) }
   follow(event)
 }
 
 fn follow(event: PointerEvent) {
   if event.touch { return }
   bench.point_at(pane_under(event))
-  if @stroke_under_way is some(it) and bench.pointed is some(pane) { bench.mark(pane, it.mark) }
+  Stroke { mark, end } = @stroke_under_way else return
+  @stroke_under_way = Stroke { mark, end: point_of(event) }
+  for pane in @layout.panes_along(end, point_of(event)) { bench.mark(pane, mark) }
 }
 
 fn release(event: PointerEvent) {

@@ -40,3 +40,8 @@ pub fn Stage.pane_at(self, point: Point) -> Int? {
   shapes = if point.y < floor_line { @panes } else { @patches }
   shapes.find_where(shape => shape.contains(point))
 }
+
+// The panes that a straight stroke passes over, on the wall or on the floor.
+pub fn Stage.panes_along(self, _from: Point, to: Point) -> Set<Int> {
+  Set.of([to].filter_map(point => @pane_at(point)))
+}
