@@ -12,7 +12,7 @@ import ./stage { Stage }
 import ./tracery { Point }
 
 // A stroke lasts from a press until its release, and leaves one thing on every pane that it
-// crosses.
+// crosses. `end` is how far it has got, since a quick pointer jumps over panes between two events.
 data Stroke { mark: Mark?, end: Point }
 
 var stroke_under_way: Stroke? = none

@@ -42,6 +42,9 @@ pub fn Stage.pane_at(self, point: Point) -> Int? {
 }
 
 // The panes that a straight stroke passes over, on the wall or on the floor.
-pub fn Stage.panes_along(self, _from: Point, to: Point) -> Set<Int> {
-  Set.of([to].filter_map(point => @pane_at(point)))
+pub fn Stage.panes_along(self, from: Point, to: Point) -> Set<Int> {
+  // This looks at about every pixel, or at 1,000 points if the stroke ends far outside the picture.
+  steps = (to.x - from.x).hypot(to.y - from.y).to_int_clamped(1, 1000)
+  points = List.filled_by(steps + 1, step => from + (to - from) * (F64(step) / F64(steps)))
+  Set.of(points.filter_map(point => @pane_at(point)))
 }
