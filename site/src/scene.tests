@@ -134,3 +134,11 @@ test "a quick drag marks the panes that lie between two of the pointer's positio
   // The line from Cobalt 1 to Cobalt 3 runs over Ruby 2, Gold 3 and Ruby 3.
   expect marked_panes(tab) == [2, 7, 8, 12, 14]
 }
+
+test "a double click on the lantern's button doesn't mark the pane that scrolls under it" {
+  tab = open_porch()
+  tab.resize(390, 660)
+  tab.type("Red", "4")
+  tab.double_click("Light the lamp")
+  expect tab.texts(css(".lamps-left, .tally")) == ["2 left", "0 of 18 marked"]
+}
