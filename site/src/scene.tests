@@ -1,4 +1,4 @@
-import test_tabs { BrowserTab, TestColor, css }
+import test_tabs { BrowserTab, TestColor, css, wait }
 import ./commissions { Place }
 import ./helpers { click_at, light_lamp, on_canvas, open_porch, open_window, overlay_at, point_at }
 
@@ -141,4 +141,55 @@ test "a double click on the lantern's button doesn't mark the pane that scrolls 
   tab.type("Red", "4")
   tab.double_click("Light the lamp")
   expect tab.texts(css(".lamps-left, .tally")) == ["2 left", "0 of 18 marked"]
+}
+
+// Each of these ends with a press that scrolls the picture into view, or closes a dialog over it.
+const ways_to_the_picture: List<List<Text>> = [
+  ["Light the lamp"],
+  ["How to play", "Back to the window"],
+  ["Light the lamp", "Start over", "Cancel"],
+  ["Light the lamp", "Start over", "Deal new glass"],
+  ["Mark the rest", "Hand it in", "New glass"],
+  ["Mark the rest", "Hand it in", "Next window"],
+]
+
+test "the second half of a double click or tap on any button marks nothing" {
+  set_time_limit(300s)
+  steps = ways_to_the_picture[each(0..ways_to_the_picture.size)]
+  has_touch = each(false, true)
+  tab = open_window(:porch, 3, has_touch: has_touch)
+  tab.resize(390, 660)
+  tab.type("Red", "4")
+  for control in steps[..steps.size - 1] { tab.click(control) }
+  wait(1s)
+  if has_touch {
+    double_tap(tab, steps[steps.size - 1])
+  } else {
+    tab.double_click(steps[steps.size - 1])
+  }
+
+  expect counts(tab) == ["0", "0", "0"]
+
+  // Once the player has had time to look, the picture takes presses again.
+  wait(1s)
+  click_at(
+    tab,
+    Stage.of(
+      (if steps.has("Next window") { Place.chapel } else { :porch }).commission()
+    ).patches[0].middle,
+  )
+  expect counts(tab) == ["1", "0", "0"]
+}
+
+fn double_tap(tab: BrowserTab, control: Str) {
+  tab.hover(control)
+  button = tab.bounding_box(control)
+  tab.tap(control)
+  canvas = tab.bounding_box(css("#marks"))
+  (x, y) = (button.x + button.width / 2.0 - canvas.x, button.y + button.height / 2.0 - canvas.y)
+  if 0.0 < y < canvas.height {
+    // A finger doesn't come down twice on just the same spot.
+    tab.finger_down(css("#marks"), x + 6.0, y - 6.0)
+    tab.finger_up()
+  }
 }
