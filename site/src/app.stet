@@ -8,6 +8,7 @@ import ./lamp_panel { LampPanel }
 import ./ledger { Ledger }
 import ./nave { Nave }
 import ./outcome { Outcome, Rating }
+import ./scene { note_press_elsewhere }
 import ./sorting { Sorting }
 
 view Page() {
@@ -25,6 +26,7 @@ view Page() {
   <div
     class="page dark"
     on.keydown={if @listener.press(event, help.commands) is some(it) { run(it) }}
+    on.pointerup={note_press_elsewhere(event)}
   >
     <header class="masthead">
       <h1>"The Replaced Panes"</h1>

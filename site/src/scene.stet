@@ -17,6 +17,15 @@ data Stroke { mark: Mark?, end: Point }
 
 var stroke_under_way: Stroke? = none
 
+// The two halves of a double click or tap are at most this far apart, in time and on the screen.
+const double_press_ms = 500.0
+const double_press_pixels = 30.0
+
+data Press { x: F64, y: F64, time: F64 }
+
+// The latest click or tap that wasn't on the picture.
+var press_elsewhere: Press? = none
+
 live layout = Stage.of(bench.commission)
 
 live picture = Picture {
@@ -31,9 +40,20 @@ fn point_of(event: PointerEvent) -> Point {
 
 fn pane_under(event: PointerEvent) -> Int? { @layout.pane_at(point_of(event)) }
 
+pub fn note_press_elsewhere(event: PointerEvent) {
+  @press_elsewhere = Press { x: event.client_x, y: event.client_y, time: event.time_stamp }
+}
+
+// The first half of a double press may close a dialog, or scroll the picture under the pointer.
+fn is_second_half(event: PointerEvent) -> Bool {
+  first = @press_elsewhere else return false
+  event.time_stamp - first.time < double_press_ms
+    and (event.client_x - first.x).hypot(event.client_y - first.y) < double_press_pixels
+}
+
 // A finger may be about to scroll the page, so it marks nothing until it's lifted.
 fn press(event: PointerEvent) {
-  if event.touch or event.button != 0 { return }
+  if event.touch or event.button != 0 or is_second_half(event) { return }
   mark = if pane_under(event) is some(pane) { bench.next_mark(pane) } else { bench.brush }
   @stroke_under_way = Stroke { mark, end: point_of(event) }
   follow(event)
@@ -48,8 +68,12 @@ fn follow(event: PointerEvent) {
 }
 
 fn release(event: PointerEvent) {
+  // Otherwise the page would take this for a press elsewhere.
+  event.stop_propagation()
   @stroke_under_way = none
-  if event.touch and pane_under(event) is some(pane) { bench.toggle(pane) }
+  if event.touch and not is_second_half(event) and pane_under(event) is some(pane) {
+    bench.toggle(pane)
+  }
 }
 
 fn draw_marks(pen: Pen) {

@@ -193,3 +193,18 @@ fn double_tap(tab: BrowserTab, control: Str) {
     tab.finger_up()
   }
 }
+
+test "two quick clicks on one pane both count" {
+  tab = open_porch()
+  point_at(tab, porch.patches[3].middle)
+  tab.double_click(css("#marks"))
+  expect marked_panes(tab) == []
+}
+
+test "a double click that closes the help doesn't mark the pane that was under it" {
+  tab = open_porch()
+  tab.click("How to play")
+  wait(1s)
+  tab.double_click("Back to the window")
+  expect tab.count(css("dialog")) == 0 and marked_panes(tab) == []
+}
