@@ -47,3 +47,17 @@ test "stars are for three quarters, for all, and for all with a lamp to spare" {
   expect rating(17, 24, 3) == 0 and rating(18, 24, 0) == 1 and rating(23, 24, 3) == 1
   expect rating(24, 24, 0) == 2 and rating(24, 24, 1) == 3
 }
+
+test "the same groups under other marks have the same panes corrected" {
+  // The first workshop's panes are split evenly in two, so either half could be the right one.
+  corrections = [(Mark.circle, Mark.triangle), (Mark.triangle, Mark.circle)].map(((one, other)) => {
+    var game = new_game(seed: 3)
+    mark_truly(edit game)
+    for pane in [1, 2] { game.mark(pane, one) }
+    for pane in [9, 15] { game.mark(pane, other) }
+    game.hand_in()
+    game.verdict()?.misplaced
+  })
+
+  expect corrections[0] == corrections[1]
+}
