@@ -152,11 +152,14 @@ fn Naming.giving(self, workshop: Workshop, mark: Mark) -> Naming {
   Naming { marks }
 }
 
-// Swapping the marks around never costs a point. A swap can be undone by another, so it never
-// gains one either. `swaps` has the new mark for each old one.
+// Swapping the marks around changes neither the score nor which panes are right. `swaps` has the
+// new mark for each old one.
 pub proof fn labels_do_not_matter(answers: [Answer], swapped: [Answer], swaps: Naming) {
   require swapped == answers.map(it => Answer { ..it, mark: swaps.marks[Int(it.mark)] })
-  claim score(swapped) >= score(answers)
+  claim score(swapped) == score(answers)
+  claim every i, answer in answers {
+    best_naming(swapped).accepts(swapped[i]) == best_naming(answers).accepts(answer)
+  }
 
   spec best = best_naming(answers)
   spec both = best.then(swaps)

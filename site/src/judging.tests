@@ -36,3 +36,13 @@ test "a workshop that got no mark of its own is given one that the player had" {
   naming = best_naming(answers_of("cccc", [0, 1, 1, 2]))
   expect [0, 1, 2].map(workshop => naming.mark_of(workshop)) == [:triangle, :circle, :square]
 }
+
+test "swapping two marks changes no pane's fate" (answers: List<Answer>, one: Mark, other: Mark) {
+  swapped = answers.map(it => Answer {
+    ..it,
+    mark: if it.mark == one { other } else if it.mark == other { one } else { it.mark },
+  })
+
+  (before, after) = (best_naming(answers), best_naming(swapped))
+  expect swapped.map(it => after.accepts(it)) == answers.map(it => before.accepts(it))
+}
