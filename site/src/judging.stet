@@ -83,16 +83,24 @@ pub fn Naming.count_right(self, answers: [Answer]) -> Int {
   answers.count(answer => @accepts(answer))
 }
 
-// Of the namings that tie, this picks the one that gives early workshops early marks.
+// More panes right is better. A tie goes by the earliest pane that only one naming gets right,
+// since that doesn't depend on which marks the player used.
+fn Naming.merit(self, answers: [Answer]) -> (Int, List<Bool>) {
+  (@count_right(answers), answers.map(answer => @accepts(answer)))
+}
+
+// Of the namings that get the same panes right, this picks the one that gives early workshops early
+// marks.
 pub fn best_naming(answers: [Answer]) -> Naming {
   claim every other: Naming { other.count_right(answers) <= result.count_right(answers) }
+  claim every other: Naming { other.merit(answers) <= result.merit(answers) }
 
   var best = Naming { marks: [:circle, :triangle, :square, :star, :cross] }
   namings = all_namings()
   for at, naming in namings {
-    invariant every it in namings[..at] { it.count_right(answers) <= best.count_right(answers) }
+    invariant every it in namings[..at] { it.merit(answers) <= best.merit(answers) }
 
-    if naming.count_right(answers) > best.count_right(answers) { best = naming }
+    if naming.merit(answers) > best.merit(answers) { best = naming }
   }
 
   best
@@ -161,9 +169,24 @@ pub proof fn labels_do_not_matter(answers: [Answer], swapped: [Answer], swaps: N
     best_naming(swapped).accepts(swapped[i]) == best_naming(answers).accepts(answer)
   }
 
-  spec best = best_naming(answers)
-  spec both = best.then(swaps)
-  prove both.count_right(swapped) == best.count_right(answers)
+  // Each sorting's best naming has a twin that does just as well on the other.
+  spec (best, best_swapped) = (best_naming(answers), best_naming(swapped))
+  prove best.then(swaps).merit(swapped) == best.merit(answers)
+  prove best_swapped.undoing(swaps).merit(answers) == best_swapped.merit(swapped)
+  prove best.merit(answers) == best_swapped.merit(swapped)
+}
+
+// The naming that `then` would turn into this one.
+fn Naming.undoing(self, swaps: Naming) -> Naming {
+  claim never panics
+  claim every w in 0..most_workshops { swaps.marks[Int(result.marks[w])] == @marks[w] }
+
+  var marks = @marks
+  for w in 0..most_workshops {
+    marks[w] = Mark.all[swaps.marks.find(@marks[w]) else panic("a naming has every mark")]
+  }
+
+  Naming { marks }
 }
 
 fn Naming.then(self, swaps: Naming) -> Naming {
