@@ -56,3 +56,15 @@ test "the notebook's panes keep their daylight color under a lamp" {
     expect swatch == "background-color: rgb({day.red}, {day.green}, {day.blue});"
   }
 }
+
+test "on a narrow screen, the bar of marks never covers the control that has the focus" {
+  set_time_limit(120s)
+  tab = open_porch()
+  tab.resize(640, 400)
+  light_lamp(tab, ["Orange"])
+  tab.focus("Eraser")
+  for _ in 0..19 {
+    tab.press("tab")
+    expect not tab.bounding_box(css(":focus")).overlaps(tab.bounding_box(css(".palette")))
+  }
+}
