@@ -59,12 +59,17 @@ test "the notebook's panes keep their daylight color under a lamp" {
 
 test "on a narrow screen, the bar of marks never covers the control that has the focus" {
   set_time_limit(120s)
+  (width, height) = each((640, 400), (390, 660), (340, 520))
   tab = open_porch()
-  tab.resize(640, 400)
+  tab.resize(width, height)
   light_lamp(tab, ["Orange"])
-  tab.focus("Eraser")
-  for _ in 0..19 {
+  tab.click("Mark the rest")
+  tab.focus("How to play")
+  while not tab.is_focused("Hand it in") {
     tab.press("tab")
-    expect not tab.bounding_box(css(":focus")).overlaps(tab.bounding_box(css(".palette")))
+    is_covered = tab.bounding_box(css(":focus")).overlaps(tab.bounding_box(css(".palette")))
+
+    // The picture may be taller than the screen.
+    expect not is_covered or tab.count(css(".palette :focus, [role=tabpanel]:focus")) == 1
   }
 }
