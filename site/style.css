@@ -236,6 +236,7 @@ dialog.help { width: min(38rem, 100vw - 2rem); max-width: none }
 
 /* On a phone there's one column, and once a lamp is lit, the marks stay under the thumb. */
 @media (width < 44rem) {
+  html { scroll-padding-bottom: 4rem }
   .page { padding: 0 0.75rem 4.5rem }
   h1 { font-size: 1.35rem }
   .masthead { column-gap: 0.5rem }
@@ -245,7 +246,7 @@ dialog.help { width: min(38rem, 100vw - 2rem); max-width: none }
 
   main { grid-template: "nave" "case" "lantern" "sorting" / minmax(0, 1fr) }
   main:has(.outcome) { grid-template-areas: "nave" "lantern" "sorting" "case" }
-  .nave { position: static; scroll-margin-bottom: 4rem }
+  .nave { position: static }
   .nave [role="tablist"] { justify-content: safe center; gap: 0 }
   .nave [role="tab"] { flex-direction: column; gap: 0.15rem; height: auto; padding: 0.3rem 0.5rem }
 
