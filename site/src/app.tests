@@ -1,6 +1,7 @@
 import test_tabs { css, open_tab, role }
 import ./glass { Hue }
-import ./helpers { light_lamp, open_porch, open_window, patch_color }
+import ./helpers { light_lamp, open_porch, open_window, overlay_at, patch_color }
+import ./stage { Stage }
 
 with test_tabs
 
@@ -122,4 +123,11 @@ test "a game that the first release saved still has the glass that its player so
     tab.click("Hand it in")
     expect tab.texts(css("#verdict")) == ["{workshops.size} of {workshops.size} panes right"]
   }
+}
+
+test "after the verdict, a key outlines a pane and its patch, as the pointer does" {
+  tab = open_porch()
+  for control in ["Mark the rest", "Hand it in"] { tab.click(control) }
+  tab.press("n")
+  expect overlay_at(tab, Stage.of(Place.porch.commission()).patches[0].outline[8]).a > 0
 }
