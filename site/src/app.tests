@@ -125,9 +125,21 @@ test "a game that the first release saved still has the glass that its player so
   }
 }
 
-test "after the verdict, a key outlines a pane and its patch, as the pointer does" {
+test "before the verdict and after it, a key outlines each pane in turn with its patch" {
+  set_time_limit(120s)
   tab = open_porch()
-  for control in ["Mark the rest", "Hand it in"] { tab.click(control) }
-  tab.press("n")
-  expect overlay_at(tab, Stage.of(Place.porch.commission()).patches[0].outline[8]).a > 0
+  if each(true, false) {
+    for control in ["Mark the rest", "Hand it in"] { tab.click(control) }
+  }
+
+  // An outline's tip is shared with the next ring's panes, but not with any in its own ring.
+  porch = Stage.of(Place.porch.commission())
+  for presses in 0..=18 {
+    tab.press("n")
+    (pane, neighbor) = (presses % 18, (presses + 1) % 6 + presses % 18 / 6 * 6)
+    for shapes in [porch.panes, porch.patches] {
+      expect overlay_at(tab, shapes[pane].tip).a > 0
+        and overlay_at(tab, shapes[neighbor].tip).a == 0
+    }
+  }
 }
