@@ -19,6 +19,7 @@ view Page() {
     match shortcut {
       :pick_up(brush) => bench.pick_up(brush)
       :next_light => bench.show_next()
+      :next_pane => bench.point_at_next()
       :help => @shows_help = true
     }
   }

@@ -33,7 +33,7 @@ pub var source = latest_source(@game)
 // The mark in hand, or none for the eraser.
 pub var brush: Mark? = :circle
 
-// The pane that's under the pointer.
+// The pane that's outlined, by the pointer or from the keyboard.
 pub var pointed: Int? = none
 
 pub live commission = @place.commission()
@@ -92,6 +92,10 @@ pub fn light_draft() {
 pub fn pick_up(brush: Mark?) { @brush = brush }
 
 pub fn point_at(pane: Int?) { @pointed = pane }
+
+pub fn point_at_next() {
+  @pointed = @pointed.map(pane => (pane + 1) % @game.marks.size) else 0
+}
 
 // Pressing a pane gives it the mark in hand, or rubs that out if it's already there.
 pub fn next_mark(pane: Int) -> Mark? {

@@ -4,11 +4,12 @@ import widgets/shortcuts { Command }
 import ./bench
 import ./judging { Mark }
 
-pub type Shortcut = pick_up(Mark?) | next_light | help
+pub type Shortcut = pick_up(Mark?) | next_light | next_pane | help
 
 pub live commands = bench.marks.map(mark_command) + [
   Command { id: Shortcut.pick_up(none), label: "Eraser", keys: "e" },
   Command { id: Shortcut.next_light, label: "Next light on the floor", keys: "l" },
+  Command { id: Shortcut.next_pane, label: "Outline the next pane and its patch", keys: "n" },
   Command { id: Shortcut.help, label: "How to play", keys: "?" },
 ]
 
