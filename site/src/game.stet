@@ -24,6 +24,9 @@ pub type Game {
   claim not @is_handed_in or every mark in @marks { mark is not none }
 
 pub fn Game.new(take puzzle: Puzzle) -> Game {
+  claim result.puzzle == puzzle and result.lamps.is_empty() and not result.is_handed_in
+  claim every mark in result.marks { mark is none }
+
   marks: List<Mark?> = List.filled(puzzle.panes.size, none)
   Game { puzzle, lamps: [], marks, is_handed_in: false }
 }

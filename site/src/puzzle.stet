@@ -129,7 +129,9 @@ pub fn Puzzle.patch(self, lamp: Lamp, pane: Pane) -> Color { floor_color(lamp, @
 // The color of every pane's patch, in the order of the panes.
 pub fn Puzzle.floor(self, lamp: Lamp) -> List<Color> {
   claim result.size == @panes.size
-  claim every i, pane in @panes { result[i] == @patch(lamp, pane) }
+  claim every i, pane in @panes {
+    result[i] == floor_color(lamp, @recipes[pane.workshop].glass(pane.hue))
+  }
 
   @panes.map(pane => @patch(lamp, pane))
 }
@@ -137,7 +139,9 @@ pub fn Puzzle.floor(self, lamp: Lamp) -> List<Color> {
 // What the meter reads for every pane's patch, in the order of the panes.
 pub fn Puzzle.readings(self, lamp: Lamp) -> List<Reading> {
   claim result.size == @panes.size
-  claim every i, pane in @panes { result[i] == reading_of(lamp, @glass(pane)) }
+  claim every i, pane in @panes {
+    result[i] == reading_of(lamp, @recipes[pane.workshop].glass(pane.hue))
+  }
 
   @panes.map(pane => meter_reading(lamp, @glass(pane)))
 }
