@@ -80,6 +80,13 @@ pub fn Game.light(edit self, lamp: Lamp) -> Bool {
   true
 }
 
+// A player who lights the key's lamps in order has none of them refused.
+pub proof fn the_key_can_be_lit(game: Game, next: Size) {
+  require next < game.puzzle.key_lamps.size and game.lamps == game.puzzle.key_lamps[..next]
+  require not game.is_handed_in
+  claim game.refusal(game.puzzle.key_lamps[next]) is none
+}
+
 // A pane's new mark replaces its old one, and none rubs it out.
 pub fn Game.mark(edit self, pane: Int, mark: Mark?) {
   require 0 <= pane < @marks.size

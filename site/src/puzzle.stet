@@ -3,7 +3,7 @@
 import ./color { Color, brightness_of, floor_color }
 import ./glass { Hue, Recipe }
 import ./lantern { Lantern }
-import ./light { Glass, Lamp, daylight }
+import ./light { Glass, Lamp, are_in_proportion, darkness, daylight, is_even }
 import ./matching { leave_one_match, only_the_truth_fits }
 import ./meter { Reading, meter_reading, reading_of, shows_every_clear_gap }
 
@@ -34,6 +34,7 @@ pub type Puzzle {
   // The player can build all of the key lamps, and one of them separates any two workshops.
   claim @key_lamps.size <= @lamp_limit
   claim every lamp in @key_lamps { @lantern.can_make(lamp) }
+  claim are_new_mixes(@key_lamps)
   claim every i in 0..@recipes.size {
     every j in 0..@recipes.size {
       i == j or any lamp in @key_lamps { separates(lamp, @recipes[i], @recipes[j]) }
@@ -65,6 +66,7 @@ pub fn Puzzle.if_fair(
     return none
   }
 
+  if has_a_wasted_lamp(key_lamps) { return none }
   if not separate_all(key_lamps, recipes) { return none }
   if not leave_one_match(key_lamps, recipes) { return none }
   Puzzle { recipes, panes, lantern, lamp_limit, key_lamps }
@@ -76,6 +78,24 @@ fn has_every_workshop(panes: [Pane], hue: Hue, workshop_count: Size) -> Bool {
   }
 
   true
+}
+
+// None of these is darkness, daylight or the same mix as an earlier one.
+spec fn are_new_mixes(lamps: [Lamp]) -> Bool {
+  every i, lamp in lamps {
+    not is_even(lamp) and every earlier in lamps[..i] { not are_in_proportion(earlier, lamp) }
+  }
+}
+
+fn has_a_wasted_lamp(lamps: [Lamp]) -> Bool {
+  claim result == not are_new_mixes(lamps)
+
+  for i, lamp in lamps {
+    if lamp == darkness or lamp.is_same_mix(daylight) { return true }
+    if lamps[..i].any(earlier => earlier.is_same_mix(lamp)) { return true }
+  }
+
+  false
 }
 
 fn separate_all(lamps: [Lamp], recipes: [Recipe]) -> Bool {

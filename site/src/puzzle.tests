@@ -43,3 +43,14 @@ test "each color needs every workshop, and no pane is from elsewhere" {
   expect not is_fair(lamps, panes: [ruby(0), ruby(1), Pane { hue: :gold, workshop: 0 }])
   expect not is_fair(lamps, panes: [ruby(0), ruby(1), ruby(2)])
 }
+
+test "a key can't have a lamp that the game would refuse to light" {
+  fits = [Lamp.of([:red]), darkness, daylight, Lamp { levels: [0, 0, 0, 0, 0, 0, 2, 0] }].map(
+    second => {
+      Puzzle.if_fair(two_recipes(), [ruby(0), ruby(1)], Lantern {}, 2, [Lamp.of([:orange]), second])
+        is not none
+    }
+  )
+
+  expect fits == [true, false, false, false]
+}
