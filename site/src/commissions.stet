@@ -21,7 +21,8 @@ pub data Commission {
   lamp_limit: Size,
   // A shutter is jammed at each of these levels. Which ones changes from deal to deal.
   jams: List<Level> = [],
-  // If this is true, no lamp with a single band raised separates all of the workshops.
+  // If this is true, no lamp with a single band fully raised separates all of the workshops. Beside
+  // a leaking shutter, one that's partly raised may.
   needs_mixing: Bool = true,
 }
 

@@ -32,7 +32,7 @@ test "under the key lamps, a ring's twins read alike and no others do" (place: P
   }
 }
 
-test "after the porch, one band never sorts a whole window" (place: Place, seed: u32) {
+test "after the porch, one full band never sorts a whole window" (place: Place, seed: u32) {
   if place == :porch { return }
   puzzle = deal(place.commission(), seed)
   for band in Band.all {
