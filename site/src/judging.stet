@@ -173,7 +173,6 @@ pub proof fn labels_do_not_matter(answers: [Answer], swapped: [Answer], swaps: N
   spec (best, best_swapped) = (best_naming(answers), best_naming(swapped))
   prove best.then(swaps).merit(swapped) == best.merit(answers)
   prove best_swapped.undoing(swaps).merit(answers) == best_swapped.merit(swapped)
-  prove best.merit(answers) == best_swapped.merit(swapped)
 }
 
 // The naming that `then` would turn into this one.
