@@ -12,7 +12,8 @@ patches on the floor stop agreeing.
 3. Hand it in. You'll see the true groups and each workshop's transmission curves, and can then try
    any lamp for free. Three stars are for a perfect sorting with a lamp to spare.
 
-Each try has new glass. Games and stars are kept in the browser.
+Each try has new glass. Games, half-built lamps and stars are kept in the browser, and tabs share
+them. A move that's made in a tab whose game is out of date is dropped, and the newer game is shown.
 
 It's written in Stet, whose pages are experimental. It has only been tried in Chromium.
 
@@ -20,6 +21,26 @@ It's written in Stet, whose pages are experimental. It has only been tried in Ch
     stet prove          # proves the claims
     stet test           # runs the tests, and needs Chromium
     stet release        # writes the site to site/dist
+
+## Open questions for the owner
+
+The spec doesn't settle these. The figures come from a throwaway model, on each window's first 400
+seeds. Changing which puzzles count as fair would also redeal some saved games.
+
+1. **Is luma the right measure of "clearly in brightness"?** It ignores a screen's gamma, so vivid
+   colors that are 24 apart can look equally bright, or the wrong way round. In 9% of deals, and 25%
+   of the Transept's, the key leaves some pair under 2 of 100 apart in perceived lightness (L*).
+   Chapel seed 75 has emeralds of rgb(87 255 89) and rgb(21 255 7). The meter always shows the gap,
+   and in every deal some other available lamp gave at least 5. The alternative is to judge by L*.
+2. **Should the third star be winnable without a guess?** Some pages of the ledger fit several
+   recipes. Of the lamps with one or two full bands, one is sure to sort each ring in only 54% of
+   Chapels and 42% of Transepts, even for a player who knows all 46 recipes. The alternative is a
+   ledger that says more.
+3. **May one band sort a later window?** Dealing only rules that out for a fully raised band. Beside
+   a leaking shutter, a partly raised one clearly sorts 15% of Transepts, and a few Great Roses. Only
+   the Chapel promises the player otherwise, and it has no leak.
+4. **Should a drag that starts on a pane with the mark in hand rub out all that it crosses?** It does,
+   other marks too, and there's no undo. The alternative is that a drag always marks.
 
 ## The rules, and how they're checked
 
@@ -30,19 +51,21 @@ workshops, that each color in a window has glass from all of them, and that only
 mark on every pane is judged.
 
 **Groupings are judged regardless of their labels.** The score is the most panes that are right
-under any way of giving each workshop a mark of its own. It's proved that the verdict has that score,
-that swapping marks around never lowers it, and that the true groups, and no others, get a full
-score. It's proved that one star is for three quarters right, two for all, and three for all with a
-lamp to spare. The verdict's list of corrections is proved to have just the panes that lack their
-workshop's mark, one for each point that was lost. Drawing those in red is only tested.
+under any way of giving each workshop a mark of its own. It's proved that the verdict has that
+score, that swapping marks around changes neither it nor which panes count as right, and that the
+true groups, and no others, get a full score. In a tie, the earliest panes are the right ones. It's
+proved that one star is for three quarters right, two for all, and three for all with a lamp to
+spare. The verdict's list of corrections is proved to have just the panes that lack their workshop's
+mark, one for each point that was lost. Drawing those in red is only tested.
 
 **Floor colors are computed from lamp and glass, band by band.** It's proved that the light on the
 floor is the sum, over the bands, of the lamp's level times the glass's transmission times the eye's
-response, and that all workshops' glass of one color gives exactly the same color by day. The step
-from light to screen is proved too. The eye adjusts to each lamp's strength, and each color is pushed
-2.4 times as far from gray, or as far as a screen can show. Its luma stays within a half of the share
-of the lamp that gets through, out of 255. It's a simple model, with no gamma. The tables of the
-eye's response and the original glass, and the glow around the window, are only tested.
+response, that each patch has the light of its own workshop's glass, and that all workshops' glass
+of one color gives exactly the same color by day. The step from light to screen is proved too. The
+eye adjusts to each lamp's strength, and each color is pushed 2.4 times as far from gray, or as far
+as a screen can show. Its luma stays within a half of the share of the lamp that gets through, out
+of 255. It's a simple model, with no gamma. The tables of the eye's response and the original glass,
+and the glow around the window, are only tested.
 
 **A lamp that dims a workshop dims it in every ring.** These are proved for any lamp and any two
 workshops:
@@ -56,26 +79,31 @@ workshops:
 
 **Lookalike glasses are used only if an available lamp separates them clearly in brightness.** Here
 "available" means that the window's lantern can make it, jams and all, and "clearly" means at least
-24 of 255 in the luma of the screen's color. It's proved that brightness is Rec. 601's luma, rounded
-down, and that such a gap always moves the meter. Each puzzle is checked for the rule at run time, as
-it's made, and one that fails is thrown away. It's proved that no puzzle gets around that check: each
-has key lamps, no more than the player may light, and for any two workshops one of those separates
-their glass in every color.
+24 of 255 in the luma of the screen's color, which isn't always clear to the eye (question 1). It's
+proved that brightness is Rec. 601's luma, rounded down, and that such a gap always moves the meter.
+Each puzzle is checked for the rule at run time, as it's made, and one that fails is thrown away.
+It's proved that no puzzle gets around that check: each has key lamps, no more than the player may
+light, and for any two workshops one of those separates their glass in every color.
 
 **Every window can be solved by brightness alone.** Under the key lamps, it's proved that two panes
 in a ring read alike just when they're from one workshop. Each puzzle is also checked, as it's made,
 for a wrong way to match two rings' groups in which no workshops swap places. It's proved that a
 puzzle which passes has none, that the true match always fits, and that a dealt key is shorter than
-the allowance of lamps. That none of the key's lamps is refused is only tested, by a player that sees
-only the readings and has to win three stars. The ledger doesn't always say enough to work the key
-out, so a third star can take a good guess.
+the allowance of lamps. The key is checked for useless lamps too, and it's proved that none of its
+lamps is then refused. A test has a player that sees only the readings win three stars. The ledger
+doesn't always say enough to work the key out, so a third star can take a good guess.
 
 **There are only a few lamps to spend.** It's proved that a game never has more lamps than its limit,
 or one that the lantern can't make, or one that's darkness, an even mix or an earlier mix. That holds
 for a game that's loaded from an edited save, too. It's also proved that any other lamp is accepted
 while one is left and the sorting isn't handed in, that the reason for a refusal is true, and that a
 refused lamp costs nothing. That a reload or a second tab doesn't give lamps back is only tested, and
-needs a browser that lets the page save.
+needs a browser that lets the page save. If it doesn't, the page says so.
+
+**A tab never saves over a game that it hasn't seen.** It's proved that a save replaces only its own
+window's game, and only if that's the one the tab says it last saw, that every other save is made,
+and that no star is taken away. That the page says so truly, and then shows the newer game, is only
+tested. Browsers have no lock, so if two tabs save within a few milliseconds, one move can be lost.
 
 **Dealing always ends.** It's proved to end, after at most 3,000 tries with its own seed and one with
 a spare seed. That the spare seed gives a puzzle is tested for each of the five windows, and dealing
