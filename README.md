@@ -102,8 +102,9 @@ needs a browser that lets the page save. If it doesn't, the page says so.
 
 **A tab never saves over a game that it hasn't seen.** It's proved that a save replaces only its own
 window's game, and only if that's the one the tab says it last saw, that every other save is made,
-and that no star is taken away. That the page says so truly, and then shows the newer game, is only
-tested. Browsers have no lock, so if two tabs save within a few milliseconds, one move can be lost.
+and that no star is taken away. Keeping track of what a tab saw, and showing it the newer game, are
+only tested. Browsers have no lock, so if two tabs save within a few milliseconds, one move can be
+lost.
 
 **Dealing always ends.** It's proved to end, after at most 3,000 tries with its own seed and one with
 a spare seed. That the spare seed gives a puzzle is tested for each of the five windows, and dealing

@@ -156,6 +156,13 @@ pub fn Game.verdict(self) -> Verdict? {
       and every i, mark in verdict.workshop_marks { not verdict.workshop_marks[..i].has(mark) }
   }
 
+  // Those marks are the best naming's, so the corrections don't depend on labels either.
+  claim if result is some(verdict) {
+    every workshop, mark in verdict.workshop_marks {
+      mark == best_naming(@answers()).mark_of(workshop)
+    }
+  }
+
   // A pane is corrected just when it lacks its workshop's mark, and each one cost just one point.
   claim if result is some(verdict) {
     verdict.misplaced.size == @marks.size - verdict.right_count
