@@ -1,6 +1,8 @@
 import test_tabs { BrowserTab, TestColor, css, wait }
 import ./commissions { Place }
-import ./helpers { click_at, light_lamp, on_canvas, open_porch, open_window, overlay_at, point_at }
+import ./helpers {
+  click_at, light_lamp, on_canvas, open_porch, open_window, overlay_at, point_at, sort_porch,
+}
 
 with test_tabs
 
@@ -207,4 +209,41 @@ test "a double click that closes the help doesn't mark the pane that was under i
   wait(1s)
   tab.double_click("Back to the window")
   expect tab.count(css("dialog")) == 0 and marked_panes(tab) == []
+}
+
+// Presses at the first of these points, moves through the others, and lets go.
+fn drag_through(tab: BrowserTab, points: [Point]) {
+  point_at(tab, points[0])
+  tab.pointer_down()
+  for point in points[1..] { point_at(tab, point) }
+  tab.pointer_up()
+}
+
+fn on_floor(panes: [Int]) -> List<Point> { panes.map(pane => porch.patches[pane].middle) }
+
+test "a drag that starts on the mark in hand gives that mark to all that it crosses" {
+  tab = open_porch()
+  sort_porch(tab, "ctt")
+  tab.click("Circle")
+  drag_through(tab, on_floor([0, 1, 2]))
+  expect counts(tab) == ["3", "0", "0"]
+  tab.reload()
+  expect counts(tab) == ["3", "0", "0"] and marked_panes(tab) == [0, 1, 2]
+}
+
+test "a drag that comes back to its first pane is still a drag, and a shaky click is a click" {
+  tab = open_porch()
+  first = porch.patches[0].middle
+  click_at(tab, first)
+  drag_through(tab, on_floor([0, 1, 0]))
+  expect counts(tab) == ["2", "0", "0"] and marked_panes(tab) == [0, 1]
+  drag_through(tab, [first, first + Point { x: 3.0, y: 0.0 }])
+  expect counts(tab) == ["1", "0", "0"] and marked_panes(tab) == [1]
+}
+
+test "a drag with the eraser rubs out all that it crosses" {
+  tab = open_porch()
+  for control in ["Triangle", "Mark the rest", "Eraser"] { tab.click(control) }
+  drag_through(tab, on_floor([0, 1, 2]))
+  expect counts(tab) == ["0", "15", "0"] and marked_panes(tab) == List.filled_by(15, i => i + 3)
 }
