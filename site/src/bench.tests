@@ -1,20 +1,7 @@
-import json
 import test_tabs { BrowserTab, css }
-import ./helpers { light_lamp, open_porch }
+import ./helpers { light_lamp, open_porch, save_unheard, saved_by }
 
 with test_tabs
-
-// A tab that's frozen, or kept for the Back button, doesn't hear when another one saves.
-fn save_unheard(tab: BrowserTab, place: Place, notes: Notes) {
-  var progress = saved_by(tab)
-  known = copy progress.notes.get(place)
-  expect progress.record(place, notes, known)
-  tab.store(:local, "replaced-panes", json.encode(progress), is_heard: false)
-}
-
-fn saved_by(tab: BrowserTab) -> Progress {
-  json.decode<Progress>(tab.stored(:local, "replaced-panes") else panic("nothing is saved"))
-}
 
 fn standing(tab: BrowserTab) -> List<Text> { tab.texts(css(".lamps-left, .tally")) }
 

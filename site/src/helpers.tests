@@ -32,6 +32,23 @@ pub fn open_porch() -> BrowserTab { open_window(:porch, 3) }
 
 pub const porch_workshops = [1, 0, 0, 1, 1, 2, 1, 2, 1, 0, 2, 2, 1, 1, 2, 0, 2, 2]
 
+pub fn saved_by(tab: BrowserTab) -> Progress {
+  json.decode<Progress>(tab.stored(:local, "replaced-panes") else panic("nothing is saved"))
+}
+
+// Saves a game as another tab would.
+pub fn save_elsewhere(tab: BrowserTab, place: Place, notes: Notes, is_heard: Bool = true) {
+  var progress = saved_by(tab)
+  known = copy progress.notes.get(place)
+  expect progress.record(place, notes, known)
+  tab.store(:local, "replaced-panes", json.encode(progress), is_heard: is_heard)
+}
+
+// A tab that's frozen, or kept for the Back button, doesn't hear when another one saves.
+pub fn save_unheard(tab: BrowserTab, place: Place, notes: Notes) {
+  save_elsewhere(tab, place, notes, is_heard: false)
+}
+
 // Lights a lamp that has just these bands raised.
 pub fn light_lamp(tab: BrowserTab, raised: [Str]) {
   for band in Band.all {

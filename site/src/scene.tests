@@ -1,8 +1,10 @@
 import test_tabs { BrowserTab, TestColor, css, wait }
 import ./commissions { Place }
 import ./helpers {
-  click_at, light_lamp, on_canvas, open_porch, open_window, overlay_at, point_at, sort_porch,
+  click_at, light_lamp, on_canvas, open_porch, open_window, overlay_at, point_at, save_elsewhere,
+  saved_by, sort_porch,
 }
+import ./progress { Notes }
 
 with test_tabs
 
@@ -246,4 +248,45 @@ test "a drag with the eraser rubs out all that it crosses" {
   for control in ["Triangle", "Mark the rest", "Eraser"] { tab.click(control) }
   drag_through(tab, on_floor([0, 1, 2]))
   expect counts(tab) == ["0", "15", "0"] and marked_panes(tab) == List.filled_by(15, i => i + 3)
+}
+
+fn saved_marks(tab: BrowserTab) -> List<Mark?> {
+  saved_by(tab).notes.get(:porch)?.marks else panic("the porch has no game")
+}
+
+// A route goes by the middles of gold panes, and none is the stone in the middle of the rose. Each
+// touches only the panes that it names.
+const routes: List<List<Int?>> = [
+  [0],
+  [0, none],
+  [0, none, 0],
+  [0, 1],
+  [0, 1, 0],
+  [0, 5, 4, 3],
+  [0, none, 3, none],
+  [none, 0],
+  [none, 0, 1, 2],
+]
+
+test "whatever the panes had, only the eraser or a click on the mark in hand rubs a mark out" {
+  set_time_limit(300s)
+  (shapes, stone) = each((porch.panes, stage.window_center), (porch.patches, stage.pool_center))
+  brush: Mark? = each(some(Mark.circle), none)
+  tab = open_porch()
+  tab.click(brush?.label else "Eraser")
+  kinds: List<Mark?> = [none, :circle, :triangle]
+  for route in routes {
+    for turn in 0..kinds.size {
+      before = List.filled_by(18, pane => kinds[(pane + turn) % kinds.size])
+      save_elsewhere(tab, :porch, Notes { seed: 3, marks: before })
+      drag_through(tab, route.map(stop => stop.map(pane => shapes[pane].middle) else stone))
+
+      touched = Set.of(route.filter_map(stop => stop))
+      is_click = route[0] is not none and touched.size == 1
+      expect saved_marks(tab) == List.filled_by(18, pane => {
+        if not touched.has(pane) { return before[pane] }
+        if is_click and before[pane] == brush { none } else { brush }
+      })
+    }
+  }
 }
