@@ -39,8 +39,6 @@ seeds. Changing which puzzles count as fair would also redeal some saved games.
 3. **May one band sort a later window?** Dealing only rules that out for a fully raised band. Beside
    a leaking shutter, a partly raised one clearly sorts 15% of Transepts, and a few Great Roses. Only
    the Chapel promises the player otherwise, and it has no leak.
-4. **Should a drag that starts on a pane with the mark in hand rub out all that it crosses?** It does,
-   other marks too, and there's no undo. The alternative is that a drag always marks.
 
 ## The rules, and how they're checked
 
@@ -100,6 +98,14 @@ while one is left and the sorting isn't handed in, that the reason for a refusal
 refused lamp costs nothing. That a reload or a second tab doesn't give lamps back is only tested, and
 needs a browser that lets the page save. If it doesn't, the page says so.
 
+**A drag never leaves a pane bare, unless it's the eraser's.** A stroke keeps the mark that was in
+hand at the press. It's proved that one which reaches a second pane, or starts on stone, leaves that
+mark on every pane that it touched, and that no stroke changes any other pane. One that touches only
+the pane where it began is a click. That's proved to give the mark, or once it's let go, to rub that
+same mark out. Finding the panes under the pointer is only tested, and may miss a corner that's
+clipped by less than a pixel. A stroke ends early if the window or its glass changes, and is dropped
+like any other move if the tab's game is out of date. There's no undo.
+
 **A tab never saves over a game that it hasn't seen.** It's proved that a save replaces only its own
 window's game, and only if that's the one the tab says it last saw, that every other save is made,
 and that no star is taken away. Keeping track of what a tab saw, and showing it the newer game, are
@@ -125,7 +131,7 @@ It's all in site/src.
 
 | Part | Files |
 |-|-|
-| The rules | light, color, meter, glass, lantern, puzzle, matching, judging, game |
+| The rules | light, color, meter, glass, lantern, puzzle, matching, judging, game, stroke |
 | Longer lemmas | proofs/light, proofs/color |
 | Windows, deals and saves | commissions, dealing, progress |
 | The page's state | bench |

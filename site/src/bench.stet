@@ -5,6 +5,7 @@ import ./game { Game, Stars }
 import ./judging { Mark }
 import ./light { Band, Lamp, Level, darkness, daylight }
 import ./progress { Notes, Progress, notes_on }
+import ./stroke { Stroke }
 
 // What's lighting the floor. After the verdict, the lamp that's being built can be tried for free.
 pub type Source = day | lit(lamp: Int) | trial
@@ -32,6 +33,9 @@ pub var source = latest_source(@game)
 
 // The mark in hand, or none for the eraser.
 pub var brush: Mark? = :circle
+
+// The press that's under way on the picture.
+pub var stroke: Stroke? = none
 
 // The pane that's outlined, by the pointer or from the keyboard.
 pub var pointed: Int? = none
@@ -97,18 +101,27 @@ pub fn point_at_next() {
   @pointed = @pointed.map(pane => (pane + 1) % @game.marks.size) else 0
 }
 
-// Pressing a pane gives it the mark in hand, or rubs that out if it's already there.
-pub fn next_mark(pane: Int) -> Mark? {
-  if @game.marks[pane] == @brush { none } else { @brush }
-}
-
-pub fn toggle(pane: Int) { mark(pane, next_mark(pane)) }
-
-pub fn mark(pane: Int, mark: Mark?) {
+// A tap or a notebook's button gives the mark in hand, or rubs that out if it's already there.
+pub fn toggle(pane: Int) {
+  mark = if @game.marks[pane] == @brush { none } else { @brush }
   if @game.marks[pane] == mark { return }
   @game.mark(pane, mark)
   save()
 }
+
+pub fn begin_stroke(pane: Int?) { @stroke = Stroke(@game, @brush, pane) }
+
+pub fn continue_stroke(panes: Set<Int>, is_let_go: Bool) {
+  var longer = copy @stroke else return
+  longer.cross(panes, is_let_go)
+  marked = longer.applied_to(@game)
+  @stroke = longer
+  if marked.marks == @game.marks { return }
+  @game = marked
+  save()
+}
+
+pub fn end_stroke() { @stroke = none }
 
 pub fn mark_the_rest() {
   @game.mark_the_rest(@brush else return)
@@ -144,15 +157,22 @@ fn load(notes: Notes) {
   @draft = @game.puzzle.lantern.nearest(notes.draft)
   @source = latest_source(@game)
   @brush = :circle
+  @stroke = none
   @pointed = none
 }
 
-// A move that was made on an out-of-date game is dropped, and the newer game is shown.
+// A move that was made on an out-of-date game is dropped, with the rest of its stroke, and the
+// newer game is shown.
 fn save() {
   notes = notes_on(@game, @seed, @draft)
   (here, known, stars) = (@place, @seen, @verdict?.stars else 0)
   is_saved = @saved.change(progress => progress.record(here, notes, known, stars: stars))
-  if is_saved { @seen = notes } else { catch_up() }
+  if is_saved {
+    @seen = notes
+  } else {
+    @stroke = none
+    catch_up()
+  }
 }
 
 // A tab that's frozen, or kept for the Back button, doesn't hear other tabs save.

@@ -11,11 +11,8 @@ import ./pen { Pen, fresh_pen, sharpness, stroke, trace_shape }
 import ./stage { Stage }
 import ./tracery { Point }
 
-// A stroke lasts from a press until its release, and leaves one thing on every pane that it
-// crosses. `end` is how far it has got, since a quick pointer jumps over panes between two events.
-data Stroke { mark: Mark?, end: Point }
-
-var stroke_under_way: Stroke? = none
+// How far the stroke has got, since a quick pointer jumps over panes between two events.
+var stroke_end = Point { x: 0.0, y: 0.0 }
 
 // The two halves of a double click or tap are at most this far apart, in time and on the screen.
 const double_press_ms = 500.0
@@ -54,23 +51,24 @@ fn is_second_half(event: PointerEvent) -> Bool {
 // A finger may be about to scroll the page, so it marks nothing until it's lifted.
 fn press(event: PointerEvent) {
   if event.touch or event.button != 0 or is_second_half(event) { return }
-  mark = if pane_under(event) is some(pane) { bench.next_mark(pane) } else { bench.brush }
-  @stroke_under_way = Stroke { mark, end: point_of(event) }
+  bench.begin_stroke(pane_under(event))
+  @stroke_end = point_of(event)
   follow(event)
 }
 
-fn follow(event: PointerEvent) {
+fn follow(event: PointerEvent, is_let_go: Bool = false) {
   if event.touch { return }
   bench.point_at(pane_under(event))
-  Stroke { mark, end } = @stroke_under_way else return
-  @stroke_under_way = Stroke { mark, end: point_of(event) }
-  for pane in @layout.panes_along(end, point_of(event)) { bench.mark(pane, mark) }
+  if bench.stroke is none { return }
+  bench.continue_stroke(@layout.panes_along(@stroke_end, point_of(event)), is_let_go)
+  @stroke_end = point_of(event)
 }
 
 fn release(event: PointerEvent) {
   // Otherwise the page would take this for a press elsewhere.
   event.stop_propagation()
-  @stroke_under_way = none
+  follow(event, is_let_go: true)
+  bench.end_stroke()
   if event.touch and not is_second_half(event) and pane_under(event) is some(pane) {
     bench.toggle(pane)
   }
@@ -119,8 +117,8 @@ pub view Scene() {
       on.pointerdown={press(event)}
       on.pointermove={follow(event)}
       on.pointerup={release(event)}
-      on.pointercancel={@stroke_under_way = none}
-      on.lostpointercapture={@stroke_under_way = none}
+      on.pointercancel={bench.end_stroke()}
+      on.lostpointercapture={bench.end_stroke()}
       on.pointerleave={bench.point_at(none)}
     ></canvas>
     <p class="caption of-window" aria-hidden="true">"The window" <b>"Daylight"</b></p>

@@ -2,7 +2,7 @@ import test_tabs { BrowserTab, TestColor, css, wait }
 import ./commissions { Place }
 import ./helpers {
   click_at, light_lamp, on_canvas, open_porch, open_window, overlay_at, point_at, save_elsewhere,
-  saved_by, sort_porch,
+  save_unheard, saved_by, sort_porch,
 }
 import ./progress { Notes }
 
@@ -213,10 +213,14 @@ test "a double click that closes the help doesn't mark the pane that was under i
   expect tab.count(css("dialog")) == 0 and marked_panes(tab) == []
 }
 
+fn press_on(tab: BrowserTab, point: Point) {
+  point_at(tab, point)
+  tab.pointer_down()
+}
+
 // Presses at the first of these points, moves through the others, and lets go.
 fn drag_through(tab: BrowserTab, points: [Point]) {
-  point_at(tab, points[0])
-  tab.pointer_down()
+  press_on(tab, points[0])
   for point in points[1..] { point_at(tab, point) }
   tab.pointer_up()
 }
@@ -289,4 +293,50 @@ test "whatever the panes had, only the eraser or a click on the mark in hand rub
       })
     }
   }
+}
+
+test "a press marks at once, but only rubs that mark out when it's let go" {
+  tab = open_porch()
+  press_on(tab, porch.patches[0].middle)
+  expect counts(tab) == ["1", "0", "0"]
+  tab.pointer_up()
+  tab.pointer_down()
+  expect counts(tab) == ["1", "0", "0"]
+  tab.pointer_up()
+  expect counts(tab) == ["0", "0", "0"]
+}
+
+test "a drag keeps the mark that it began with, even if a key picks up the eraser" {
+  tab = open_porch()
+  press_on(tab, porch.patches[0].middle)
+  tab.press("e")
+  point_at(tab, porch.patches[1].middle)
+  tab.pointer_up()
+  expect counts(tab) == ["2", "0", "0"]
+    and tab.name_of(css(".palette [aria-pressed=true]")) == "Eraser"
+}
+
+test "a drag outlasts another tab's move, and leaves that tab's other marks alone" {
+  tab = open_porch()
+  press_on(tab, porch.patches[0].middle)
+  save_elsewhere(tab, :porch, Notes { seed: 3, marks: [none, :square, :square] })
+  point_at(tab, porch.patches[1].middle)
+  tab.pointer_up()
+  expect saved_marks(tab)[..3] == [:circle, :circle, :square] and counts(tab) == ["2", "0", "1"]
+}
+
+test "a stroke on an out-of-date game is dropped whole, and the newer game is shown" {
+  tab = open_porch()
+  save_unheard(tab, :porch, Notes { seed: 3, marks: [:square, :square] })
+  drag_through(tab, on_floor(each([0, 0], [0, 1])))
+  expect counts(tab) == ["0", "0", "2"] and saved_marks(tab) == [:square, :square]
+}
+
+test "a stroke ends when the keyboard goes to another window" {
+  tab = open_window(:west_front, 1)
+  press_on(tab, Stage.of(Place.west_front.commission()).patches[31].middle)
+  tab.press_in(css("nav button", showing: "Porch"), "enter")
+  point_at(tab, porch.patches[1].middle)
+  tab.pointer_up()
+  expect tab.texts(css(".case h2, .tally")) == ["The Porch", "0 of 18 marked"]
 }
