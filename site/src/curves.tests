@@ -1,5 +1,5 @@
 import test_tabs { BrowserTab, TestColor, css, role }
-import ./helpers { light_lamp, open_porch, sort_porch, true_sorting }
+import ./helpers { light_lamp, open_porch, open_window, sort_porch, true_sorting }
 
 with test_tabs
 
@@ -41,4 +41,58 @@ test "a curve is drawn at its glass's height, and is lit where the lamp is" {
   expect thorne_at(tab, :orange, 20.0).r > 200 and thorne_at(tab, :red, 20.0).r < 80
   tab.click(role(:tab, "Daylight"))
   expect thorne_at(tab, :red, 20.0).r > 200
+}
+
+fn give_up(tab: BrowserTab) {
+  for control in ["Mark the rest", "Hand it in"] { tab.click(control) }
+}
+
+// The readings beside the workshops' names, in the ledger's order.
+fn readings(tab: BrowserTab) -> Text { tab.texts(css("figcaption .patch")).join(" ") }
+
+fn readings_of(tab: BrowserTab, hue: Str) -> Text {
+  tab.click(role(:tab, hue))
+  readings(tab)
+}
+
+test "the meter tells apart two workshops that look equally bright under the key" {
+  tab = open_window(:chapel, 75)
+  give_up(tab)
+  tab.click("Key lamp")
+  expect Band.all.map(band => tab.value(css(".shutter:nth-child({Int(band) + 1}) input"))).join("")
+    == "00044000"
+  expect readings_of(tab, "Ruby") == "2 4 1"
+  expect readings_of(tab, "Gold") == "7 9 6"
+  expect readings_of(tab, "Emerald") == "8 10 7"
+  tab.type("Lime", "1")
+  expect readings(tab) == "9 9 6"
+}
+
+test "the readings follow the light on the floor, from a lit lamp to daylight and darkness" {
+  tab = open_porch()
+  light_lamp(tab, ["Orange"])
+  give_up(tab)
+  expect readings(tab) == "9 6 6" and readings_of(tab, "Cobalt") == "2 0 0"
+  tab.click(role(:tab, "Daylight"))
+  expect readings_of(tab, "Gold") == "6 6 6"
+  tab.type("Orange", "0")
+  expect readings(tab) == "0 0 0"
+}
+
+test "the readings count the light that leaks through a jammed shutter" {
+  tab = open_window(:transept, 116)
+  give_up(tab)
+  tab.click("Key lamp")
+  expect tab.value("Lime, jammed") == "2" and readings_of(tab, "Emerald") == "5 8 7 4"
+  for band in ["Azure", "Red"] { tab.type(band, "0") }
+  expect readings_of(tab, "Gold") == "9 12 10 9"
+}
+
+test "before the verdict, a lamp has no readings until it's lit" {
+  tab = open_window(:chapel, 75)
+  for band in ["Green", "Lime"] { tab.type(band, "4") }
+  meter = css(".patch, [aria-label*=reads]")
+  expect tab.count(meter) == 0 and not tab.screen().contains("reads")
+  tab.click("Light the lamp")
+  expect tab.count(meter) == 2 * 21
 }
