@@ -1,5 +1,8 @@
 import test_tabs { BrowserTab, TestColor, css, role }
-import ./helpers { light_lamp, open_porch, open_window, sort_porch, true_sorting }
+import ./commissions { Place }
+import ./dealing { deal }
+import ./progress { Notes }
+import ./helpers { light_lamp, open_porch, open_window, save_elsewhere, sort_porch, true_sorting }
 
 with test_tabs
 
@@ -95,4 +98,43 @@ test "before the verdict, a lamp has no readings until it's lit" {
   expect tab.count(meter) == 0 and not tab.screen().contains("reads")
   tab.click("Light the lamp")
   expect tab.count(meter) == 2 * 21
+}
+
+// A patch's number and its color.
+fn patch_at(tab: BrowserTab, selector: Str) -> (List<Text>, Text?) {
+  (tab.texts(css(selector)), tab.attribute(css(selector), "style"))
+}
+
+test "in every window, each patch of the notebook can be read again after the verdict" {
+  set_time_limit(300s)
+  place = Place.all[each(0..Place.all.size)]
+  (commission, puzzle) = (place.commission(), deal(place.commission(), 6))
+  lamps = puzzle.key_lamps
+  tab = open_window(place, 6)
+  save_elsewhere(tab, place, Notes { seed: 6, lamps })
+  noted = List.filled_by(lamps.size, lamp => List.filled_by(puzzle.panes.size, pane => {
+    patch_at(tab, "[aria-label^='{commission.pane_name(pane)},'] .patch:nth-child({lamp + 2})")
+  }))
+
+  // Each lamp is looked at as it was lit, and then as the trial lamp.
+  give_up(tab)
+  for lamp, patches in noted {
+    for light in [
+      role(:tab, "Lamp {lamp + 1}"),
+      css(".lantern footer :nth-child({lamp + 1} of button)"),
+    ] {
+      tab.click(light)
+      for hue in commission.rings {
+        tab.click(role(:tab, hue.label))
+        expect tab.count(css("figcaption .patch")) == commission.workshops.size
+        shown = List.filled_by(commission.workshops.size, workshop => {
+          patch_at(tab, "figure:has(#curve-{workshop}) .patch")
+        })
+
+        for i, pane in puzzle.panes {
+          if pane.hue == hue { expect shown[pane.workshop] == patches[i] }
+        }
+      }
+    }
+  }
 }
