@@ -10,7 +10,8 @@ patches on the floor stop agreeing.
    every patch with a light meter's reading, so the game can be played by keyboard, and without
    telling colors apart.
 3. Hand it in. You'll see the true groups and each workshop's transmission curves, and can then try
-   any lamp for free. Three stars are for a perfect sorting with a lamp to spare.
+   any lamp for free, with the meter's reading beside each workshop's name. Three stars are for a
+   perfect sorting with a lamp to spare.
 
 Each try has new glass. Games, half-built lamps and stars are kept in the browser, and tabs share
 them. A move that's made in a tab whose game is out of date is dropped, and the newer game is shown.
@@ -91,6 +92,12 @@ the allowance of lamps. The key is checked for useless lamps too, and it's prove
 lamps is then refused. A test has a player that sees only the readings win three stars. The ledger
 doesn't always say enough to work the key out, so a third star can take a good guess.
 
+**The meter outlasts the verdict.** Each workshop's curve has a reading for the chosen color, under
+the light that's on the floor. It's proved that this is what the notebook would give that workshop's
+panes of that color under that lamp, and that darkness reads 0. That the page asks about the right
+workshop, color and light is only tested, and so is that an unlit lamp has no readings before the
+verdict.
+
 **There are only a few lamps to spend.** It's proved that a game never has more lamps than its limit,
 or one that the lantern can't make, or one that's darkness, an even mix or an earlier mix. That holds
 for a game that's loaded from an edited save, too. It's also proved that any other lamp is accepted
@@ -136,7 +143,7 @@ It's all in site/src.
 | Windows, deals and saves | commissions, dealing, progress |
 | The page's state | bench |
 | Shapes and drawing | tracery, stage, pen, masonry, painting, badges |
-| The views | app, ledger, lamp_panel, nave, scene, church, sorting, notebook, outcome, curves, help |
+| The views | app, ledger, lamp_panel, nave, scene, church, sorting, notebook, patch, outcome, curves, help |
 
 The page uses Stet's look, icons, tabs, dialogs and shortcuts. It leaves out two parts that might
 have fitted:

@@ -179,8 +179,8 @@ svg.mark { flex: none; width: 1.05rem; height: 1.05rem; fill: currentColor }
 button.entry { flex: 1; min-width: 0; padding: 0; border-radius: 0.9rem 0.9rem 0.2rem 0.2rem; overflow: hidden }
 button.entry { grid-template-columns: 100%; align-items: stretch; justify-items: stretch }
 button.entry.pointed { outline: 2px solid white; outline-offset: 0 }
-.entry span { display: grid; place-items: center; color: white; font-size: 0.74rem; line-height: 1 }
-.entry .pale { color: black }
+.entry .pane, .patch { display: grid; place-items: center; color: white; font-size: 0.74rem; font-weight: inherit; line-height: 1 }
+.patch.pale { color: black }
 .entry .mark { width: 1.2rem; height: 1.2rem; margin-top: 0.1rem; padding: 0.16rem; border-radius: 50%; background: #120f15 }
 
 /* The verdict */
@@ -204,7 +204,10 @@ nav .rating { font-size: 0.7rem }
 .curves [role="tab"] { flex: 1; justify-content: center; padding-inline: 0.3rem }
 .curves figure { display: grid; gap: 0.15rem; margin: 0 }
 .curves figcaption { display: flex; align-items: center; gap: 0.4rem; margin: 0; color: var(--ink); font: 0.95rem/1.2 var(--font-heading) }
-.curves figcaption small { margin-left: auto; color: var(--faint); font: 0.75rem var(--font-sans) }
+/* The readings go before the names, where they line up. The rim shows a black patch on the dark panel. */
+.curves .mark, .curves .patch { order: -1 }
+.curves .patch { flex: none; width: 2rem; height: 1.3rem; border: 1px solid #5a5262; border-radius: 0.25rem; font: 600 0.85rem/1 var(--font-sans) }
+.curves figcaption small { flex: none; margin-left: auto; color: var(--faint); font: 0.75rem var(--font-sans) }
 .percents { display: grid; grid-template-columns: repeat(8, 1fr); color: var(--faint); font-size: 0.68rem; line-height: 1; text-align: center }
 .percents .changed { color: white; font-weight: 600 }
 .curves canvas { display: block; width: 100%; height: auto; border-radius: 0.3rem }

@@ -1,4 +1,5 @@
-// The transmission curves of each workshop's glass, which are hidden until the verdict.
+// The transmission curves of each workshop's glass, which are hidden until the verdict, and what
+// the meter reads for that glass.
 import browser
 import math { pi }
 import widgets/tabs
@@ -7,7 +8,9 @@ import ./bench
 import ./glass { Hue, original_recipe }
 import ./judging { Mark }
 import ./light { Band, Glass, Lamp, band_count, full_level }
+import ./patch { Patch }
 import ./pen { Pen, fill, fill_along, fresh_pen, sharpness, stroke, trace_circle, trace_line }
+import ./puzzle { Pane }
 import ./tracery { Point }
 
 const chart_width = 300.0
@@ -33,6 +36,9 @@ pub view Curves(workshop_marks: [Mark]) {
       view label(it) { {it.label} }
     </tabs.Tabs>
     <tabs.Panel id="hues">
+      <p class="hint">
+        "The number by each name is the meter's reading of that workshop's {@hue.name} glass, under the light that's on the floor."
+      </p>
       for workshop, mark in workshop_marks key workshop {
         <Workshop workshop={workshop} mark={mark} hue={@hue}/>
       }
@@ -46,11 +52,18 @@ pub view Curves(workshop_marks: [Mark]) {
 view Workshop(workshop: Int, mark: Mark, hue: Hue) {
   recipe = bench.game.puzzle.recipes.get(workshop) else return
   pane_count = bench.game.puzzle.panes.count(pane => pane.workshop == workshop)
+  sample = Pane { hue, workshop }
 
   <figure>
     <figcaption>
       <MarkIcon mark={mark}/>
       <span>{bench.commission.workshops[workshop]}</span>
+      <b class="sr-only">", reads "</b>
+      <Patch
+        color={bench.game.puzzle.patch(bench.shown_lamp, sample)}
+        reading={bench.game.puzzle.reading(bench.shown_lamp, sample)}
+      />
+      <b class="sr-only">", "</b>
       <small>{pane_count.with_noun("pane", "panes")}</small>
     </figcaption>
     <Chart

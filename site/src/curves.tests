@@ -138,3 +138,24 @@ test "in every window, each patch of the notebook can be read again after the ve
     }
   }
 }
+
+test "a line says what the number is, and a screen reader gets it with the workshop's name" {
+  tab = open_window(:chapel, 75)
+  give_up(tab)
+  for control in ["Key lamp", role(:tab, "Emerald")] { tab.click(control) }
+  expect tab.has_text(css(".curves"), "the meter's reading of that workshop's emerald glass")
+  expect tab.name_of(css("figcaption:has(+ #curve-2)")) == "Okoro Studio, 1988, reads 7, 9 panes"
+}
+
+test "five workshops' readings fit a phone, each beside its name" {
+  tab = open_window(:west_front, 6)
+  tab.resize(390, 800)
+  give_up(tab)
+  tab.click("Key lamp 1")
+  patches = tab.bounding_boxes(css("figcaption .patch"))
+  expect patches.size == 5 and not tab.overflows_horizontally(css("html"))
+  for i, name in tab.bounding_boxes(css("figcaption span")) {
+    expect 0.0 < name.x - (patches[i].x + patches[i].width) < 10.0
+    expect patches[i].y <= name.y and name.y + name.height <= patches[i].y + patches[i].height
+  }
+}

@@ -1,11 +1,10 @@
 // Every pane's patch under every lamp so far, side by side, with the light meter's readings. Each
 // pane is a button, so the whole game can be played here without a pointer or an eye for color.
-import colors
 import ./badges { MarkIcon }
 import ./bench
-import ./color { Color }
 import ./judging { Mark }
 import ./meter { Reading }
+import ./patch { Patch, for_style }
 
 pub view Notebook() {
   live per_ring = bench.commission.panes_per_ring
@@ -41,23 +40,11 @@ view Entry(pane: Int) {
     <span class="pane" style.background-color="{for_style(bench.by_day[pane])}">
       if mark is some(it) { <MarkIcon mark={it}/> }
     </span>
-    for lamp, patch in patches key lamp {
-      <span
-        class="patch"
-        class.pale={patch.brightness() > 118}
-        style.background-color="{for_style(patch)}"
-      >
-        "{readings[lamp]}"
-      </span>
-    }
+    for lamp, color in patches key lamp { <Patch color={color} reading={readings[lamp]}/> }
   </button>
 }
 
 fn describe(name: Str, readings: [Reading], mark: Mark?) -> Text {
   numbers = readings.map(reading => "{reading}, ").join("")
   "{name}, {if readings.is_empty() { "" } else { "reads " }}{numbers}{mark?.name else "unmarked"}"
-}
-
-fn for_style(color: Color) -> colors.Color {
-  colors.rgb(u8(color.red), u8(color.green), u8(color.blue))
 }

@@ -156,6 +156,15 @@ pub fn Puzzle.floor(self, lamp: Lamp) -> List<Color> {
   @panes.map(pane => @patch(lamp, pane))
 }
 
+// What the meter reads for a workshop's glass of one color.
+pub fn Puzzle.reading(self, lamp: Lamp, pane: Pane) -> Reading {
+  // That's what the notebook would give each of the window's panes of that glass.
+  claim every i, other in @panes { other != pane or result == @readings(lamp)[i] }
+  claim if lamp == darkness { result == 0 }
+
+  meter_reading(lamp, @glass(pane))
+}
+
 // What the meter reads for every pane's patch, in the order of the panes.
 pub fn Puzzle.readings(self, lamp: Lamp) -> List<Reading> {
   claim result.size == @panes.size
