@@ -4,7 +4,11 @@ import ./color { Color }
 import ./meter { Reading }
 
 pub view Patch(color: Color, reading: Reading) {
-  <b class="patch" class.pale={color.brightness() > 118} style.background-color="{for_style(color)}">
+  <b
+    class="patch"
+    class.pale={color.brightness() > 118}
+    style.background-color="{for_style(color)}"
+  >
     "{reading}"
   </b>
 }
