@@ -96,7 +96,8 @@ doesn't always say enough to work the key out, so a third star can take a good g
 the light that's on the floor. It's proved that this is what the notebook would give that workshop's
 panes of that color under that lamp, and that darkness reads 0. That the page asks about the right
 workshop, color and light is only tested, and so is that an unlit lamp has no readings before the
-verdict.
+verdict. Here and in the notebook, a reading is in black or white, whichever stands out more, and a
+contrast of at least 4.5 is tested.
 
 **There are only a few lamps to spend.** It's proved that a game never has more lamps than its limit,
 or one that the lantern can't make, or one that's darkness, an even mix or an earlier mix. That holds
