@@ -23,23 +23,20 @@ It's written in Stet, whose pages are experimental. It has only been tried in Ch
     stet test           # runs the tests, and needs Chromium
     stet release        # writes the site to site/dist
 
-## Open questions for the owner
+## What counts as fair
 
-The spec doesn't settle these. The figures come from a throwaway model, on each window's first 400
-seeds. Changing which puzzles count as fair would also redeal some saved games.
+The owner has settled these. The figures come from a throwaway model, on each window's first 400
+seeds.
 
-1. **Is luma the right measure of "clearly in brightness"?** It ignores a screen's gamma, so vivid
-   colors that are 24 apart can look equally bright, or the wrong way round. In 9% of deals, and 25%
-   of the Transept's, the key leaves some pair under 2 of 100 apart in perceived lightness (L*).
-   Chapel seed 75 has emeralds of rgb(87 255 89) and rgb(21 255 7). The meter always shows the gap,
-   and in every deal some other available lamp gave at least 5. The alternative is to judge by L*.
-2. **Should the third star be winnable without a guess?** Some pages of the ledger fit several
-   recipes. Of the lamps with one or two full bands, one is sure to sort each ring in only 54% of
-   Chapels and 42% of Transepts, even for a player who knows all 46 recipes. The alternative is a
-   ledger that says more.
-3. **May one band sort a later window?** Dealing only rules that out for a fully raised band. Beside
-   a leaking shutter, a partly raised one clearly sorts 15% of Transepts, and a few Great Roses. Only
-   the Chapel promises the player otherwise, and it has no leak.
+- **"Clearly in brightness" is a gap of 24 in luma, and where the eye disagrees, the meter decides.**
+  Luma ignores a screen's gamma, so vivid colors can look equally bright, or the wrong way round. The
+  key leaves such a pair in 9% of deals, and 25% of Transepts. The meter always shows the gap.
+- **The screen's rounding may reverse a gap of 1 or 2 in 255,** and never a larger one.
+- **A third star may take a good guess,** as "How to play" says, since some pages of the ledger fit
+  several recipes. A lamp with one or two full bands is sure to sort each ring in only 54% of Chapels
+  and 42% of Transepts.
+- **A partly raised band beside a leak may sort a window.** That's a fair find, in 15% of Transepts
+  and a few Great Roses. After the Porch, dealing only rules it out for one fully raised band.
 
 ## The rules, and how they're checked
 
@@ -78,7 +75,7 @@ workshops:
 
 **Lookalike glasses are used only if an available lamp separates them clearly in brightness.** Here
 "available" means that the window's lantern can make it, jams and all, and "clearly" means at least
-24 of 255 in the luma of the screen's color, which isn't always clear to the eye (question 1). It's
+24 of 255 in the luma of the screen's color, which isn't always clear to the eye. It's
 proved that brightness is Rec. 601's luma, rounded down, and that such a gap always moves the meter.
 Each puzzle is checked for the rule at run time, as it's made, and one that fails is thrown away.
 It's proved that no puzzle gets around that check: each has key lamps, no more than the player may
