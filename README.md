@@ -94,7 +94,8 @@ the light that's on the floor. It's proved that this is what the notebook would 
 panes of that color under that lamp, and that darkness reads 0. That the page asks about the right
 workshop, color and light is only tested, and so is that an unlit lamp has no readings before the
 verdict. Here and in the notebook, a reading is in black or white, whichever stands out more, and a
-contrast of at least 4.5 is tested.
+contrast of at least 4.5 is tested. The choice of light isn't saved, so a reload goes back to the last
+lamp that was lit, or to daylight.
 
 **There are only a few lamps to spend.** It's proved that a game never has more lamps than its limit,
 or one that the lantern can't make, or one that's darkness, an even mix or an earlier mix. That holds

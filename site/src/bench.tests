@@ -89,8 +89,10 @@ test "a half-built lamp is still there after a look at another window, and after
 
 type Step = shutter(Band, Level) | press(Text)
 
-// The mark in hand and the light that's being looked at are all that this leaves out.
+// The mark in hand and the light that's being looked at are all that this leaves out. The curves'
+// readings follow that light, so it always looks at the last one.
 fn work_shown(tab: BrowserTab) -> List<Text> {
+  tab.click(css(".nave [role=tab]:last-of-type"))
   tab.texts(css(".case, .lantern, .sorting, .nave [role=tab]"))
     + Band.all.map(band => tab.value(band.label))
 }
