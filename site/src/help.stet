@@ -37,7 +37,9 @@ pub view Help(on.close) {
         "Click or drag to mark them, in the window or on the floor. Only the groups count. Get them all right with a lamp to spare, and you win three stars."
       </li>
     </ol>
-    <p>"Every window can be solved with the lamps that you're given, and by brightness alone. The third star may take a good guess."</p>
+    <p>
+      "Every window can be solved with the lamps that you're given, and by brightness alone. The third star may take a good guess."
+    </p>
     <shortcuts.Sheet commands={@commands}/>
     <footer><button class="primary" on.click={on.close()}>"Back to the window"</button></footer>
   </dialog.Dialog>

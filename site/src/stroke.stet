@@ -26,7 +26,10 @@ pub fn Stroke.new(game: Game, brush: Mark?, pane: Int?) -> Stroke {
 }
 
 pub fn Stroke.cross(edit self, panes: Set<Int>, is_let_go: Bool) {
-  claim every pane: Int { @touched.has(pane) == ((old @touched).has(pane) or panes.has(pane)) }
+  claim every pane: Int {
+    @touched.has(pane) == ((old @touched).has(pane) or panes.has(pane))
+  }
+
   claim identical(self, Stroke { ..old self, touched: @touched, is_let_go })
 
   @touched.add_all(panes)
@@ -38,7 +41,7 @@ pub fn Stroke.cross(edit self, panes: Set<Int>, is_let_go: Bool) {
 pub fn Stroke.applied_to(self, game: Game) -> Game {
   require every pane in @touched { 0 <= pane < game.marks.size }
 
-  // Nothing changes but the marks on the panes that it touched, and not those after the verdict.
+  // Only the marks on the panes that it touched can change, and only before the verdict.
   claim result.puzzle == game.puzzle and result.lamps == game.lamps
   claim result.is_handed_in == game.is_handed_in
   claim if game.is_handed_in { result.marks == game.marks }
@@ -55,7 +58,8 @@ pub fn Stroke.applied_to(self, game: Game) -> Game {
   spec is_second_click = @is_let_go and @began_on_its_mark and @touched.size == 1
   claim if not game.is_handed_in {
     every pane in @touched {
-      result.marks[pane] == if is_second_click and game.marks[pane] == @brush { none } else { @brush }
+      result.marks[pane]
+        == if is_second_click and game.marks[pane] == @brush { none } else { @brush }
     }
   }
 
