@@ -5,7 +5,8 @@ their panes are perfect matches. You build lamps out of eight bands of the spect
 patches on the floor stop agreeing.
 
 1. Read the ledger's hints, raise some bands, and light the lamp. You have only two or three, and in
-   the later windows some shutters are jammed.
+   the later windows some shutters are jammed. The lantern's forecast says what a lamp could show
+   before you spend it.
 2. Pick a mark, and click or drag over the panes that you think one workshop made. The notebook has
    every patch with a light meter's reading, so the game can be played by keyboard, and without
    telling colors apart.
@@ -22,6 +23,33 @@ It's written in Stet, whose pages are experimental. It has only been tried in Ch
     stet prove          # proves the claims
     stet test           # runs the tests, and needs Chromium
     stet release        # writes the site to site/dist
+
+## The forecast
+
+It knows only what the player does. An **account** gives the first glaziers their own glass, and each
+restorer one of the restorers' recipes, so that:
+
+- Each recipe would have just that restorer's page in the ledger. A lost page fits any recipe that
+  fits none of the ledger's other pages.
+- It fits the notebook. A pane's **row** is its readings under all the lit lamps. In each ring, the
+  workshops would give every row that's there, and no other. How many panes have a row doesn't count,
+  nor do the patches' colors or the marks.
+
+Lamps **part** two workshops if, in every ring of the window, at least one of them gives the two
+different readings.
+
+- Each workshop has a range, on one scale from 0 to 12. That's the lowest and highest reading that any
+  account gives its glass in the innermost ring, under the lamp that's being built, leak included.
+- The lit lamps and that one together are **sure** to part a pair (in every account), **may** (in
+  some) or **can't** (in none). The sure pairs are counted. Every pair is listed, sure or not, so the
+  forecast keeps its size as the shutters move.
+- It follows every shutter and lighting, even for a lamp that would be refused. With no lamp left, the
+  ranges go, and the pairs stand on the lit lamps alone.
+- It's free, and affects no star. The panes, floor and notebook show nothing of an unlit lamp.
+- It starts open. Folding it holds for every window and tab, and outlasts a reload.
+- It goes at the verdict, which names each pair that the lit lamps didn't part, by the true glass,
+  with the rings where they read alike. Or else the verdict says that they parted every pair, or that
+  none was lit. Trial and key lamps don't count.
 
 ## What counts as fair
 
