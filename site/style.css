@@ -195,6 +195,8 @@ nav .rating { font-size: 0.7rem }
 #verdict { outline: none }
 .remark { font: italic 1rem/1.3 var(--font-heading) }
 .outcome { border-color: #6b5628 }
+.parting ul { margin: 0.2rem 0 0; padding-left: 1.1rem }
+.parting b { color: var(--ink); font-weight: inherit }
 
 /* The curves */
 

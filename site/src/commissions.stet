@@ -2,6 +2,7 @@
 import json { Json }
 import ./glass { Hue }
 import ./light { Level }
+import ./parting { Pair }
 import ./tracery { Style }
 
 pub type Place = porch | chapel | library | transept | west_front
@@ -103,6 +104,13 @@ pub fn Place.next(self) -> Place? { Place.all.get(Int(self) + 1) }
 
 pub fn Commission.has_page_on(self, workshop: Int) -> Bool {
   workshop < @workshops.size - @lost_pages
+}
+
+// A workshop's name without its year, for where the ledger's heading would be too long.
+pub fn Commission.name_of(self, workshop: Int) -> Str { @workshops[workshop].cut_last(',').0 }
+
+pub fn Commission.pair_name(self, pair: Pair) -> Text {
+  "{@name_of(pair.one)} and {@name_of(pair.other)}"
 }
 
 // Panes are numbered around each ring in turn, so this gives a name such as "Ruby 3".

@@ -2,7 +2,7 @@ import test_tabs { BrowserTab, TestColor, css, role }
 import ./commissions { Place }
 import ./dealing { deal }
 import ./progress { Notes }
-import ./helpers { light_lamp, open_porch, open_window, save_elsewhere, sort_porch, true_sorting }
+import ./helpers { give_up, light_lamp, open_porch, open_window, save_elsewhere, sort_porch, true_sorting }
 
 with test_tabs
 
@@ -44,10 +44,6 @@ test "a curve is drawn at its glass's height, and is lit where the lamp is" {
   expect thorne_at(tab, :orange, 20.0).r > 200 and thorne_at(tab, :red, 20.0).r < 80
   tab.click(role(:tab, "Daylight"))
   expect thorne_at(tab, :red, 20.0).r > 200
-}
-
-fn give_up(tab: BrowserTab) {
-  for control in ["Mark the rest", "Hand it in"] { tab.click(control) }
 }
 
 // The readings beside the workshops' names, in the ledger's order.

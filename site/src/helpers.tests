@@ -58,6 +58,10 @@ pub fn light_lamp(tab: BrowserTab, raised: [Str]) {
   tab.click("Light the lamp")
 }
 
+pub fn give_up(tab: BrowserTab) {
+  for control in ["Mark the rest", "Hand it in"] { tab.click(control) }
+}
+
 // Turns a point of the picture into pixels of the canvas, at whatever size it's shown.
 pub fn on_canvas(tab: BrowserTab, point: Point) -> Point {
   point * (tab.bounding_box(css("#scene")).width / stage.width)

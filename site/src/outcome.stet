@@ -4,6 +4,8 @@ import ./bench
 import ./commissions { Place }
 import ./curves { Curves }
 import ./game { Stars, Verdict }
+import ./glass { Hue }
+import ./parting { unparted_pairs }
 
 const most_named = 6
 
@@ -19,6 +21,7 @@ pub view Outcome(verdict: Verdict) {
     if not verdict.misplaced.is_empty() {
       <p class="hint misplaced">"Corrected in red: {list_panes(verdict.misplaced)}."</p>
     }
+    <Parting/>
     <footer>
       <button class.primary={verdict.stars < 2} on.click={play_again()}>"New glass"</button>
       if bench.place.next() is some(next) {
@@ -27,6 +30,35 @@ pub view Outcome(verdict: Verdict) {
     </footer>
     <Curves workshop_marks={verdict.workshop_marks} key={bench.place}/>
   </section>
+}
+
+// This tells the player whether it was the lamps or the sorting that let them down.
+view Parting() {
+  live unparted = unparted_pairs(bench.game.puzzle, bench.game.lamps)
+
+  <div class="hint parting">
+    if bench.game.lamps.is_empty() {
+      <p>"You lit no lamp."</p>
+    } else if @unparted.is_empty() {
+      <p>"Your lamps parted every pair of workshops."</p>
+    } else {
+      <p>"Your lamps didn't part:"</p>
+      <ul>
+        for i, twins in @unparted key i {
+          <li>
+            <b>{bench.commission.pair_name(twins.pair)}</b>
+            ", who read alike in {list_rings(twins.rings)}."
+          </li>
+        }
+      </ul>
+    }
+  </div>
+}
+
+fn list_rings(rings: [Hue]) -> Text {
+  names = rings.map(ring => Text(ring.label))
+  last = names.size - 1
+  if last == 0 { names[0] } else { "{names[..last].join(", ")} and {names[last]}" }
 }
 
 fn play_again() {

@@ -1,7 +1,7 @@
 import test_tabs { BrowserTab, css, open_tab }
 import ./commissions { Place }
 import ./helpers {
-  click_at, light_lamp, open_porch, open_window, overlay_at, sort_porch, true_sorting,
+  click_at, give_up, light_lamp, open_porch, open_window, overlay_at, sort_porch, true_sorting,
 }
 import ./stage { Stage }
 import ./tracery { Point }
@@ -106,4 +106,38 @@ test "a long list of corrections is cut short" {
   tab.click("Hand it in")
   expect tab.texts(css(".misplaced"))
     == ["Corrected in red: Gold 6, Ruby 2, Ruby 5, Ruby 6, Cobalt 3, Cobalt 4 and 2 more."]
+}
+
+fn parting(tab: BrowserTab) -> List<Text> { tab.texts(css(".parting p, .parting li")) }
+
+test "the verdict says that no lamp was lit, whatever is tried afterward" {
+  tab = open_porch()
+  for band in ["Azure", "Orange"] { tab.type(band, "4") }
+  expect parting(tab).is_empty()
+  give_up(tab)
+  expect parting(tab) == ["You lit no lamp."]
+  tab.click("Key lamp")
+  expect parting(tab) == ["You lit no lamp."]
+}
+
+test "the verdict says that the lamps parted every pair, even if the sorting was wrong" {
+  tab = open_porch()
+  light_lamp(tab, ["Azure", "Orange"])
+  give_up(tab)
+  expect parting(tab) == ["Your lamps parted every pair of workshops."]
+}
+
+test "the verdict names each pair that the lit lamps didn't part, and where they read alike" {
+  tab = open_porch()
+  light_lamp(tab, ["Blue"])
+  tab.type("Orange", "4")
+  give_up(tab)
+
+  // Neither restorer strayed in blue.
+  expect parting(tab) == [
+    "Your lamps didn't part:",
+    "The first glaziers and Abel Thorne, who read alike in Gold, Ruby and Cobalt.",
+    "The first glaziers and Marsh & Daughter, who read alike in Gold, Ruby and Cobalt.",
+    "Abel Thorne and Marsh & Daughter, who read alike in Gold, Ruby and Cobalt.",
+  ]
 }

@@ -141,6 +141,19 @@ fn outshines(lamp: Lamp, one: Recipe, other: Recipe) -> Bool {
   true
 }
 
+// The colors of the rings, from the innermost out.
+pub fn Puzzle.rings(self) -> List<Hue> {
+  claim every hue: Hue { result.has(hue) == any pane in @panes { pane.hue == hue } }
+  claim result.first() == @panes.first()?.hue
+
+  var rings = List<Hue>()
+  for pane in @panes {
+    if not rings.has(pane.hue) { rings.push(pane.hue) }
+  }
+
+  rings
+}
+
 pub fn Puzzle.glass(self, pane: Pane) -> Glass { @recipes[pane.workshop].glass(pane.hue) }
 
 // The color of the patch that a lamp casts through a pane.
