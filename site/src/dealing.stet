@@ -70,9 +70,7 @@ fn glaze(commission: Commission, edit rng: Rng) -> List<Pane> {
 }
 
 // Two pages of the ledger that said the same would give no hint of how to part their workshops.
-fn read_alike(one: Recipe, other: Recipe) -> Bool {
-  one.weakest_bands() == other.weakest_bands() and one.strongest_bands() == other.strongest_bands()
-}
+fn read_alike(one: Recipe, other: Recipe) -> Bool { one.page() == other.page() }
 
 fn falls_to_one_band(recipes: [Recipe], lantern: Lantern) -> Bool {
   pairs = pairs_of(recipes)

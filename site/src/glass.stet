@@ -65,6 +65,13 @@ pub fn Recipe.strongest_bands(self) -> List<Band> {
   Band.all.filter(band => @step(band) > 0 and @step(band) == @steps.max())
 }
 
+// All that a page of the ledger says of a recipe.
+pub data LedgerPage { weakest: List<Band>, strongest: List<Band> }
+
+pub fn Recipe.page(self) -> LedgerPage {
+  LedgerPage { weakest: @weakest_bands(), strongest: @strongest_bands() }
+}
+
 pub fn Recipe.glass(self, hue: Hue) -> Glass {
   claim never panics
   claim terminates

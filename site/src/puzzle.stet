@@ -1,7 +1,7 @@
 // A repaired window, and what the player is given to examine it with. A Puzzle can only be made
 // here, and only if it's fair.
 import ./color { Color, brightness_of, floor_color }
-import ./glass { Hue, Recipe }
+import ./glass { Hue, Recipe, original_recipe, restorers_recipes }
 import ./lantern { Lantern }
 import ./light { Glass, Lamp, are_in_proportion, darkness, daylight, is_even }
 import ./matching { leave_one_match, only_the_truth_fits }
@@ -25,6 +25,8 @@ pub type Puzzle {
   // Each pane names one workshop, and that's one of this window's.
   claim @recipes.size <= most_workshops
   claim every pane in @panes { pane.workshop < @recipes.size }
+  // The forecast takes this much for granted.
+  claim suit_the_ledger(@recipes)
   // Each color has glass from every workshop, so that its shades can be matched to another's.
   claim every pane in @panes {
     every workshop in 0..@recipes.size {
@@ -60,6 +62,7 @@ pub fn Puzzle.if_fair(
   }
 
   if recipes.size > most_workshops { return none }
+  if not suit_the_ledger(recipes) { return none }
   if panes.any(pane => pane.workshop >= recipes.size) { return none }
   if not panes.all(pane => has_every_workshop(panes, pane.hue, recipes.size)) { return none }
   if key_lamps.size > lamp_limit or not key_lamps.all(lamp => lantern.can_make(lamp)) {
@@ -70,6 +73,21 @@ pub fn Puzzle.if_fair(
   if not separate_all(key_lamps, recipes) { return none }
   if not leave_one_match(key_lamps, recipes) { return none }
   Puzzle { recipes, panes, lantern, lamp_limit, key_lamps }
+}
+
+// The first glaziers come first, and each restorer has a page that's like no other.
+fn suit_the_ledger(recipes: [Recipe]) -> Bool {
+  claim result == every workshop, recipe in recipes {
+    (if workshop == 0 { recipe == original_recipe } else { restorers_recipes.has(recipe) })
+      and every earlier in recipes[..workshop] { earlier.page() != recipe.page() }
+  }
+
+  for workshop, recipe in recipes {
+    is_usual = if workshop == 0 { recipe == original_recipe } else { restorers_recipes.has(recipe) }
+    if not is_usual or recipes[..workshop].any(it => it.page() == recipe.page()) { return false }
+  }
+
+  true
 }
 
 fn has_every_workshop(panes: [Pane], hue: Hue, workshop_count: Size) -> Bool {
@@ -143,7 +161,10 @@ fn outshines(lamp: Lamp, one: Recipe, other: Recipe) -> Bool {
 
 // The colors of the rings, from the innermost out.
 pub fn Puzzle.rings(self) -> List<Hue> {
-  claim every hue: Hue { result.has(hue) == any pane in @panes { pane.hue == hue } }
+  claim every hue: Hue {
+    result.has(hue) == any pane in @panes { pane.hue == hue }
+  }
+
   claim result.first() == @panes.first()?.hue
 
   var rings = List<Hue>()

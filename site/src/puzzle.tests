@@ -54,3 +54,7 @@ test "a key can't have a lamp that the game would refuse to light" {
 
   expect fits == [true, false, false, false]
 }
+
+test "the first glaziers' glass comes first" {
+  expect not is_fair([Lamp.of([:orange])], recipes: two_recipes().reversed())
+}

@@ -1,0 +1,100 @@
+// What the player knows of a game, and every account of the hidden glass that fits it.
+import ./commissions { Commission }
+import ./game { Game }
+import ./glass { Hue, LedgerPage, Recipe, original_recipe, restorers_recipes }
+import ./light { Lamp }
+import ./meter { Reading, meter_reading }
+
+// A pane's readings under all of the lit lamps.
+pub data Row { ring: Hue, readings: List<Reading> }
+
+pub fn row_of(recipe: Recipe, ring: Hue, lamps: [Lamp]) -> Row {
+  Row { ring, readings: lamps.map(lamp => meter_reading(lamp, recipe.glass(ring))) }
+}
+
+// The forecast is given this, and never the game, so it can't see the hidden glass.
+pub data Evidence {
+  // Each workshop's page, or none if that's lost.
+  ledger: List<LedgerPage?>,
+  rings: List<Hue>,
+  lamps: List<Lamp>,
+  notebook: Set<Row>,
+}
+
+pub fn Evidence.of(game: Game, commission: Commission) -> Evidence {
+  recipes = game.puzzle.recipes
+  Evidence {
+    ledger: List.filled_by(recipes.size, workshop => {
+      if commission.has_page_on(workshop) { some(recipes[workshop].page()) } else { none }
+    }),
+    rings: game.puzzle.rings(),
+    lamps: game.lamps,
+    notebook: Set.of(
+      game.puzzle.panes.map(pane => row_of(recipes[pane.workshop], pane.hue, game.lamps))
+    ),
+  }
+}
+
+// An account has a recipe for each workshop, in the ledger's order.
+pub spec fn Evidence.allows(self, account: [Recipe]) -> Bool {
+  account.size == @ledger.size
+    and (every workshop, recipe in account { @ledger_allows(workshop, recipe) })
+    // The workshops would give no row that isn't there, and every row that is.
+    and (every recipe in account {
+      every ring in @rings { @notebook.has(row_of(recipe, ring, @lamps)) }
+    })
+    and every row in @notebook {
+      any recipe in account { row_of(recipe, row.ring, @lamps) == row }
+    }
+}
+
+spec fn Evidence.ledger_allows(self, workshop: Int, recipe: Recipe) -> Bool {
+  if workshop == 0 { return recipe == original_recipe }
+  restorers_recipes.has(recipe) and match @ledger[workshop] {
+    some(page) => recipe.page() == page
+    none => every other in @ledger { other != some(recipe.page()) }
+  }
+}
+
+pub fn Evidence.accounts(self) -> List<List<Recipe>> {
+  claim every account in result { @allows(account) }
+  claim every account: List<Recipe> {
+    if @allows(account) { result.has(account) }
+  }
+
+  choices = List.filled_by(@ledger.size, workshop => @candidates(workshop))
+  combinations(choices).filter(account => @gives_every_row(account))
+}
+
+// The recipes that fit a workshop's page, and would give no row that isn't in the notebook.
+fn Evidence.candidates(self, workshop: Size) -> List<Recipe> {
+  require workshop < @ledger.size
+
+  fitting: List<Recipe> = if workshop == 0 {
+    [original_recipe]
+  } else if @ledger[workshop] is some(page) {
+    restorers_recipes.filter(recipe => recipe.page() == page)
+  } else {
+    restorers_recipes.filter(recipe => not @ledger.has(recipe.page()))
+  }
+
+  fitting.filter(recipe => @rings.all(ring => @notebook.has(row_of(recipe, ring, @lamps))))
+}
+
+fn Evidence.gives_every_row(self, account: [Recipe]) -> Bool {
+  for row in @notebook {
+    if not account.any(recipe => row_of(recipe, row.ring, @lamps) == row) { return false }
+  }
+
+  true
+}
+
+// Every way to take one recipe from each list.
+fn combinations(choices: [List<Recipe>]) -> List<List<Recipe>> {
+  var partials: List<List<Recipe>> = [[]]
+  for recipes in choices {
+    partials = partials.flat_map(partial => recipes.map(recipe => partial + [recipe]))
+  }
+
+  partials
+}
