@@ -18,6 +18,7 @@ pub data Evidence {
   ledger: List<LedgerPage?>,
   rings: List<Hue>,
   lamps: List<Lamp>,
+  has_lamp_left: Bool,
   notebook: Set<Row>,
 }
 
@@ -29,6 +30,7 @@ pub fn Evidence.of(game: Game, commission: Commission) -> Evidence {
     }),
     rings: game.puzzle.rings(),
     lamps: game.lamps,
+    has_lamp_left: game.lamps_left() > 0,
     notebook: Set.of(
       game.puzzle.panes.map(pane => row_of(recipes[pane.workshop], pane.hue, game.lamps))
     ),
