@@ -62,7 +62,7 @@ main {
 
 main > section { display: grid; gap: 0.6rem; min-width: 0 }
 .case { grid-area: case }
-.nave { grid-area: nave }
+.nave { grid-area: nave; position: sticky; top: 0 }
 .story { color: var(--faint); font: italic 1.02rem/1.35 var(--font-heading) }
 
 .scene { position: relative; user-select: none; -webkit-tap-highlight-color: transparent }
@@ -92,8 +92,11 @@ main header { display: flex; align-items: center; justify-content: space-between
 
 /* The lantern */
 
-.lantern { grid-area: lantern }
-.lantern .hint { min-height: 2.7em }
+/* Under the longest ledger, this leaves room for the forecast's ranges on a screen 800 high. */
+.lantern { grid-area: lantern; --slot: clamp(6rem, 100dvh - 44rem, 10rem); gap: 0.4rem }
+.lighting { display: flex; align-items: center; gap: 0.5rem; height: 3rem }
+.lighting .hint { flex: 1; font-size: 0.78rem; line-height: 1rem }
+.lighting button { flex: none; padding-inline: 0.6rem }
 .lamps-left { display: flex; align-items: center; gap: 0.1rem; font-size: 0.9rem }
 .flame { display: flex; color: var(--gilt) }
 .flame:last-of-type { margin-right: 0.3rem }
@@ -108,7 +111,7 @@ main header { display: flex; align-items: center; justify-content: space-between
 .slot {
   position: relative;
   width: 100%;
-  height: clamp(6rem, 17dvh, 10rem);
+  height: var(--slot);
   border-radius: 0.35rem;
   background:
     repeating-linear-gradient(to top, transparent 0 calc(25% - 1px), var(--stone) 0 25%),
@@ -148,6 +151,37 @@ main header { display: flex; align-items: center; justify-content: space-between
 .jammed .slot { background: repeating-linear-gradient(-45deg, #28232e 0 5px, #1b1820 0 10px) }
 .jammed .beam { border-top-color: #6d6575 }
 .jammed input { cursor: not-allowed }
+
+/* The forecast is dashed, hatched and in italics, so that it isn't taken for the meter's work. */
+
+.forecast { display: grid; padding-top: 0.2rem; border-top: 1px dashed #6d6575; font-size: 0.76rem; line-height: 1.05rem }
+.forecast header { min-height: 1.5rem }
+.forecast h4 { margin: 0; font: italic 1rem var(--font-heading) }
+.forecast ul { margin: 0; padding: 0; list-style: none }
+.forecast li { position: relative; margin: 0 }
+.forecast .hint { margin-block: 0.5rem 0.25rem; font-size: inherit }
+.sure-count { font-size: 0.85rem; font-style: italic }
+
+.scale, .ranges li { display: grid; grid-template-columns: 6.6rem 2.2rem 1fr; gap: 0.3rem }
+.scale { color: var(--faint); font-style: italic }
+#ranges { grid-column: span 2 }
+.ranges i { text-align: right; white-space: nowrap }
+.ticks, .track { position: relative }
+.ticks span { position: absolute; display: flex; justify-content: center; width: calc(100% / 13); font-size: 0.65rem }
+.track { border-right: 1px solid var(--edge); background: linear-gradient(to right, var(--edge) 1px, transparent 0) 0 / calc(100% / 13) }
+
+.track span {
+  position: absolute;
+  inset-block: 0.18rem;
+  border: 1px dashed var(--ink);
+  border-radius: 0.15rem;
+  background: repeating-linear-gradient(-45deg, #ece4d699 0 1px, transparent 0 3px);
+}
+
+.prospects li { display: grid; grid-template-columns: 1fr 2rem; gap: 0.2rem }
+.prospects i { color: var(--gilt); font-weight: 600; text-align: right; white-space: nowrap }
+.prospects .cannot i { color: #ff9d8f }
+.prospects .sure, .prospects .sure i { color: var(--faint); font-weight: 400 }
 
 /* The tabs over the picture */
 
@@ -236,7 +270,7 @@ dialog.help { width: min(38rem, 100vw - 2rem); max-width: none }
       / minmax(0, max(20rem, (100dvh - 4rem) * 5 / 6)) 20rem;
   }
 
-  .nave { position: sticky; top: 0 }
+  .lantern { --slot: clamp(6rem, 17dvh, 10rem) }
 }
 
 /* On a phone there's one column, and once a lamp is lit, the marks stay under the thumb. */

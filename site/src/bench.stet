@@ -1,6 +1,8 @@
 // What the page knows, and everything that the player can do to it.
 import storage
 import ./commissions { Place }
+import ./evidence { Evidence }
+import ./forecast { Forecaster }
 import ./game { Game, Stars }
 import ./judging { Mark }
 import ./light { Band, Lamp, Level, darkness, daylight }
@@ -46,6 +48,10 @@ pub live verdict = @game.verdict()
 pub live by_day = @game.puzzle.floor(daylight)
 pub live floors = @game.lamps.map(lamp => @game.puzzle.floor(lamp))
 pub live readings = @game.lamps.map(lamp => @game.puzzle.readings(lamp))
+
+pub live evidence = Evidence.of(@game, @commission)
+live forecaster = Forecaster(@evidence)
+pub live forecast = @forecaster.forecast(@draft)
 
 pub live sources = [Source.day]
   + List.filled_by(@game.lamps.size, lamp => Source.lit(lamp))

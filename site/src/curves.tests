@@ -2,7 +2,9 @@ import test_tabs { BrowserTab, TestColor, css, role }
 import ./commissions { Place }
 import ./dealing { deal }
 import ./progress { Notes }
-import ./helpers { give_up, light_lamp, open_porch, open_window, save_elsewhere, sort_porch, true_sorting }
+import ./helpers {
+  give_up, light_lamp, open_porch, open_window, save_elsewhere, sort_porch, true_sorting,
+}
 
 with test_tabs
 

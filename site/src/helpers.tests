@@ -109,3 +109,6 @@ pub fn sort_porch(tab: BrowserTab, marks: Str) {
 
 // The true groups, with the first glaziers as squares, Thorne as circles and Marsh as triangles.
 pub const true_sorting = "csscctctcsttcctstt"
+
+// What the verdict says of the lamps.
+pub fn parting(tab: BrowserTab) -> List<Text> { tab.texts(css(".parting p, .parting li")) }

@@ -1,6 +1,7 @@
 // The lantern, where the player builds a lamp by raising and lowering its bands.
 import icons { Icon }
 import ./bench
+import ./forecast_panel { ForecastPanel }
 import ./game { Refusal }
 import ./light { Band, Lamp, full_level }
 
@@ -15,19 +16,20 @@ pub view LampPanel() {
     <div class="shutters">
       for band in Band.all { <Shutter band={band}/> }
     </div>
-    <p class="hint" id="lamp-hint">{hint(@refusal)}</p>
-    if @is_free {
-      <KeyLamps/>
-    } else {
-      <button
-        class="primary"
-        disabled={@refusal is not none}
-        aria-describedby="lamp-hint"
-        on.click={light_and_look()}
-      >
-        "Light the lamp"
-      </button>
-    }
+    <div class="lighting">
+      <p class="hint" id="lamp-hint">{hint(@refusal)}</p>
+      if not @is_free {
+        <button
+          class="primary"
+          disabled={@refusal is not none}
+          aria-describedby="lamp-hint"
+          on.click={light_and_look()}
+        >
+          "Light the lamp"
+        </button>
+      }
+    </div>
+    if @is_free { <KeyLamps/> } else { <ForecastPanel/> }
   </section>
 }
 

@@ -1,7 +1,8 @@
 import test_tabs { BrowserTab, css, open_tab }
 import ./commissions { Place }
 import ./helpers {
-  click_at, give_up, light_lamp, open_porch, open_window, overlay_at, sort_porch, true_sorting,
+  click_at, give_up, light_lamp, open_porch, open_window, overlay_at, parting, sort_porch,
+  true_sorting,
 }
 import ./stage { Stage }
 import ./tracery { Point }
@@ -107,8 +108,6 @@ test "a long list of corrections is cut short" {
   expect tab.texts(css(".misplaced"))
     == ["Corrected in red: Gold 6, Ruby 2, Ruby 5, Ruby 6, Cobalt 3, Cobalt 4 and 2 more."]
 }
-
-fn parting(tab: BrowserTab) -> List<Text> { tab.texts(css(".parting p, .parting li")) }
 
 test "the verdict says that no lamp was lit, whatever is tried afterward" {
   tab = open_porch()

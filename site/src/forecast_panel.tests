@@ -1,0 +1,187 @@
+import test_tabs { BrowserTab, css, open_tab }
+import ./helpers { give_up, light_lamp, open_porch, open_window, parting }
+import ./light { Band }
+
+with test_tabs
+
+// The ranges in the ledger's order, and the count of sure pairs.
+fn summary(tab: BrowserTab) -> Text {
+  "{tab.texts(css(".ranges i")).join(", ")}; {tab.texts(css(".sure-count")).join("")}"
+}
+
+// The pairs that aren't sure.
+fn doubts(tab: BrowserTab) -> List<Text> {
+  standings = tab.texts(css(".prospects i"))
+  pairs = tab.texts(css(".prospects li > :first-child"))
+  List
+    .filled_by(pairs.size, i => "{pairs[i]}: {standings[i]}")
+    .filter(line => not line.ends_with(": sure"))
+}
+
+fn raise(tab: BrowserTab, bands: [Str]) {
+  for band in bands { tab.type(band, "4") }
+}
+
+test "the forecast follows the shutters, from darkness to daylight, and spends nothing" {
+  tab = open_porch()
+  expect tab.texts(css("#ranges")) == ["Gold ring could read"]
+  hopeless: List<Text> = [
+    "The first glaziers and Abel Thorne: can't",
+    "The first glaziers and Marsh & Daughter: can't",
+    "Abel Thorne and Marsh & Daughter: can't",
+  ]
+
+  expect summary(tab) == "0, 0, 0; 0 of 3 pairs sure"
+  expect doubts(tab) == hopeless and tab.is_disabled("Light the lamp")
+  for band in Band.all { tab.type(band.label, "4") }
+  expect summary(tab) == "6, 6, 6; 0 of 3 pairs sure"
+  expect doubts(tab) == hopeless and tab.is_disabled("Light the lamp")
+  for band in Band.all {
+    tab.type(band.label, if band == :orange { "4" } else { "0" })
+  }
+
+  expect summary(tab) == "9, 6, 6; 2 of 3 pairs sure" and doubts(tab) == hopeless[2..]
+  raise(tab, ["Azure"])
+  expect summary(tab) == "6, 4, 3; 3 of 3 pairs sure" and doubts(tab).is_empty()
+  expect tab.texts(css(".lamps-left")) == ["3 left"]
+  expect tab.count(css(".patch, [aria-label*=reads]")) == 0
+  expect tab.count(css(".forecast")) == 1
+  give_up(tab)
+  expect tab.count(css(".forecast")) == 0 and parting(tab) == ["You lit no lamp."]
+}
+
+test "a partly raised band can make a pair sure" {
+  tab = open_window(:chapel, 75)
+  expect tab.texts(css("#ranges")) == ["Ruby ring could read"]
+  raise(tab, ["Green", "Lime"])
+  expect summary(tab) == "2, 3–4, 1–2; 2 of 3 pairs sure"
+  expect doubts(tab) == ["The first glaziers and Okoro Studio: may"]
+  tab.type("Lime", "3")
+  expect summary(tab) == "2, 3–4, 1; 3 of 3 pairs sure"
+  tab.click("Light the lamp")
+  give_up(tab)
+  expect parting(tab) == ["Your lamps parted every pair of workshops."]
+}
+
+test "two deals with one ledger look alike until a lamp is lit, and a repeat is still forecast" {
+  (seed, after) = each((33, "5, 8, 3, 6"), (137, "5, 8, 4, 6"))
+  tab = open_window(:transept, seed)
+  expect tab.value("Violet, jammed") == "2"
+  raise(tab, ["Lime", "Orange"])
+  expect summary(tab) == "5, 7–8, 3–4, 6; 5 of 6 pairs sure"
+  expect doubts(tab) == ["Brother Anselm and Mira Novak: may"]
+  tab.click("Light the lamp")
+  expect summary(tab) == "{after}; 6 of 6 pairs sure" and tab.is_disabled("Light the lamp")
+}
+
+test "a lamp narrows down a lost page, whatever the marks, in any tab" {
+  tab = open_window(:library, 3)
+  raise(tab, ["Azure", "Orange"])
+  expect summary(tab) == "6, 4, 3, 3–8; 3 of 6 pairs sure"
+  expect doubts(tab) == [
+    "The first glaziers and Ines Carvalho: may",
+    "Jan de Wilde and Ines Carvalho: may",
+    "Hartley Brothers and Ines Carvalho: may",
+  ]
+
+  tab.click("Light the lamp")
+  narrowed = "6, 4, 3, 8; 6 of 6 pairs sure"
+  expect summary(tab) == narrowed and tab.is_visible("This page is lost.")
+  for control in [css("[aria-label^='Gold 1,']"), "Star", "Mark the rest"] {
+    tab.click(control)
+    expect summary(tab) == narrowed
+  }
+
+  tab.reload()
+  second = open_tab("/")
+  expect summary(tab) == narrowed and summary(second) == narrowed
+  second.type("Azure", "0")
+  expect summary(second) != narrowed and summary(tab) == summary(second)
+}
+
+test "in the Great Rose, the lit lamps count toward parting a pair" {
+  tab = open_window(:west_front, 7)
+  expect tab.value("Violet, jammed") == "2"
+  raise(tab, ["Lime"])
+  expect summary(tab) == "7, 5–6, 9–10, 7, 5–10; 5 of 10 pairs sure"
+  expect doubts(tab) == [
+    "The first glaziers and Atelier Marchand: can't",
+    "The first glaziers and Sato & Lind: may",
+    "Guillaume Roux and Sato & Lind: may",
+    "The Chapter's own and Sato & Lind: may",
+    "Atelier Marchand and Sato & Lind: may",
+  ]
+
+  // Roux's range is now the same as Sato & Lind's, but no account gives them one reading.
+  tab.click("Light the lamp")
+  expect summary(tab) == "7, 5–6, 10, 7, 5–6; 9 of 10 pairs sure"
+  expect doubts(tab) == ["The first glaziers and Atelier Marchand: can't"]
+  tab.type("Lime", "0")
+  raise(tab, ["Yellow"])
+  expect summary(tab) == "7, 10, 5, 5, 5–10; 10 of 10 pairs sure"
+}
+
+test "with no lamp left, the pairs stand on the lit lamps alone, as they do in the verdict" {
+  tab = open_window(:transept, 116)
+  expect tab.value("Lime, jammed") == "2"
+  raise(tab, ["Red"])
+  tab.click("Light the lamp")
+  expect summary(tab) == "5, 8, 6, 5; 3 of 6 pairs sure"
+  expect doubts(tab) == [
+    "The first glaziers and Lowe & Sons: can't",
+    "The first glaziers and Mira Novak: can't",
+    "Lowe & Sons and Mira Novak: can't",
+  ]
+
+  tab.type("Red", "0")
+  raise(tab, ["Yellow"])
+  tab.click("Light the lamp")
+  for level in ["0", "4"] {
+    tab.type("Azure", level)
+    expect summary(tab) == "; 5 of 6 pairs sure" and tab.count(css(".scale")) == 0
+    expect doubts(tab) == ["Lowe & Sons and Mira Novak: can't"]
+  }
+
+  give_up(tab)
+  named: List<Text> = [
+    "Your lamps didn't part:",
+    "Lowe & Sons and Mira Novak, who read alike in Amethyst and Gold.",
+  ]
+  expect parting(tab) == named
+  tab.click("Key lamp")
+  expect parting(tab) == named
+}
+
+test "the forecast follows the player to another window, and to new glass" {
+  tab = open_window(:west_front, 7)
+  tab.click(css("nav button", showing: "Porch"))
+  expect summary(tab) == "0, 0, 0; 0 of 3 pairs sure"
+  light_lamp(tab, ["Orange"])
+  give_up(tab)
+  tab.click("New glass")
+  expect summary(tab) == "0, 0, 0; 0 of 3 pairs sure"
+}
+
+test "a screen reader gets each range and standing with the workshops' names" {
+  tab = open_window(:chapel, 75)
+  raise(tab, ["Green", "Lime"])
+  expect tab.name_of(css(".ranges")) == "Ruby ring could read"
+  expect tab.name_of(css(".ranges li:nth-child(2)")) == "Widow Pell, could read 3–4"
+  expect tab.name_of(css(".prospects li:nth-child(2)"))
+    == "The first glaziers and Okoro Studio: may"
+  expect tab.texts(css(".forecast [role=status]")) == ["2 of 3 pairs sure"]
+}
+
+test "each range is drawn from its lowest reading to its highest, on the one scale" {
+  tab = open_window(:west_front, 7)
+  raise(tab, ["Lime"])
+  expect tab.texts(css(".ticks span")) == ["0", "3", "6", "9", "12"]
+  ticks = tab.bounding_boxes(css(".ticks span"))
+  cell = (ticks[4].x - ticks[0].x) / 12.0
+  covered = tab.bounding_boxes(css(".track span")).map(bar => {
+    (from, to) = (bar.x - ticks[0].x, bar.x + bar.width - ticks[0].x - cell)
+    "{(from / cell).round()} {(to / cell).round()}"
+  })
+
+  expect covered == ["7 7", "5 6", "9 10", "7 7", "5 10"]
+}
