@@ -155,8 +155,7 @@ main header { display: flex; align-items: center; justify-content: space-between
 /* The forecast is dashed, hatched and in italics, so that it isn't taken for the meter's work. */
 
 .forecast { display: grid; padding-top: 0.2rem; border-top: 1px dashed #6d6575; font-size: 0.76rem; line-height: 1.05rem }
-.forecast header { min-height: 1.5rem }
-.forecast h4 { margin: 0; font: italic 1rem var(--font-heading) }
+.forecast button { display: flex; flex: 1; align-items: center; gap: 0.2rem; min-height: 1.5rem; font: italic 1rem var(--font-heading) }
 .forecast ul { margin: 0; padding: 0; list-style: none }
 .forecast li { position: relative; margin: 0 }
 .forecast .hint { margin-block: 0.5rem 0.25rem; font-size: inherit }

@@ -22,6 +22,10 @@ pub fn Source.label(self) -> Text {
 
 live saved = storage.slot("replaced-panes", Progress(), on.outside_change: catch_up())
 
+// This has a slot of its own, since it's no part of any game.
+live folded = storage.slot("replaced-panes-forecast-folded", false)
+pub live is_forecast_open = not @folded.value
+
 pub var place = @saved.value.place
 
 // What this tab last saved for this window, or last took from the save.
@@ -98,6 +102,8 @@ pub fn light_draft() {
   @source = latest_source(@game)
   save()
 }
+
+pub fn toggle_forecast() { @folded.set(@is_forecast_open) }
 
 pub fn pick_up(brush: Mark?) { @brush = brush }
 
@@ -186,6 +192,7 @@ task look_again {
   loop {
     await Window.wait_for(["visibilitychange", "pageshow"])
     @saved.read_again()
+    @folded.read_again()
   }
 }
 

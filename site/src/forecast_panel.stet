@@ -1,4 +1,5 @@
 // The forecast under the shutters. Its lines are the same whatever they say, so nothing shifts.
+import icons { Icon }
 import ./bench
 import ./forecast { Prospect, Range }
 import ./glass { Hue }
@@ -7,24 +8,32 @@ import ./glass { Hue }
 const cell_width = 100.0 / 13.0
 
 pub view ForecastPanel() {
-  live shown = bench.forecast
-
-  <section class="forecast" aria-label="Forecast">
+  <section class="forecast" aria-label="The forecast">
     <header>
-      <h4>"Forecast"</h4>
-      <p class="sure-count" role="status">
-        "{@shown.sure_count()} of {@shown.prospects.size} pairs sure"
-      </p>
+      <button
+        class="plain"
+        aria-expanded={bench.is_forecast_open}
+        on.click={bench.toggle_forecast()}
+      >
+        <Icon name={if bench.is_forecast_open { icons.chevron_down } else { icons.chevron_right }}/>
+        "Forecast"
+      </button>
+      if bench.is_forecast_open {
+        <p class="sure-count" role="status">
+          "{bench.forecast.sure_count()} of {bench.forecast.prospects.size} pairs sure"
+        </p>
+      }
     </header>
+    if not bench.is_forecast_open { return }
     if bench.evidence.has_lamp_left {
-      <Ranges ranges={@shown.ranges} ring={bench.evidence.rings[0]}/>
+      <Ranges ranges={bench.forecast.ranges} ring={bench.evidence.rings[0]}/>
       <p class="hint" id="prospects">
         "These are worked out, not measured. Would this lamp and any lit ones part each pair?"
       </p>
     } else {
       <p class="hint" id="prospects">"No lamp is left. Do the lit ones part each pair?"</p>
     }
-    <Prospects prospects={@shown.prospects}/>
+    <Prospects prospects={bench.forecast.prospects}/>
   </section>
 }
 

@@ -185,3 +185,57 @@ test "each range is drawn from its lowest reading to its highest, on the one sca
 
   expect covered == ["7 7", "5 6", "9 10", "7 7", "5 10"]
 }
+
+fn is_open(tab: BrowserTab) -> Bool {
+  is_expanded = tab.attribute("Forecast", "aria-expanded") == "true"
+  expect tab.count(css(".sure-count, .ranges, .prospects")) == if is_expanded { 3 } else { 0 }
+  is_expanded
+}
+
+// This is what the release before the forecast saved.
+const old_save = `{"place":"porch","notes":[["porch",{"seed":3,"lamps":[{"levels":[0,0,0,0,0,0,4,0]}],"marks":["circle","square",null,null,null,null,null,null,null,null,null,null,null,null,null,null,null,null],"is_handed_in":false,"draft":{"levels":[0,0,4,0,0,0,4,0]}}]],"best_stars":[["porch",2]]}`
+
+test "an old save opens with the forecast, and a fold holds for every window and a reload" {
+  tab = open_porch()
+  tab.store(:local, "replaced-panes", old_save)
+  tab.reload()
+  game = css(".lamps-left, .tally, .notebook")
+  before = tab.texts(game)
+  expect before[..2] == ["2 left", "2 of 18 marked"] and tab.count(css("nav .won")) == 2
+  expect is_open(tab) and summary(tab) == "6, 4, 3; 3 of 3 pairs sure"
+
+  tab.click("Forecast")
+  expect not is_open(tab) and tab.stored(:local, "replaced-panes") == old_save
+  tab.click(css("nav button", showing: "Chapel"))
+  expect not is_open(tab)
+  tab.reload()
+  expect not is_open(tab)
+  tab.click(css("nav button", showing: "Porch"))
+  expect not is_open(tab) and tab.texts(game) == before and tab.count(css("nav .won")) == 2
+  expect tab.is_visible("Gold 1, reads 6, circle") and tab.is_visible("Gold 2, reads 9, square")
+
+  // It's up to date when it's opened again.
+  tab.type("Azure", "0")
+  tab.press_in("Forecast", "enter")
+  tab.reload()
+  expect is_open(tab) and summary(tab) == "9, 6, 6; 2 of 3 pairs sure"
+}
+
+test "tabs share the fold, even one that slept through it" {
+  (first, second) = (open_porch(), open_tab("/"))
+  second.click("Forecast")
+  expect not is_open(first)
+  first.hide()
+  first.store(:local, "replaced-panes-forecast-folded", "false", is_heard: false)
+  first.show()
+  expect is_open(first)
+}
+
+test "the forecast folds when the browser has no room to save that" {
+  tab = open_porch()
+  tab.set_storage_full(true)
+  tab.click("Forecast")
+  tab.hide()
+  tab.show()
+  expect not is_open(tab)
+}
