@@ -45,6 +45,8 @@ test "the help opens by its button or its key, and closes again" {
   tab = open_porch()
   tab.click("How to play")
   expect tab.has_text(css("dialog"), "Study the floor.")
+  expect tab.has_text(css("dialog"), "Check the forecast.")
+  expect tab.has_text(css("dialog"), "Try partly raised bands")
   expect tab.has_text(css("dialog"), "The third star may take a good guess.")
   tab.click("Back to the window")
   expect tab.count(css("dialog")) == 0

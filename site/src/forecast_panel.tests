@@ -239,3 +239,42 @@ test "the forecast folds when the browser has no room to save that" {
   tab.show()
   expect not is_open(tab)
 }
+
+// Seed 7 has the longest kind of ledger, in which each of the three pages takes two lines.
+test "five ranges, the count and the shutters are on the first screen at 1280 by 800" {
+  tab = open_window(:west_front, 7)
+  boxes = tab.bounding_boxes(css(".shutters, .sure-count, .ranges li"))
+  expect boxes.size == 7 and boxes.all(box => 0.0 <= box.y and box.y + box.height <= 800.0)
+}
+
+test "on a phone, the shutters and the whole forecast fit above the bar of marks" {
+  tab = open_window(:west_front, 7)
+  tab.resize(390, 660)
+  tab.click("Light the lamp")
+  (shutters, forecast) = (tab.bounding_box(css(".shutters")), tab.bounding_box(css(".forecast")))
+  expect forecast.y + forecast.height - shutters.y <= tab.bounding_box(css(".palette")).y
+  expect tab.count(css(".ranges li")) == 5 and not tab.overflows_horizontally(css("html"))
+}
+
+// A page that's scrolled to its end moves if it gets shorter, so nothing may change its height.
+test "nothing shifts or overlaps as the shutters change the forecast and the hint" {
+  set_time_limit(120s)
+  (width, height) = each((1280, 800), (1088, 700), (768, 1024), (390, 660), (340, 520))
+  tab = open_window(:west_front, 7)
+  tab.resize(width, height)
+  tab.click("Light the lamp")
+  tab.scroll_by(css(".shutters"), 0.0, if width > 400 { 2000.0 } else { 0.0 })
+  tab.focus("Lime")
+  parts = css(".shutters, .forecast, .ranges li, .prospects li, .page")
+  before = tab.bounding_boxes(parts)
+  var seen = Set.of([summary(tab)])
+  for key in ["up", "end", "tab", "end", "shift+tab", "home"] {
+    tab.press(key)
+    seen.add(summary(tab))
+    expect tab.bounding_boxes(parts) == before
+    hint = tab.bounding_box(css("#lamp-hint"))
+    expect not tab.bounding_boxes(css(".shutters, .forecast")).any(box => box.overlaps(hint))
+  }
+
+  expect seen.size == 5
+}

@@ -29,6 +29,10 @@ pub view Help(on.close) {
         "The ledger gives the bands in which each restorer strayed furthest, though they may have strayed in others too. Aim to dim one workshop and brighten another."
       </li>
       <li>
+        <b>"Check the forecast. "</b>
+        "It's free, and knows only the ledger and the notebook. It gives what each workshop could read in the innermost ring, and whether your lamps are sure to part each pair in every ring, may or can't. Try partly raised bands, which can part what full ones don't."
+      </li>
+      <li>
         <b>"Study the floor. "</b>
         "In a ring, panes from one workshop always match. Every ring has every workshop, and a lamp that dims a workshop's glass dims it in every ring."
       </li>
