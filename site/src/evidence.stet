@@ -39,6 +39,10 @@ pub fn Evidence.of(game: Game, commission: Commission) -> Evidence {
 
 // An account has a recipe for each workshop, in the ledger's order.
 pub spec fn Evidence.allows(self, account: [Recipe]) -> Bool {
+  opaque
+
+  claim if result { account.size == @ledger.size }
+
   account.size == @ledger.size
     and (every workshop, recipe in account { @ledger_allows(workshop, recipe) })
     // The workshops would give no row that isn't there, and every row that is.
@@ -71,6 +75,11 @@ pub fn Evidence.accounts(self) -> List<List<Recipe>> {
 // The recipes that fit a workshop's page, and would give no row that isn't in the notebook.
 fn Evidence.candidates(self, workshop: Size) -> List<Recipe> {
   require workshop < @ledger.size
+  claim every recipe: Recipe {
+    result.has(recipe)
+      == (@ledger_allows(workshop, recipe)
+        and every ring in @rings { @notebook.has(row_of(recipe, ring, @lamps)) })
+  }
 
   fitting: List<Recipe> = if workshop == 0 {
     [original_recipe]
@@ -80,10 +89,21 @@ fn Evidence.candidates(self, workshop: Size) -> List<Recipe> {
     restorers_recipes.filter(recipe => not @ledger.has(recipe.page()))
   }
 
-  fitting.filter(recipe => @rings.all(ring => @notebook.has(row_of(recipe, ring, @lamps))))
+  prove every recipe: Recipe { fitting.has(recipe) == @ledger_allows(workshop, recipe) }
+  fitting.filter(recipe => @has_rows_of(recipe))
+}
+
+fn Evidence.has_rows_of(self, recipe: Recipe) -> Bool {
+  claim result == every ring in @rings { @notebook.has(row_of(recipe, ring, @lamps)) }
+
+  @rings.all(ring => @notebook.has(row_of(recipe, ring, @lamps)))
 }
 
 fn Evidence.gives_every_row(self, account: [Recipe]) -> Bool {
+  claim result == every row in @notebook {
+    any recipe in account { row_of(recipe, row.ring, @lamps) == row }
+  }
+
   for row in @notebook {
     if not account.any(recipe => row_of(recipe, row.ring, @lamps) == row) { return false }
   }
@@ -91,12 +111,43 @@ fn Evidence.gives_every_row(self, account: [Recipe]) -> Bool {
   true
 }
 
-// Every way to take one recipe from each list.
+spec fn takes_one_of_each(taken: [Recipe], choices: [List<Recipe>]) -> Bool {
+  taken.size == choices.size and every i, recipe in taken { choices[i].has(recipe) }
+}
+
 fn combinations(choices: [List<Recipe>]) -> List<List<Recipe>> {
-  var partials: List<List<Recipe>> = [[]]
-  for recipes in choices {
-    partials = partials.flat_map(partial => recipes.map(recipe => partial + [recipe]))
+  claim every taken in result { takes_one_of_each(taken, choices) }
+  claim every taken: List<Recipe> {
+    if takes_one_of_each(taken, choices) { result.has(taken) }
   }
 
-  partials
+  if choices.is_empty() { return [[]] }
+  last = choices.size - 1
+  starts = combinations(choices[..last])
+  all = each_followed_by(starts, choices[last])
+  prove every taken: List<Recipe> {
+    if takes_one_of_each(taken, choices) { all.has(taken) }
+  } by {
+    if takes_one_of_each(taken, choices) {
+      prove takes_one_of_each(taken[..last], choices[..last])
+      prove starts.has(taken[..last])
+      prove taken == taken[..last] + [taken[last]]
+    }
+  }
+
+  all
+}
+
+fn each_followed_by(starts: [List<Recipe>], ends: [Recipe]) -> List<List<Recipe>> {
+  claim every it in result {
+    any start in starts {
+      any end in ends { it == start + [end] }
+    }
+  }
+
+  claim every start in starts {
+    every end in ends { result.has(start + [end]) }
+  }
+
+  starts.flat_map(start => ends.map(end => start + [end]))
 }

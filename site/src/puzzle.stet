@@ -62,7 +62,7 @@ pub fn Puzzle.if_fair(
   }
 
   if recipes.size > most_workshops { return none }
-  if not suit_the_ledger(recipes) { return none }
+  if has_an_odd_recipe(recipes) { return none }
   if panes.any(pane => pane.workshop >= recipes.size) { return none }
   if not panes.all(pane => has_every_workshop(panes, pane.hue, recipes.size)) { return none }
   if key_lamps.size > lamp_limit or not key_lamps.all(lamp => lantern.can_make(lamp)) {
@@ -76,18 +76,24 @@ pub fn Puzzle.if_fair(
 }
 
 // The first glaziers come first, and each restorer has a page that's like no other.
-fn suit_the_ledger(recipes: [Recipe]) -> Bool {
-  claim result == every workshop, recipe in recipes {
+pub spec fn suit_the_ledger(recipes: [Recipe]) -> Bool {
+  opaque
+
+  every workshop, recipe in recipes {
     (if workshop == 0 { recipe == original_recipe } else { restorers_recipes.has(recipe) })
       and every earlier in recipes[..workshop] { earlier.page() != recipe.page() }
   }
+}
+
+fn has_an_odd_recipe(recipes: [Recipe]) -> Bool {
+  claim result == not suit_the_ledger(recipes)
 
   for workshop, recipe in recipes {
     is_usual = if workshop == 0 { recipe == original_recipe } else { restorers_recipes.has(recipe) }
-    if not is_usual or recipes[..workshop].any(it => it.page() == recipe.page()) { return false }
+    if not is_usual or recipes[..workshop].any(it => it.page() == recipe.page()) { return true }
   }
 
-  true
+  false
 }
 
 fn has_every_workshop(panes: [Pane], hue: Hue, workshop_count: Size) -> Bool {
