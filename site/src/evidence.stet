@@ -3,14 +3,18 @@ import ./commissions { Commission }
 import ./game { Game }
 import ./glass { Hue, LedgerPage, Recipe, original_recipe, restorers_recipes }
 import ./light { Lamp }
-import ./meter { Reading, meter_reading }
+import ./meter { Reading, meter_reading, reading_of }
 
-// A pane's readings under all of the lit lamps.
-pub data Row { ring: Hue, readings: List<Reading> }
+// A pane's row is its readings under all of the lit lamps.
+pub fn row_of(recipe: Recipe, ring: Hue, lamps: [Lamp]) -> List<Reading> {
+  claim result.size == lamps.size
+  claim every i, lamp in lamps { result[i] == reading_of(lamp, recipe.glass(ring)) }
 
-pub fn row_of(recipe: Recipe, ring: Hue, lamps: [Lamp]) -> Row {
-  Row { ring, readings: lamps.map(lamp => meter_reading(lamp, recipe.glass(ring))) }
+  lamps.map(lamp => meter_reading(lamp, recipe.glass(ring)))
 }
+
+// A row that some pane in this ring has.
+pub data Entry { ring: Hue, row: List<Reading> }
 
 // The forecast is given this, and never the game, so it can't see the hidden glass.
 pub data Evidence {
@@ -19,10 +23,31 @@ pub data Evidence {
   rings: List<Hue>,
   lamps: List<Lamp>,
   has_lamp_left: Bool,
-  notebook: Set<Row>,
+  notebook: Set<Entry>,
+}
+
+pub spec fn Evidence.is_from(self, game: Game, commission: Commission) -> Bool {
+  recipes = game.puzzle.recipes
+  @ledger.size == recipes.size
+    and (every workshop, recipe in recipes {
+      @ledger[workshop] == if commission.has_page_on(workshop) { some(recipe.page()) } else { none }
+    })
+    and @rings == game.puzzle.rings()
+    and @lamps == game.lamps
+    and @has_lamp_left == (game.lamps.size < game.puzzle.lamp_limit)
+    and every entry: Entry { @notebook.has(entry) == has_entry(game, entry) }
+}
+
+pub spec fn has_entry(game: Game, entry: Entry) -> Bool {
+  any pane in game.puzzle.panes {
+    pane.hue == entry.ring
+      and row_of(game.puzzle.recipes[pane.workshop], pane.hue, game.lamps) == entry.row
+  }
 }
 
 pub fn Evidence.of(game: Game, commission: Commission) -> Evidence {
+  claim result.is_from(game, commission)
+
   recipes = game.puzzle.recipes
   Evidence {
     ledger: List.filled_by(recipes.size, workshop => {
@@ -31,9 +56,10 @@ pub fn Evidence.of(game: Game, commission: Commission) -> Evidence {
     rings: game.puzzle.rings(),
     lamps: game.lamps,
     has_lamp_left: game.lamps_left() > 0,
-    notebook: Set.of(
-      game.puzzle.panes.map(pane => row_of(recipes[pane.workshop], pane.hue, game.lamps))
-    ),
+    notebook: Set.of(game.puzzle.panes.map(pane => Entry {
+      ring: pane.hue,
+      row: row_of(recipes[pane.workshop], pane.hue, game.lamps),
+    })),
   }
 }
 
@@ -47,10 +73,12 @@ pub spec fn Evidence.allows(self, account: [Recipe]) -> Bool {
     and (every workshop, recipe in account { @ledger_allows(workshop, recipe) })
     // The workshops would give no row that isn't there, and every row that is.
     and (every recipe in account {
-      every ring in @rings { @notebook.has(row_of(recipe, ring, @lamps)) }
+      every ring in @rings {
+        @notebook.has(Entry { ring, row: row_of(recipe, ring, @lamps) })
+      }
     })
-    and every row in @notebook {
-      any recipe in account { row_of(recipe, row.ring, @lamps) == row }
+    and every entry in @notebook {
+      any recipe in account { row_of(recipe, entry.ring, @lamps) == entry.row }
     }
 }
 
@@ -77,8 +105,9 @@ fn Evidence.candidates(self, workshop: Size) -> List<Recipe> {
   require workshop < @ledger.size
   claim every recipe: Recipe {
     result.has(recipe)
-      == (@ledger_allows(workshop, recipe)
-        and every ring in @rings { @notebook.has(row_of(recipe, ring, @lamps)) })
+      == (@ledger_allows(workshop, recipe) and every ring in @rings {
+        @notebook.has(Entry { ring, row: row_of(recipe, ring, @lamps) })
+      })
   }
 
   fitting: List<Recipe> = if workshop == 0 {
@@ -94,18 +123,20 @@ fn Evidence.candidates(self, workshop: Size) -> List<Recipe> {
 }
 
 fn Evidence.has_rows_of(self, recipe: Recipe) -> Bool {
-  claim result == every ring in @rings { @notebook.has(row_of(recipe, ring, @lamps)) }
+  claim result == every ring in @rings {
+    @notebook.has(Entry { ring, row: row_of(recipe, ring, @lamps) })
+  }
 
-  @rings.all(ring => @notebook.has(row_of(recipe, ring, @lamps)))
+  @rings.all(ring => @notebook.has(Entry { ring, row: row_of(recipe, ring, @lamps) }))
 }
 
 fn Evidence.gives_every_row(self, account: [Recipe]) -> Bool {
-  claim result == every row in @notebook {
-    any recipe in account { row_of(recipe, row.ring, @lamps) == row }
+  claim result == every entry in @notebook {
+    any recipe in account { row_of(recipe, entry.ring, @lamps) == entry.row }
   }
 
-  for row in @notebook {
-    if not account.any(recipe => row_of(recipe, row.ring, @lamps) == row) { return false }
+  for entry in @notebook {
+    if not account.any(recipe => row_of(recipe, entry.ring, @lamps) == entry.row) { return false }
   }
 
   true

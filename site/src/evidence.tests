@@ -35,6 +35,6 @@ test "the notebook tells apart two deals that have the same ledger" {
 test "an account has to give every row, so a row that nobody else explains is the lost page's" {
   lamp = Lamp.of([:azure, :orange])
   for account in evidence_in(:library, Notes { seed: 3, lamps: [lamp] }).accounts() {
-    expect row_of(account[3], :gold, [lamp]).readings == [8]
+    expect row_of(account[3], :gold, [lamp]) == [8]
   }
 }

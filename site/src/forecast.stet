@@ -77,10 +77,7 @@ pub fn Forecaster.new(take evidence: Evidence) -> Forecaster {
 
 // `draft` is the lamp that's being built.
 pub fn Forecaster.forecast(self, draft: Lamp) -> Forecast {
-  claim result.ranges.size == if @evidence.has_lamp_left { @evidence.ledger.size } else { 0 }
-  claim every workshop, range in result.ranges { is_range_of(range, workshop, @evidence, draft) }
-  claim result.prospects.map(it => it.pair) == pairs_among(@evidence.ledger.size)
-  claim every it in result.prospects { is_standing_of(it.standing, it.pair, @evidence, draft) }
+  claim result.follows_from(@evidence, draft)
 
   var ranges = List<Range>(), lamps = copy @evidence.lamps
   if @evidence.has_lamp_left {
@@ -96,8 +93,19 @@ pub fn Forecaster.forecast(self, draft: Lamp) -> Forecast {
   Forecast { ranges, prospects }
 }
 
+pub spec fn Forecast.follows_from(self, evidence: Evidence, draft: Lamp) -> Bool {
+  evidence.ledger.size <= most_workshops
+    and @ranges.size == (if evidence.has_lamp_left { evidence.ledger.size } else { 0 })
+    and (every workshop, range in @ranges { is_range_of(range, workshop, evidence, draft) })
+    and @prospects.map(it => it.pair) == pairs_among(evidence.ledger.size)
+    and every it in @prospects { is_standing_of(it.standing, it.pair, evidence, draft) }
+}
+
 // Every account's reading is in the range, and both ends are some account's.
-spec fn is_range_of(range: Range, workshop: Int, evidence: Evidence, draft: Lamp) -> Bool {
+pub spec fn is_range_of(range: Range, workshop: Size, evidence: Evidence, draft: Lamp) -> Bool {
+  opaque
+
+  if evidence.rings.is_empty() or workshop >= evidence.ledger.size { return false }
   ring = evidence.rings[0]
   (every account: List<Recipe> {
     if evidence.allows(account) {
@@ -112,7 +120,15 @@ spec fn is_range_of(range: Range, workshop: Int, evidence: Evidence, draft: Lamp
     }
 }
 
-spec fn is_standing_of(standing: Standing, pair: Pair, evidence: Evidence, draft: Lamp) -> Bool {
+pub spec fn is_standing_of(
+  standing: Standing,
+  pair: Pair,
+  evidence: Evidence,
+  draft: Lamp,
+) -> Bool {
+  opaque
+
+  if pair.one >= evidence.ledger.size or pair.other >= evidence.ledger.size { return false }
   lamps = if evidence.has_lamp_left { evidence.lamps + [draft] } else { evidence.lamps }
   some_part = any account: List<Recipe> {
     evidence.allows(account)
