@@ -159,11 +159,7 @@ fn combinations(choices: [List<Recipe>]) -> List<List<Recipe>> {
   prove every taken: List<Recipe> {
     if takes_one_of_each(taken, choices) { all.has(taken) }
   } by {
-    if takes_one_of_each(taken, choices) {
-      prove takes_one_of_each(taken[..last], choices[..last])
-      prove starts.has(taken[..last])
-      prove taken == taken[..last] + [taken[last]]
-    }
+    if takes_one_of_each(taken, choices) { prove takes_one_of_each(taken[..last], choices[..last]) }
   }
 
   all

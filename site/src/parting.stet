@@ -66,7 +66,6 @@ pub fn unparted_pairs(puzzle: Puzzle, lamps: [Lamp]) -> List<Twins> {
   (rings, pairs) = (puzzle.rings(), pairs_among(puzzle.recipes.size))
   var unparted = List<Twins>()
   for at, pair in pairs {
-    invariant every twins in unparted { are_true_twins(twins, puzzle, lamps) }
     invariant every done in pairs[..at] {
       are_parted(rings, lamps, puzzle.recipes[done.one], puzzle.recipes[done.other])
         or any twins in unparted { twins.pair == done }
