@@ -62,7 +62,7 @@ main {
 
 main > section { display: grid; gap: 0.6rem; min-width: 0 }
 .case { grid-area: case }
-.nave { grid-area: nave; position: sticky; top: 0 }
+.nave { grid-area: nave }
 .story { color: var(--faint); font: italic 1.02rem/1.35 var(--font-heading) }
 
 .scene { position: relative; user-select: none; -webkit-tap-highlight-color: transparent }
@@ -155,7 +155,7 @@ main header { display: flex; align-items: center; justify-content: space-between
 /* The forecast is dashed, hatched and in italics, so that it isn't taken for the meter's work. */
 
 .forecast { display: grid; padding-top: 0.2rem; border-top: 1px dashed #6d6575; font-size: 0.76rem; line-height: 1.05rem }
-.forecast button { display: flex; flex: 1; align-items: center; gap: 0.2rem; min-height: 1.5rem; font: italic 1rem var(--font-heading) }
+.forecast button { display: flex; flex: 1; justify-content: start; gap: 0.2rem; min-height: 1.5rem; font: italic 1rem var(--font-heading) }
 .forecast ul { margin: 0; padding: 0; list-style: none }
 .forecast li { position: relative; margin: 0 }
 .forecast .hint { margin-block: 0.5rem 0.25rem; font-size: inherit }
@@ -269,6 +269,7 @@ dialog.help { width: min(38rem, 100vw - 2rem); max-width: none }
       / minmax(0, max(20rem, (100dvh - 4rem) * 5 / 6)) 20rem;
   }
 
+  .nave { position: sticky; top: 0 }
   .lantern { --slot: clamp(6rem, 17dvh, 10rem) }
 }
 

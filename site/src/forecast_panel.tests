@@ -278,3 +278,11 @@ test "nothing shifts or overlaps as the shutters change the forecast and the hin
 
   expect seen.size == 5
 }
+
+test "lighting a lamp from down among the pairs brings the whole notebook back into view" {
+  tab = open_window(:west_front, 7)
+  tab.scroll_by(css(".shutters"), 0.0, 2000.0)
+  expect tab.bounding_box(css(".notebook")).y < 0.0
+  tab.click("Light the lamp")
+  expect tab.bounding_box(css(".notebook")).y >= 0.0
+}
