@@ -250,7 +250,7 @@ nav .rating { font-size: 0.7rem }
 /* Dialogs */
 
 dialog { border: 1px solid var(--edge); background: var(--stone); color: var(--ink) }
-dialog.help { width: min(38rem, 100vw - 2rem); max-width: none }
+dialog.help { width: min(44rem, 100vw - 2rem); max-width: none }
 .help h2 { color: var(--gilt); outline: none }
 .help > * + * { margin-top: 0.8rem }
 .help ol { display: grid; gap: 0.5rem; margin-bottom: 0; padding-left: 1.2rem }

@@ -30,7 +30,7 @@ pub view Help(on.close) {
       </li>
       <li>
         <b>"Check the forecast. "</b>
-        "It's free, and knows only the ledger and the notebook. It gives what each workshop could read in the innermost ring, and whether your lamps are sure to part each pair in every ring, may or can't. Try partly raised bands, which can part what full ones don't."
+        "It's free, and knows only the ledger and the notebook. It shows what each workshop could read in the innermost ring, and which pairs your lamps are sure to tell apart in every ring. Try partly raised bands, which can work where full ones don't."
       </li>
       <li>
         <b>"Study the floor. "</b>
