@@ -125,6 +125,22 @@ verdict. Here and in the notebook, a reading is in black or white, whichever sta
 contrast of at least 4.5 is tested. The choice of light isn't saved, so a reload goes back to the last
 lamp that was lit, or to daylight.
 
+**The forecast never lies.** It's proved that the forecast goes by every account and no other, that
+each range runs from the lowest reading of any account to the highest, and that each pair's standing
+is as the rules above say. It's also proved that the true glass is an account, and so that the true
+reading is within its range, a sure pair is parted, and a pair that can't be isn't. That rests on a
+check of each puzzle as it's made: the first glaziers have their own glass, and each restorer has one
+of the recipes, with a page like no other's. Finding the bands that a page names is only tested, and
+so are the count of sure pairs and the drawing. A slow model checks the whole forecast too.
+
+**The forecast gives nothing away.** It's proved that two games in one window with the same ledger,
+lamps, shutters and rows have the same forecast, whatever their glass and marks. That the page prints
+those same pages and rows is only tested.
+
+**The verdict says what the lamps left alike.** It's proved that it finds just the pairs that the
+given lamps don't part, each with just the rings where they read alike. That the page gives it only
+the lit lamps is tested, as is the wording.
+
 **There are only a few lamps to spend.** It's proved that a game never has more lamps than its limit,
 or one that the lantern can't make, or one that's darkness, an even mix or an earlier mix. That holds
 for a game that's loaded from an edited save, too. It's also proved that any other lamp is accepted
@@ -157,7 +173,10 @@ save for each window, with marks for the glass that the first release dealt. If 
 the change would spoil games in progress.
 
 The page tests play in Chromium, with a mouse, a finger and the keys, and read back the canvases'
-pixels, the notebook, the verdict and the curves.
+pixels, the notebook, the forecast, the verdict and the curves. They check that the ranges, the count
+and the shutters are seen together at 1280 by 800 and 390 by 660, and that moving a shutter shifts
+nothing. Speed was measured by hand. Of the Great Rose's first 400 seeds, 131 has the most accounts,
+684, and there a shutter takes about 5 ms on a desktop, drawing aside.
 
 ## The code
 
@@ -166,11 +185,12 @@ It's all in site/src.
 | Part | Files |
 |-|-|
 | The rules | light, color, meter, glass, lantern, puzzle, matching, judging, game, stroke |
+| The forecast's rules | parting, evidence, forecast, promises |
 | Longer lemmas | proofs/light, proofs/color |
 | Windows, deals and saves | commissions, dealing, progress |
 | The page's state | bench |
 | Shapes and drawing | tracery, stage, pen, masonry, painting, badges |
-| The views | app, ledger, lamp_panel, nave, scene, church, sorting, notebook, patch, outcome, curves, help |
+| The views | app, ledger, lamp_panel, forecast_panel, nave, scene, church, sorting, notebook, patch, outcome, curves, help |
 
 The page uses Stet's look, icons, tabs, dialogs and shortcuts. It leaves out two parts that might
 have fitted:
@@ -178,4 +198,5 @@ have fitted:
 - extra/sortable moves one row at a time into an ordered list. A workshop's panes have no order and
   have to stay where they are in the window, and one stroke can mark many.
 - extra/data_table is for rows of records to sort and filter. The notebook is a strip of buttons for
-  each ring, whose order has to match the window's.
+  each ring, whose order has to match the window's. The forecast is a small chart and a list, whose
+  lines have to stay where they are.
