@@ -51,6 +51,26 @@ different readings.
   with the rings where they read alike. Or else the verdict says that they parted every pair, or that
   none was lit. Trial and key lamps don't count.
 
+## Links
+
+"Copy a link", beside the window's name, copies the page's own address with an ending such as
+`?window=chapel&glass=75`. It's there before and after the verdict.
+
+- The window is `porch`, `chapel`, `library`, `transept` or `great-rose`. The glass is the deal's seed,
+  in digits alone, from 0 to 999999999. A link holds nothing of the sender's play.
+- The page says that the link was copied. If the browser won't copy, it shows the link to select.
+  Copying changes no game. On a first visit it saves the Porch's glass, so that the sender keeps it.
+- Opening a link goes to its window and deals its glass, which is then a game like any other. The
+  other windows' games stay as they were, and no star is lost.
+- If that would replace a game that has a lit lamp or a mark, and isn't handed in, the page shows that
+  game and asks first. A yes is for that game alone, so if another tab has played there meanwhile, it
+  may ask again.
+- If the window already has the link's glass, nothing is replaced or asked. That game goes on, or shows
+  its verdict.
+- If the window or the glass is wrong or missing, the page says that the link can't be read, and opens
+  as usual. Other parts of the address are ignored, and if one of the two is repeated, the first counts.
+- Once a link has been dealt with, it's taken out of the address bar, so a reload doesn't open it again.
+
 ## What counts as fair
 
 The owner has settled these. The figures come from a throwaway model, on each window's first 400
