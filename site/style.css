@@ -84,6 +84,11 @@ main header { display: flex; align-items: center; justify-content: space-between
 
 /* The ledger */
 
+/* The buttons share the name's line. In a wide font their words wrap, and the line gets no taller. */
+.case > header { gap: 0.15rem }
+.case > header > h2 { margin-right: auto; font-size: 1.35rem; white-space: nowrap }
+.case > header > button { flex: 0 1 auto; padding: 0 0.3rem; line-height: 1; white-space: normal }
+
 .ledger { display: grid; gap: 0.4rem; margin: 0; padding-left: 0.8rem; border-left: 2px solid #6b5628 }
 .ledger dt { color: var(--ink); font: 1rem/1.25 var(--font-heading) }
 .ledger dd { margin: 0; color: var(--faint); font-size: 0.84rem; line-height: 1.3 }
@@ -255,6 +260,9 @@ dialog.help { width: min(44rem, 100vw - 2rem); max-width: none }
 .help > * + * { margin-top: 0.8rem }
 .help ol { display: grid; gap: 0.5rem; margin-bottom: 0; padding-left: 1.2rem }
 .help dl.shortcuts { font-size: 0.85rem }
+.by-hand > * + * { margin-top: 0.8rem }
+.by-hand textarea { min-height: 0; resize: none; word-break: break-all }
+.toast { border: 1px solid var(--edge); background: var(--stone); color: var(--ink) }
 
 /* On a tablet, the picture stays in view while the panels scroll beside it. */
 @media (width < 68rem) {
@@ -288,6 +296,9 @@ dialog.help { width: min(44rem, 100vw - 2rem); max-width: none }
   .nave { position: static }
   .nave [role="tablist"] { justify-content: safe center; gap: 0 }
   .nave [role="tab"] { flex-direction: column; gap: 0.15rem; height: auto; padding: 0.3rem 0.5rem }
+
+  .case > header { gap: 0.75rem }
+  .toasts { --toasts-inset: auto 0.75rem 4.25rem auto }
 
   .has-evidence .palette {
     position: fixed;

@@ -1,6 +1,7 @@
 // The Replaced Panes: build lamps that show which panes of a window have been replaced.
 import widgets/dialog
 import widgets/shortcuts
+import widgets/toasts
 import ./bench
 import ./commissions { Place }
 import ./help { Help, Shortcut }
@@ -9,7 +10,10 @@ import ./ledger { Ledger }
 import ./nave { Nave }
 import ./outcome { Outcome, Rating }
 import ./scene { note_press_elsewhere }
+import ./sharing { BrowserCopier, Copier }
 import ./sorting { Sorting }
+
+with Copier = BrowserCopier {}
 
 view Page() {
   var listener = shortcuts.Listener()
@@ -42,6 +46,7 @@ view Page() {
     </main>
     if @shows_help { <Help on.close={@shows_help = false}/> }
     <dialog.ConfirmDialog/>
+    <toasts.ToastList/>
   </div>
 }
 

@@ -6,6 +6,7 @@ import ./forecast { Forecaster }
 import ./game { Game, Stars }
 import ./judging { Mark }
 import ./light { Band, Lamp, Level, darkness, daylight }
+import ./link { Link, largest_seed }
 import ./progress { Notes, Progress, notes_on }
 import ./stroke { Stroke }
 
@@ -64,7 +65,7 @@ pub live sources = [Source.day]
 pub live shown_lamp = lamp_of(@source)
 pub live floor = @game.puzzle.floor(@shown_lamp)
 
-fn new_seed() -> Int { Random.below(1_000_000_000) }
+fn new_seed() -> Int { Random.below(largest_seed + 1) }
 
 fn latest_source(game: Game) -> Source {
   if game.lamps.is_empty() { :day } else { :lit(game.lamps.size - 1) }
@@ -149,6 +150,12 @@ pub fn hand_in() {
 pub fn deal_again() {
   load(Notes { seed: new_seed() })
   save()
+}
+
+// On a first visit nothing is saved yet, and a reload would take away the glass that was sent.
+pub fn share() -> Link {
+  if @seen is none { save() }
+  Link { place: @place, seed: @seed }
 }
 
 pub fn stars_at(place: Place) -> Stars { @saved.value.stars_at(place) }

@@ -3,11 +3,13 @@ import widgets/dialog
 import ./bench
 import ./glass { Recipe }
 import ./light { Band }
+import ./sharing { CopyLink }
 
 pub view Ledger() {
   <section class="case" aria-label="The commission">
     <header>
       <h2>"The {bench.commission.name}"</h2>
+      <CopyLink/>
       if bench.verdict is none {
         <button class="ghost small" on.click={await start_over()}>"Start over"</button>
       }

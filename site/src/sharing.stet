@@ -1,0 +1,55 @@
+// Sending a link to a friend.
+import browser
+import widgets/dialog
+import widgets/toasts
+import ./bench
+
+// The clipboard is behind a port, since a test can't make the browser's own refuse.
+pub port Copier {
+  write(text: Str) within forever -> copied | refused
+}
+
+pub data BrowserCopier {}
+
+pub BrowserCopier is Copier {
+  fn write(self, text: Str) -> Copier.write {
+    if await Clipboard.write(text) { :copied } else { :refused }
+  }
+}
+
+pub view CopyLink() {
+  // The link that the browser wouldn't copy.
+  var refused: Text? = none
+
+  fn copy_link() {
+    link = bench.share()
+    address = "{window.origin}{window.location.pathname}?{link.query()}"
+    if await Copier.write(address) is :copied {
+      toasts.show("The link was copied.", kind: :success)
+    } else {
+      @refused = address
+    }
+  }
+
+  <button class="ghost small" on.click={await copy_link()}>"Copy a link"</button>
+  if @refused is some(address) {
+    <CopyByHand address={address} on.close={@refused = none}/>
+  }
+}
+
+view CopyByHand(address: Str, on.close) {
+  <dialog.Dialog class="by-hand" aria-labelledby="by-hand" on.close={on.close()}>
+    <h2 id="by-hand">"This browser won't copy the link"</h2>
+    <label>
+      "Select it, and copy it yourself"
+      <textarea
+        id="link"
+        readonly
+        autofocus
+        value={address}
+        on.focus={document.element("textarea#link").select()}
+      ></textarea>
+    </label>
+    <footer><button class="primary" on.click={on.close()}>"Back to the window"</button></footer>
+  </dialog.Dialog>
+}
