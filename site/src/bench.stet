@@ -170,6 +170,16 @@ pub fn go_to(place: Place) {
   save()
 }
 
+// Shows the link's window. If a game is in the way of the link's glass, this returns that game.
+pub fn follow(link: Link, given_up: Notes?) -> Notes? {
+  @saved.change(progress => progress.follow(link, given_up))
+  notes = @saved.value.notes.get(link.place) else panic("a link leaves a game in its window")
+  @place = link.place
+  @seen = notes
+  load(notes)
+  if notes.seed == link.seed { none } else { notes }
+}
+
 fn load(notes: Notes) {
   @seed = notes.seed
   @game = notes.replay(@place)

@@ -104,6 +104,13 @@ pub fn Game.mark_the_rest(edit self, mark: Mark) {
   @marks = @marks.map(earlier => some(earlier else mark))
 }
 
+// Whether new glass would cost the player any work.
+pub fn Game.is_under_way(self) -> Bool {
+  claim result == (not @is_handed_in and (@lamps.size > 0 or any mark in @marks { mark is not none }))
+
+  not @is_handed_in and (not @lamps.is_empty() or @marks.any(mark => mark is not none))
+}
+
 pub fn Game.unmarked_count(self) -> Int { @marks.count(mark => mark is none) }
 
 // Does nothing while there's a pane with no mark.

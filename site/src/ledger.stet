@@ -35,9 +35,8 @@ pub view Ledger() {
 }
 
 fn start_over() {
-  has_begun = not bench.game.lamps.is_empty() or bench.game.marks.any(mark => mark is not none)
   detail = "You'll get different glass, so this try's lamps and marks will be gone."
-  if not has_begun
+  if not bench.game.is_under_way()
       or await dialog.confirm("Start over?", detail: detail, accept: "Deal new glass") {
     bench.deal_again()
   }

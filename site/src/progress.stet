@@ -6,6 +6,7 @@ import ./dealing { deal }
 import ./game { Game, Stars }
 import ./judging { Mark }
 import ./light { Lamp, darkness }
+import ./link { Link }
 
 pub data Notes is Json {
   seed: Int,
@@ -16,7 +17,7 @@ pub data Notes is Json {
   draft: Lamp = darkness,
 }
 
-// Other files can only change this by `record`.
+// Other files can only change this by `record` and `follow`.
 pub type Progress {
   pub readonly place: Place = :porch,
   pub readonly notes: Map<Place, Notes> = Map(),
@@ -68,4 +69,39 @@ pub fn Progress.record(
   @notes[place] = notes
   @best_stars[place] = max(stars, @stars_at(place))
   true
+}
+
+// Goes to the link's window, and gives it the link's glass. If that would cost a game that's under
+// way, it has to be the one that the player has `given_up`. Otherwise the game stays.
+pub fn Progress.follow(edit self, link: Link, given_up: Notes?) {
+  // A link never costs an unfinished game unless the player agrees, and never costs a star.
+  claim every place, earlier in old @notes {
+    @notes.get(place) == earlier or given_up == earlier or not earlier.replay(place).is_under_way()
+  }
+
+  claim every place: Place { @stars_at(place) == (old self).stars_at(place) }
+
+  // It goes to its own window, and leaves the others alone.
+  claim @place == link.place
+  claim every place: Place {
+    place == link.place or @notes.get(place) == (old @notes).get(place)
+  }
+
+  // A game that has this glass already goes on, so opening a link again gives no lamp back.
+  claim if (old @notes).get(link.place) is some(earlier)
+      and (earlier.seed == link.seed
+        or (earlier.replay(link.place).is_under_way() and given_up != earlier)) {
+    @notes.get(link.place) == earlier
+  } else {
+    @notes.get(link.place) == Notes { seed: link.seed }
+  }
+
+  saved = copy @notes.get(link.place)
+  notes = match saved {
+    some(it) if it.seed == link.seed => it
+    some(it) if given_up != it and it.replay(link.place).is_under_way() => it
+    else => Notes { seed: link.seed }
+  }
+
+  _ = @record(link.place, notes, saved)
 }

@@ -1,8 +1,9 @@
-// Sending a link to a friend.
+// Sending a link to a friend, and opening one.
 import browser
 import widgets/dialog
 import widgets/toasts
 import ./bench
+import ./link { Link, request_in }
 
 // The clipboard is behind a port, since a test can't make the browser's own refuse.
 pub port Copier {
@@ -52,4 +53,31 @@ view CopyByHand(address: Str, on.close) {
     </label>
     <footer><button class="primary" on.click={on.close()}>"Back to the window"</button></footer>
   </dialog.Dialog>
+}
+
+task open_link {
+  match request_in(window.location.search.strip_prefix("?") else "") {
+    :nothing => return
+    :unreadable => toasts.show("That link can't be read.", kind: :warning, duration: 0s)
+    :open(link) => await follow(link)
+  }
+
+  // Otherwise a reload would bring the link's glass back after the player had moved on.
+  window.history.replace_state(window.history.state, "", url: window.location.pathname)
+}
+
+// A yes is for the game that was asked about, and another tab may have played on meanwhile.
+fn follow(link: Link) {
+  var in_the_way = bench.follow(link, none)
+  while in_the_way is not none and await agrees_to_replace() {
+    in_the_way = bench.follow(link, in_the_way)
+  }
+}
+
+fn agrees_to_replace() -> Bool {
+  await dialog.confirm(
+    "Open the link's glass?",
+    detail: "You have a game under way in the {bench.commission.name}. Its lamps and marks will be gone.",
+    accept: "Open the link",
+  )
 }

@@ -1,5 +1,10 @@
-import test_tabs { BrowserTab, css, open_tab }
-import ./helpers { give_up, open_window, saved_by }
+import test_tabs { BrowserTab, css, open_blank_tab, open_tab }
+import ./commissions { Place }
+import ./dealing { deal }
+import ./helpers { give_up, open_porch, open_window, save_elsewhere, saved_by }
+import ./judging { Mark }
+import ./light { Band, Lamp }
+import ./progress { Notes }
 
 with test_tabs
 
@@ -76,4 +81,194 @@ test "the button shares the line of the longest name, and the notice is clear of
   expect tab.bounding_box(css(".case header")).height <= 30.0
   expect not tab.overflows_horizontally(css(".case"))
   expect not tab.bounding_box(css(".toast")).overlaps(tab.bounding_box(css(".palette")))
+}
+
+// Opens an address in a browser that has never played.
+fn open_as_friend(address: Str) -> BrowserTab {
+  tab = open_blank_tab(browser: "friend")
+  tab.resize(1280, 800)
+  tab.set_reduced_motion(true)
+  tab.visit(address)
+  tab
+}
+
+fn light(tab: BrowserTab, bands: [Str]) {
+  for band in bands { tab.type(band, "4") }
+  tab.click("Light the lamp")
+}
+
+fn readings(tab: BrowserTab, ring: Str) -> Text {
+  tab.texts(css(".ring[aria-label={ring}] .patch")).join(", ")
+}
+
+fn hand_in_the_truth(tab: BrowserTab, place: Place, seed: Int) {
+  commission = place.commission()
+  puzzle = deal(commission, seed)
+  for workshop in 1..puzzle.recipes.size {
+    tab.click(Mark.all[workshop].label)
+    for i, pane in puzzle.panes {
+      if pane.workshop == workshop { tab.click(css("[aria-label^='{commission.pane_name(i)},']")) }
+    }
+  }
+
+  tab.click("Circle")
+  give_up(tab)
+}
+
+fn is_asking(tab: BrowserTab) -> Bool { tab.is_visible("Open the link's glass?") }
+
+test "a friend gets the sender's glass and none of the play, and can win three stars" {
+  set_time_limit(120s)
+  sender = open_window(:chapel, 75)
+  light_green_and_lime(sender)
+  sender.click("Mark the rest")
+  tab = open_as_friend(copy_link(sender).replace("https://page.test", ""))
+  expect standing(tab) == ["The Chapel", "2 left", "0 of 21 marked"]
+  expect tab.texts(css(".ledger")) == sender.texts(css(".ledger"))
+  for band in Band.all {
+    expect tab.value(if band == :yellow { "Yellow, jammed" } else { band.label }) == "0"
+  }
+
+  light_green_and_lime(tab)
+  expect readings(tab, "Ruby") == "1, 2, 4, 4, 2, 1, 1"
+  hand_in_the_truth(tab, :chapel, 75)
+  tab.reload()
+  expect tab.name_of(css(".outcome .rating")) == "3 of 3 stars"
+  expect saved_by(tab).stars_at(:chapel) == 3
+}
+
+test "a link opens whatever a chat program adds, with the ranges on the first screen" {
+  tab = open_as_friend("/?window=great-rose&glass=7&from=chat")
+  expect tab.value("Violet, jammed") == "2" and tab.value("Red, jammed") == "0"
+  expect tab.texts(css(".ledger dd"))[4] == "This page is lost."
+  light(tab, ["Lime"])
+  expect readings(tab, "Gold") == "7, 10, 10, 7, 7, 6, 7, 5"
+  tab.scroll_by(css(".shutters"), 0.0, -2000.0)
+  expect tab.bounding_box(css(".masthead")).y == 0.0
+  boxes = tab.bounding_boxes(css(".shutters, .ranges li"))
+  expect boxes.size == 6 and boxes.all(box => 0.0 <= box.y and box.y + box.height <= 800.0)
+}
+
+test "a link asks before it replaces a game that's under way, and leaves the other windows alone" {
+  set_time_limit(120s)
+  tab = open_window(:transept, 33)
+  light(tab, ["Orange"])
+  tab.click(css("nav button", showing: "Porch"))
+  tab.click("Mark the rest")
+  before = saved_by(tab)
+  tab.visit("/?window=transept&glass=116")
+  expect is_asking(tab)
+  if each(true, false) { tab.click("Cancel") } else { tab.press("escape") }
+  expect standing(tab) == ["The Transept", "1 left", "0 of 27 marked"]
+  expect copy_link(tab).ends_with("glass=33") and saved_by(tab).notes == before.notes
+  tab.reload()
+  expect not is_asking(tab) and standing(tab)[0] == "The Transept"
+
+  // A reload isn't an answer.
+  tab.visit("/?window=transept&glass=116")
+  tab.reload()
+  expect saved_by(tab).notes == before.notes
+  tab.click("Open the link")
+  expect tab.value("Lime, jammed") == "2" and standing(tab)[1] == "2 left"
+  light(tab, ["Red"])
+  expect readings(tab, "Emerald") == "5, 5, 5, 8, 8, 6, 5, 8, 5"
+  tab.click(css("nav button", showing: "Porch"))
+  expect standing(tab) == ["The Porch", "3 left", "18 of 18 marked"]
+}
+
+test "one mark is worth asking about, but a half-built lamp isn't" {
+  tab = open_porch()
+  tab.type("Lime", "3")
+  tab.visit("/?window=porch&glass=4")
+  expect not is_asking(tab) and tab.value("Lime") == "0"
+  tab.click("Gold 1, unmarked")
+  tab.visit("/?window=porch&glass=5")
+  expect is_asking(tab)
+}
+
+test "a link replaces a finished game unasked and keeps its stars, and starting over leaves it" {
+  set_time_limit(120s)
+  tab = open_window(:library, 5)
+  hand_in_the_truth(tab, :library, 5)
+  tab.visit("/?window=library&glass=3")
+  expect not is_asking(tab) and tab.count(css("nav [aria-current=true] .won")) == 3
+  light(tab, ["Azure", "Orange"])
+  expect readings(tab, "Gold") == "8, 6, 3, 6, 8, 4, 3, 4"
+  for control in ["Start over", "Deal new glass"] { tab.click(control) }
+  seed = saved_by(tab).notes.get(:library)?.seed else panic("the library has no game")
+  expect seed != 3 and copy_link(tab).ends_with("?window=library&glass={seed}")
+  tab.reload()
+  expect copy_link(tab).ends_with("?window=library&glass={seed}")
+}
+
+test "opening a link to the glass that I have asks nothing, and gives no lamp back" {
+  tab = open_as_friend("/?window=chapel&glass=75")
+  light_green_and_lime(tab)
+  tab.click(css("nav button", showing: "Porch"))
+  tab.visit("/?window=chapel&glass=75")
+  expect not is_asking(tab) and standing(tab) == ["The Chapel", "1 left", "0 of 21 marked"]
+  give_up(tab)
+  tab.visit("/?window=chapel&glass=75")
+  expect tab.is_visible(css("#verdict"))
+}
+
+test "a yes doesn't cost the game that another tab has begun since the question" {
+  set_time_limit(120s)
+  tab = open_porch()
+  tab.click("Mark the rest")
+  tab.visit("/?window=porch&glass=4")
+  newer = Notes { seed: 5, lamps: [Lamp.of([:red])] }
+  save_elsewhere(tab, :porch, newer, is_heard: each(true, false))
+  tab.click("Open the link")
+  expect is_asking(tab) and saved_by(tab).notes.get(:porch) == newer
+  is_agreed = each(true, false)
+  tab.click(if is_agreed { "Open the link" } else { "Cancel" })
+  expect not is_asking(tab) and standing(tab)[1] == if is_agreed { "3 left" } else { "2 left" }
+}
+
+test "a tab that's already open keeps its game until the link's tab has a yes" {
+  first = open_porch()
+  first.click("Mark the rest")
+  second = open_tab("/?window=porch&glass=4")
+  expect standing(first)[2] == "18 of 18 marked"
+  second.click("Open the link")
+  expect standing(first)[2] == "0 of 18 marked" and copy_link(first).ends_with("glass=4")
+}
+
+test "a link opens when the browser has no room to save it" {
+  tab = open_porch()
+  tab.set_storage_full(true)
+  tab.visit("/?window=chapel&glass=75")
+  light_green_and_lime(tab)
+  expect readings(tab, "Ruby") == "1, 2, 4, 4, 2, 1, 1"
+}
+
+const unreadable_notice = "That link can't be read."
+
+test "a link that can't be read says so, and changes nothing" {
+  set_time_limit(120s)
+  tab = open_porch()
+  tab.click("Mark the rest")
+  tab.click(css("nav button", showing: "Chapel"))
+  before = tab.stored(:local, "replaced-panes")
+  for query in [
+    "window=crypt&glass=3",
+    "window=porch",
+    "glass=3",
+    "window=porch&glass=-1",
+    "window=porch&glass=3.5",
+    "window=porch&glass=1000000000",
+    "from=chat",
+  ] {
+    tab.visit("/?{query}")
+    expect tab.is_visible(unreadable_notice) == (query != "from=chat")
+    expect standing(tab)[0] == "The Chapel" and tab.stored(:local, "replaced-panes") == before
+  }
+}
+
+test "the smallest and the largest glass both open" {
+  link = "/?window=porch&glass={each(0, 999_999_999)}"
+  tab = open_as_friend(link)
+  expect not tab.is_visible(unreadable_notice) and copy_link(tab) == "https://page.test{link}"
+  expect tab.address() == "/"
 }
