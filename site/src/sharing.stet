@@ -18,13 +18,14 @@ pub BrowserCopier is Copier {
   }
 }
 
+fn own_address() -> Text { "{window.origin}{window.location.pathname}" }
+
 pub view CopyLink() {
   // The link that the browser wouldn't copy.
   var refused: Text? = none
 
   fn copy_link() {
-    link = bench.share()
-    address = "{window.origin}{window.location.pathname}?{link.query()}"
+    address = "{own_address()}?{bench.share().query()}"
     if await Copier.write(address) is :copied {
       toasts.show("The link was copied.", kind: :success)
     } else {
@@ -63,7 +64,7 @@ task open_link {
   }
 
   // Otherwise a reload would bring the link's glass back after the player had moved on.
-  window.history.replace_state(window.history.state, "", url: window.location.pathname)
+  window.history.replace_state(window.history.state, "", url: own_address())
 }
 
 // A yes is for the game that was asked about, and another tab may have played on meanwhile.

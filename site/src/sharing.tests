@@ -272,3 +272,11 @@ test "the smallest and the largest glass both open" {
   expect not tab.is_visible(unreadable_notice) and copy_link(tab) == "https://page.test{link}"
   expect tab.address() == "/"
 }
+
+// By itself, a path that begins with two slashes would name another site.
+test "a link keeps to the page's own path" {
+  path = each("/index.html", "/.//")
+  tab = open_as_friend("{path}?window=chapel&glass=75")
+  expect tab.address() == path.replace("/./", "/")
+  expect copy_link(tab) == "https://page.test{tab.address()}?window=chapel&glass=75"
+}
