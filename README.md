@@ -179,8 +179,21 @@ like any other move if the tab's game is out of date. There's no undo.
 **A tab never saves over a game that it hasn't seen.** It's proved that a save replaces only its own
 window's game, and only if that's the one the tab says it last saw, that every other save is made,
 and that no star is taken away. Keeping track of what a tab saw, and showing it the newer game, are
-only tested. Browsers have no lock, so if two tabs save within a few milliseconds, one move can be
-lost.
+only tested. A link is judged against the newest save, in the same step that saves its glass. Browsers
+have no lock, so if two tabs save within a few milliseconds, one move can be lost.
+
+**A link stands for the same window and glass in every browser, and holds nothing of the sender's
+play.** It's made from the window and the seed alone. It's proved that the part after the question mark
+reads back as that window and seed, for every seed from 0 to 999999999, and that a link is opened just
+when it has a window's word and such a seed in digits. The five words, the rest of the address and the
+copying are only tested. So is that a seed deals the same glass everywhere. Dealing uses only whole
+numbers and its own generator, and its deals are pinned, as "A saved game keeps its glass" says below.
+
+**A link never costs an unfinished game unless the player agrees.** It's proved that opening one
+replaces no game that has a lamp or a mark and isn't handed in, other than the very game that the page
+says was given up. It's also proved to change no star and no other window's game, to leave a game that
+has the link's glass already, and otherwise to start an untouched game with that glass. That the page
+asks, and gives a game up only on a yes, is only tested.
 
 **Dealing always ends.** It's proved to end, after at most 3,000 tries with its own seed and one with
 a spare seed. That the spare seed gives a puzzle is tested for each of the five windows, and dealing
@@ -190,7 +203,7 @@ limit. Of each window's first 200 seeds, the costliest takes 49 million units of
 **A saved game keeps its glass.** This is only tested. A save holds a seed, so dealing.tests pins 25
 deals of each window, and how every lamp that dealing tries treats every recipe. A page test loads a
 save for each window, with marks for the glass that the first release dealt. If one of those fails,
-the change would spoil games in progress.
+the change would spoil games in progress, and links that have been sent.
 
 The page tests play in Chromium, with a mouse, a finger and the keys, and read back the canvases'
 pixels, the notebook, the forecast, the verdict and the curves. They check that the ranges, the count
@@ -207,12 +220,12 @@ It's all in site/src.
 | The rules | light, color, meter, glass, lantern, puzzle, matching, judging, game, stroke |
 | The forecast's rules | parting, evidence, forecast, promises |
 | Longer lemmas | proofs/light, proofs/color |
-| Windows, deals and saves | commissions, dealing, progress |
+| Windows, deals, saves and links | commissions, dealing, progress, link |
 | The page's state | bench |
 | Shapes and drawing | tracery, stage, pen, masonry, painting, badges |
-| The views | app, ledger, lamp_panel, forecast_panel, nave, scene, church, sorting, notebook, patch, outcome, curves, help |
+| The views | app, ledger, lamp_panel, forecast_panel, nave, scene, church, sorting, notebook, patch, outcome, curves, help, sharing |
 
-The page uses Stet's look, icons, tabs, dialogs and shortcuts. It leaves out two parts that might
+The page uses Stet's look, icons, tabs, dialogs, toasts and shortcuts. It leaves out two parts that might
 have fitted:
 
 - extra/sortable moves one row at a time into an ordered list. A workshop's panes have no order and

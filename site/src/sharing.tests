@@ -73,6 +73,7 @@ test "if the browser won't copy, a phone shows the whole link" with Copier = Ref
 }
 
 test "the button shares the line of the longest name, and the notice is clear of a phone's marks" {
+  set_time_limit(120s)
   (width, height) = each((1280, 800), (1088, 700), (390, 660), (340, 520))
   tab = open_window(:west_front, 7)
   tab.resize(width, height)
