@@ -106,7 +106,8 @@ pub fn Game.mark_the_rest(edit self, mark: Mark) {
 
 // Whether new glass would cost the player any work.
 pub fn Game.is_under_way(self) -> Bool {
-  claim result == (not @is_handed_in and (@lamps.size > 0 or any mark in @marks { mark is not none }))
+  claim result
+    == (not @is_handed_in and (@lamps.size > 0 or any mark in @marks { mark is not none }))
 
   not @is_handed_in and (not @lamps.is_empty() or @marks.any(mark => mark is not none))
 }
