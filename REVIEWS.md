@@ -1,0 +1,71 @@
+# Reviews
+
+## 2027-01-09, at c54f182
+
+Three bugs, worst first. Each was seen in the built site, in headless Chromium 156. Touches were sent
+as real input events to an emulated phone, and no physical phone was tried.
+
+### 1. Stopping a scroll with a finger changes a pane's mark
+
+- **Input.** On a touch screen of 390 by 660, open the Chapel, seed 75, with green at full and lime at
+  3 lit, a triangle on every pane, and the circle in hand. Scroll down 400 pixels, and flick back
+  toward the picture (128 pixels in 130 ms). 100 ms later, while the page is still gliding, touch the
+  floor at (120, 300) on the screen to stop it, and lift the finger.
+- **Right answer.** The page stops, and no mark changes. The player chose no pane, and the browser
+  sends no click for such a touch. The same touch on one of the notebook's buttons changes nothing.
+- **What it did.** Gold 5's triangle became a circle, in 4 runs of 4, and stayed so after a reload.
+  With a circle on every pane, Gold 5 was rubbed out. Other flicks changed whichever pane was passing.
+  There's no notice and no undo, and one wrong pane turns three stars into one. On a phone the picture
+  fills most of the screen, and the player scrolls between it and the notebook all game.
+
+### 2. A link that's loading undoes what another tab has just saved
+
+- **Input.** Have handed-in games in the Chapel, seed 75, the Transept, seed 148, and the Library, seed
+  5, which was the last window. Open `?window=chapel&glass=9` and `?window=transept&glass=116` in two
+  tabs at once, as "Open all" does for a folder of bookmarks.
+- **Right answer.** Each tab has its link's glass, and both games are saved. The ticket says that a
+  link goes to its glass, and that the other windows' games stay as they were. README.md allowed a
+  loss only between saves that are "a few milliseconds" apart.
+- **What it did.** The first tab showed seed 75's old verdict. It said nothing, and its link had left
+  the address bar, so a reload wouldn't open it. Seed 9 was lost in 8 runs of 8, with the two saves 58
+  to 97 ms apart. Of five links that were opened at once in a new browser, just one was saved, also in
+  8 runs of 8. A mark made in the Transept up to 106 ms before a Chapel link's save was lost too. With
+  the saves 130 ms or more apart, nothing was lost on this machine.
+
+### 3. One fully raised band sorts most Transepts, though README.md says that's ruled out
+
+- **Input.** Open `?window=transept&glass=2`, where orange is jammed at 2. Raise azure alone to full,
+  and light it. In each ring, give the lowest reading one mark, the next lowest another, and so on.
+- **Right answer.** Some pair is left alike. "What counts as fair" says that after the Porch, dealing
+  rules out sorting a window with one fully raised band, and that the meter decides. The owner was told
+  the same when allowing a partly raised band, at 15% of Transepts.
+- **What it did.** The forecast said "6 of 6 pairs sure" beforehand. The verdict was 27 of 27, with
+  three stars and "Your lamps parted every pair of workshops". In a separate model of each window's
+  first 400 deals, one full band parts every pair in 300 Transepts, where the forecast is sure of it in
+  107, and in 26 Great Roses. It never does in the Chapel or the Library. No player loses by this, and
+  new deals would spoil saves and links, so the owner may want only the words changed.
+
+### For the owner to decide
+
+- **A link gives spent lamps back.** In the Chapel, seed 75, light both lamps, start over, and open that
+  glass's link. There are 2 lamps again. It works after the verdict too, once the window has had other
+  glass, so three stars can be won on glass whose answer has been seen.
+- **A yes to "Start over?" covers a newer game.** Leave that question open. In another tab, open a link
+  to the same window, accept, and mark a pane. "Deal new glass" in the first tab then discards the
+  link's game, which had appeared behind the dialog. A link's own question would have asked again.
+- **A finger can't drag over panes,** though README.md's steps and "How to play" say "click or drag". A
+  sideways drag across the floor marks nothing.
+- **Where the browser won't save, a reload loses the link as well as the game.** The page does say that
+  it couldn't save. But the link has left the address bar, so the reload opens a new Porch.
+
+### What else was tried, with no bug found
+
+- 205 games in all five windows, opened by link and played with random lamps and marks. The ranges,
+  standings, readings, scores, stars, count of unparted pairs and key's readings all matched a separate
+  model.
+- 20 odd addresses, with signs, leading zeros, huge numbers, bad escapes and repeated parts. Back,
+  Forward and a reload while a link's question was open. A clipboard that's missing or refuses.
+- A double click or tap on each button that moves the page or changes the game, at six sizes of screen.
+- Storage that's full or blocked, an edited save, the keys wherever the focus is, and the help opened in
+  the middle of a drag.
+- The 15 longest ledgers among 400 Transepts, and among 400 Great Roses. The ranges fit at 1280 by 800.
