@@ -65,7 +65,8 @@ as real input events to an emulated phone, and no physical phone was tried.
   model.
 - 20 odd addresses, with signs, leading zeros, huge numbers, bad escapes and repeated parts. Back,
   Forward and a reload while a link's question was open. A clipboard that's missing or refuses.
-- A double click or tap on each button that moves the page or changes the game, at six sizes of screen.
+- A double click or tap on "Light the lamp", "Hand it in", "New glass", "Next window" and both answers
+  to a link's question, at six sizes of screen.
 - Storage that's full or blocked, an edited save, the keys wherever the focus is, and the help opened in
   the middle of a drag.
 - The 15 longest ledgers among 400 Transepts, and among 400 Great Roses. The ranges fit at 1280 by 800.
