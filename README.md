@@ -88,28 +88,31 @@ seeds.
 
 ## The rules, and how they're checked
 
-The proofs are about the files that hold the rules. What the page draws from those is only tested.
+The proofs cover the rules, and not the page around them. For every rule below, these are only tested:
+
+- That the page passes on what the player did, and shows the rule's answer.
+- That a saved game comes back with its lamps and marks.
 
 **Every pane belongs to exactly one workshop.** It's proved that each pane names one of its window's
 workshops, that each color in a window has glass from all of them, and that only a sorting with a
 mark on every pane is judged.
 
-**Groupings are judged regardless of their labels.** The score is the most panes that are right
-under any way of giving each workshop a mark of its own. It's proved that the verdict has that
-score, that swapping marks around changes neither it nor which panes count as right, and that the
-true groups, and no others, get a full score. In a tie, the earliest panes are the right ones. It's
-proved that one star is for three quarters right, two for all, and three for all with a lamp to
-spare. The verdict's list of corrections is proved to have just the panes that lack their workshop's
-mark, one for each point that was lost. Drawing those in red is only tested.
+**Groupings are judged regardless of their labels.** The score is the most panes that are right under
+any way of giving each workshop a mark of its own. A tie favors the earliest panes. These are proved:
 
-**Floor colors are computed from lamp and glass, band by band.** It's proved that the light on the
-floor is the sum, over the bands, of the lamp's level times the glass's transmission times the eye's
-response, that each patch has the light of its own workshop's glass, and that all workshops' glass
-of one color gives exactly the same color by day. The step from light to screen is proved too. The
-eye adjusts to each lamp's strength, and each color is pushed 2.4 times as far from gray, or as far
-as a screen can show. Its luma stays within a half of the share of the lamp that gets through, out
-of 255. It's a simple model, with no gamma. The tables of the eye's response and the original glass,
-and the glow around the window, are only tested.
+- The verdict has that score. The true groups, and no others, get a full one.
+- Swapping marks around changes neither the score nor which panes count as right.
+- One star is for three quarters right, two for all, and three for all with a lamp to spare.
+- The verdict corrects just the panes that lack their workshop's mark, and each costs one point.
+
+**Floor colors are computed from lamp and glass, band by band.** It's a simple model, with no gamma.
+Its tables, of the eye's response and the original glass, are only tested. These are proved:
+
+- A patch's light is the sum, over the bands, of the lamp's level times what its own workshop's glass
+  lets through times the eye's response.
+- By day, all workshops' glass of one color looks exactly the same.
+- On the screen, a patch's brightness (its luma, out of 255) is the share of the lamp that gets through,
+  to within a half. Its color is pushed 2.4 times as far from gray, or as far as a screen can show.
 
 **A lamp that dims a workshop dims it in every ring.** These are proved for any lamp and any two
 workshops:
@@ -121,79 +124,87 @@ workshops:
 - On the screen, their gap in brightness varies by at most 3 of 255. Rounding can reverse a gap of 1
   or 2, and never a larger one.
 
-**Lookalike glasses are used only if an available lamp separates them clearly in brightness.** Here
-"available" means that the window's lantern can make it, jams and all, and "clearly" means at least
-24 of 255 in the luma of the screen's color, which isn't always clear to the eye. It's
-proved that brightness is Rec. 601's luma, rounded down, and that such a gap always moves the meter.
-Each puzzle is checked for the rule at run time, as it's made, and one that fails is thrown away.
-It's proved that no puzzle gets around that check: each has key lamps, no more than the player may
-light, and for any two workshops one of those separates their glass in every color.
+**Lookalike glasses are used only if an available lamp separates them clearly in brightness.** A lamp
+is available if the window's lantern can make it, jams and all. "Clearly" is a gap of at least 24 of
+255 in luma (Rec. 601), which isn't always clear to the eye, but is proved always to move the meter.
+Each puzzle is checked for this rule as it's made, and is thrown away if it fails. It's proved that
+none gets around the check. So each has a **key**: a set of available lamps in which, for any two
+workshops, some lamp separates their glass in every color.
 
-**Every window can be solved by brightness alone.** Under the key lamps, it's proved that two panes
-in a ring read alike just when they're from one workshop. Each puzzle is also checked, as it's made,
-for a wrong way to match two rings' groups in which no workshops swap places. It's proved that a
-puzzle which passes has none, that the true match always fits, and that a dealt key is shorter than
-the allowance of lamps. The key is checked for useless lamps too, and it's proved that none of its
-lamps is then refused. A test has a player that sees only the readings win three stars. The ledger
-doesn't always say enough to work the key out, so a third star can take a good guess.
+**Every window can be solved by brightness alone.** These are proved of the key, and rest on more
+checks of each puzzle as it's made:
+
+- Its lamps can all be lit, with a lamp to spare.
+- Under them, two panes in a ring read alike just when they're from one workshop.
+- There's just one way to match one ring's groups to another's so that no two swap places on the meter,
+  and it's the true one.
+
+A test has a player that's given the key, and sees only the readings, win three stars. A real player
+isn't shown the key until the verdict, so a third star can take a good guess.
 
 **The meter outlasts the verdict.** Each workshop's curve has a reading for the chosen color, under
-the light that's on the floor. It's proved that this is what the notebook would give that workshop's
-panes of that color under that lamp, and that darkness reads 0. That the page asks about the right
-workshop, color and light is only tested, and so is that an unlit lamp has no readings before the
-verdict. Here and in the notebook, a reading is in black or white, whichever stands out more, and a
-contrast of at least 4.5 is tested. The choice of light isn't saved, so a reload goes back to the last
-lamp that was lit, or to daylight.
+the light that's on the floor. It's proved to be what the notebook would give that workshop's panes,
+and 0 in darkness. It's only tested that an unlit lamp has no readings before the verdict, and that a
+reading, in black or white, has a contrast of at least 4.5 with its patch. The choice of light isn't
+saved, so a reload goes back to the last lamp that was lit, or to daylight.
 
-**The forecast never lies.** It's proved that the forecast goes by every account and no other, that
-each range runs from the lowest reading of any account to the highest, and that each pair's standing
-is as the rules above say. It's also proved that the true glass is an account, and so that the true
-reading is within its range, a sure pair is parted, and a pair that can't be isn't. That rests on a
-check of each puzzle as it's made: the first glaziers have their own glass, and each restorer has one
-of the recipes, with a page like no other's. Finding the bands that a page names is only tested, and
-so are the count of sure pairs and the drawing. A slow model checks the whole forecast too.
+**The forecast never lies.** It's proved that its ranges and standings are just as "The forecast" says
+above. It's also proved that the true reading is within its range, a sure pair is parted, and a pair
+that can't be isn't. That rests on a check, as each puzzle is made, that its glass is one of the
+accounts. Finding the bands that a ledger's page names, and counting the sure pairs, are only tested.
+A slow model checks the whole forecast too.
 
 **The forecast gives nothing away.** It's proved that two games in one window with the same ledger,
-lamps, shutters and rows have the same forecast, whatever their glass and marks. That the page prints
-those same pages and rows is only tested.
+lamps, shutters and rows have the same forecast, whatever their glass and marks.
 
-**The verdict says what the lamps left alike.** It's proved that it finds just the pairs that the
-given lamps don't part, each with just the rings where they read alike. That the page gives it only
-the lit lamps is tested, as is the wording.
+**The verdict says what the lamps left alike.** It's proved to find just the pairs that the lamps don't
+part, each with just the rings where they read alike. Leaving out trial and key lamps is only tested.
 
-**There are only a few lamps to spend.** It's proved that a game never has more lamps than its limit,
-or one that the lantern can't make, or one that's darkness, an even mix or an earlier mix. That holds
-for a game that's loaded from an edited save, too. It's also proved that any other lamp is accepted
-while one is left and the sorting isn't handed in, that the reason for a refusal is true, and that a
-refused lamp costs nothing. That a reload or a second tab doesn't give lamps back is only tested, and
-needs a browser that lets the page save. If it doesn't, the page says so.
+**There are only a few lamps to spend.** These are proved, even for a game from an edited save:
 
-**A drag never leaves a pane bare, unless it's the eraser's.** A stroke keeps the mark that was in
-hand at the press. It's proved that one which reaches a second pane, or starts on stone, leaves that
-mark on every pane that it touched, and that no stroke changes any other pane. One that touches only
-the pane where it began is a click. That's proved to give the mark, or once it's let go, to rub that
-same mark out. Finding the panes under the pointer is only tested, and may miss a corner that's
-clipped by less than a pixel. A stroke ends early if the window or its glass changes, and is dropped
-like any other move if the tab's game is out of date. There's no undo.
+- A game never has more lamps than its limit, or one that the lantern can't make, or one that's
+  darkness, an even mix or an earlier mix.
+- Any other lamp is accepted while one is left and the sorting isn't handed in.
+- A refused lamp costs nothing, and the reason that's given is true.
 
-**A tab never saves over a game that it hasn't seen.** It's proved that a save replaces only its own
-window's game, and only if that's the one the tab says it last saw, that every other save is made,
-and that no star is taken away. Keeping track of what a tab saw, and showing it the newer game, are
-only tested. A link is judged against the newest save, in the same step that saves its glass. Browsers
-have no lock, so if two tabs save within a few milliseconds, one move can be lost.
+That a reload or a second tab doesn't give lamps back is only tested, and needs a browser that lets the
+page save. If it doesn't, the page says so. The limit is for a game, and not for its glass: after
+starting over, a link to the old glass opens it with all of its lamps.
+
+**A drag never leaves a pane bare, unless it's the eraser's.** These are proved for a mouse or a pen:
+
+- A drag that reaches a second pane, or starts on stone, gives every pane that it touches the mark
+  that was in hand at the press.
+- A press that touches only the pane where it began is a click. It gives that pane the mark, or if the
+  pane had that mark, rubs it out when it's let go.
+- Neither changes a pane that it didn't touch.
+
+A finger's taps and the notebook's buttons are only tested, and a finger can't drag over panes. Finding
+the panes under the pointer is only tested too, and may miss a corner that's clipped by less than a
+pixel. A drag ends early if the window or its glass changes, and is dropped like any other move if the
+tab's game is out of date. There's no undo.
+
+**A tab never saves over a game that it hasn't seen.** It's proved that a save changes only its own
+window's game, is refused just when that isn't the game that the tab says it last saw, and takes away
+no star. Keeping track of what a tab saw, and showing it the newer game, are only tested.
+
+That proof, and the one below on what a link can cost, take one save at a time. Browsers have no lock,
+so if two tabs save at nearly the same moment, one save can be lost, whichever windows they're in. That
+moment is a few milliseconds between moves, and about a tenth of a second while a link is loading.
 
 **A link stands for the same window and glass in every browser, and holds nothing of the sender's
-play.** It's made from the window and the seed alone. It's proved that the part after the question mark
-reads back as that window and seed, for every seed from 0 to 999999999, and that a link is opened just
-when it has a window's word and such a seed in digits. The five words, the rest of the address and the
-copying are only tested. So is that a seed deals the same glass everywhere. Dealing uses only whole
-numbers and its own generator, and its deals are pinned, as "A saved game keeps its glass" says below.
+play.** It's made from the window and the seed alone. It's proved that it reads back as that window and
+seed, for every seed from 0 to 999999999, and that a link is accepted just when it has a window's word
+and such a seed in digits. The spelling of the five words, the rest of the address and the copying are
+only tested. So is that a seed deals the same glass everywhere: dealing uses only whole numbers and its
+own generator, and tests pin its deals.
 
-**A link never costs an unfinished game unless the player agrees.** It's proved that opening one
-replaces no game that has a lamp or a mark and isn't handed in, other than the very game that the page
-says was given up. It's also proved to change no star and no other window's game, to leave a game that
-has the link's glass already, and otherwise to start an untouched game with that glass. That the page
-asks, and gives a game up only on a yes, is only tested.
+**A link never costs an unfinished game unless the player agrees.** These are proved of opening one:
+
+- It replaces no game that has a lit lamp or a mark and isn't handed in, unless that very game was
+  given up. That the page asks, and gives a game up only on a yes, is only tested.
+- It changes no star, no other window's game, and no game that has the link's glass already.
+- If no game is in its way, it starts an untouched one with that glass.
 
 **Dealing always ends.** It's proved to end, after at most 3,000 tries with its own seed and one with
 a spare seed. That the spare seed gives a puzzle is tested for each of the five windows, and dealing
