@@ -70,3 +70,81 @@ as real input events to an emulated phone, and no physical phone was tried.
 - Storage that's full or blocked, an edited save, the keys wherever the focus is, and the help opened in
   the middle of a drag.
 - The 15 longest ledgers among 400 Transepts, and among 400 Great Roses. The ranges fit at 1280 by 800.
+
+## 2027-01-09, at bf8a941
+
+A second review of the same code, which looked where the first didn't. It found four more bugs, worst
+first, and none gives a wrong reading or score. Each was seen in the built site, in headless Chromium
+156. Touch screens and contrast themes were emulated.
+
+"The Chapel game" below is `?window=chapel&glass=75`, with green at full and lime at 3 lit, a triangle
+on every pane, and the circle in hand.
+
+### 1. Two fingers on the picture change two panes' marks
+
+- **Input.** On a touch screen of 390 by 660, in the Chapel game, put two fingers on the floor at
+  (130, 480) and (260, 480) on the screen, as if to zoom in. Lift them half a second later, unmoved.
+- **Right answer.** No mark changes. That isn't a tap, and the same touch on two of the notebook's
+  buttons changes nothing. Nor does a pinch that goes on to zoom.
+- **What it did.** Ruby 3 and Ruby 6 became circles, in every run, and stayed so after a reload. With a
+  circle on every pane, both were rubbed out. There's no notice and no undo. This is like the first
+  review's bug 1, but the page is at rest, so try both after mending either.
+
+### 2. The picture goes blank when the browser's graphics restart
+
+- **Input.** Open the Chapel game with canvases drawn by the GPU, and restart Chromium's GPU process, as
+  a driver's reset would. Here the GPU was SwiftShader, and the restart was DevTools'
+  `Browser.crashGpuProcess`.
+- **Right answer.** The window and the floor come back. The browser told the page that all three
+  canvases were restored, and the game was intact.
+- **What it did.** Only the two captions were left, on black, in 2 runs of 2. Marking a pane 15 seconds
+  later brought back the marks, with no glass or floor under them. The picture returned when another
+  light was chosen. Nothing saved was lost.
+
+### 3. In a light contrast theme, the notebook's marks all look the same
+
+- **Input.** Turn on forced colors with a light scheme, as a light contrast theme in Windows does. In
+  the Chapel game, give Ruby 1, 2 and 3 a circle, a triangle and a square.
+- **Right answer.** The notebook shows three different marks, as it does in a dark contrast theme.
+  README.md offers the notebook as the way to play without telling colors apart.
+- **What it did.** Each is a black disk: the shape is #000000 on #120f15, a contrast of 1.1. The marks
+  can still be read on the picture.
+
+### 4. The "Daylight" tab is cut off on tablets and sideways phones
+
+- **Input.** On a touch screen of 844 by 390, light three lamps in the Great Rose, seed 7, mark the
+  rest, and hand it in. Swipe the row of lights to the right, to get back to Daylight.
+- **Right answer.** The whole tab can be seen or scrolled to, as it can at 320 by 568.
+- **What it did.** 96 of the tab's 107 pixels stayed hidden past the row's left end, which leaves part
+  of a "t" to tap. At 768 by 1024 it reads "light", even while it's selected. Before the verdict, three
+  lamps in the Porch hide 54 and 26 pixels at those sizes. After it, a laptop's 1366 by 650 loses 24.
+
+### For the owner to decide
+
+- **A browser that's killed loses its latest play.** A lamp and 21 marks were gone when Chromium was
+  killed 2, 10 or 30 seconds after them, and the lamp could be spent again. They were kept after 70
+  seconds, or a normal quit. Stet's guide warns of this, and README.md doesn't.
+- **A screen reader isn't given the true groups.** They're only drawn on the canvas, and the notebook
+  goes at the verdict. With one mark on all of the Great Rose, seed 7, the text names six panes "and 17
+  more", and no pane's workshop.
+- **On a sideways phone, much of the floor is below the screen.** At 844 by 340, the picture sticks with
+  its lowest 103 pixels hidden, which is about half of the patches, until the page nears its end.
+- **Enter doesn't mark the pane that N has outlined.** With the focus on Ruby 1 in the notebook, N twice
+  outlines Ruby 3 there and in the picture, and Enter then changes Ruby 1, which has a gold outline.
+
+### What else was tried, with no bug found
+
+- About 1,300 random steps in two tabs, with links, verdicts and new glass. At 166 points, a tab's text,
+  shutters and canvases (scaled down) matched a freshly loaded tab's, and nothing panicked.
+- 58 deals in all five windows, with seeds up to 999999999. The browser's readings matched the native
+  code's, and the native code's groups won three stars.
+- A double click or tap on "Hand it in" in 144 games, in some of which the verdict's buttons appear
+  under the pointer. A double tap on "Start over" where "Deal new glass" appears under the finger, and
+  Enter held down on it.
+- Tapping and dragging shutters with a finger, dragging one away and back, and then changing it from
+  another tab. A long press on a pane, a tap outside the help, and both mouse buttons at once.
+- The keys with Caps Lock, Ctrl, the number pad and a French layout's shifted digits.
+- A processor slowed four times. The Great Rose, seed 131, loaded in 2 seconds, and a mark or a shutter
+  took about 0.1. Lighting a lamp took 1 to 2 seconds there and in two other deals, with no GPU.
+
+No pen was tried. One that scrolls the page is worth trying on a real tablet.
