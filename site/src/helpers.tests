@@ -58,6 +58,15 @@ pub fn light_lamp(tab: BrowserTab, raised: [Str]) {
   tab.click("Light the lamp")
 }
 
+// The Chapel's glass 75, with one lamp lit, a triangle on every pane, and the circle in hand.
+pub fn open_chapel_game(has_touch: Bool = false) -> BrowserTab {
+  tab = open_window(:chapel, 75, has_touch: has_touch)
+  tab.type("Green", "4")
+  tab.type("Lime", "3")
+  for control in ["Light the lamp", "Triangle", "Mark the rest", "Circle"] { tab.click(control) }
+  tab
+}
+
 pub fn give_up(tab: BrowserTab) {
   for control in ["Mark the rest", "Hand it in"] { tab.click(control) }
 }

@@ -1,8 +1,8 @@
 import test_tabs { BrowserTab, TestColor, css, wait }
 import ./commissions { Place }
 import ./helpers {
-  click_at, light_lamp, on_canvas, open_porch, open_window, overlay_at, point_at, save_elsewhere,
-  save_unheard, saved_by, sort_porch,
+  click_at, light_lamp, on_canvas, open_chapel_game, open_porch, open_window, overlay_at, point_at,
+  save_elsewhere, save_unheard, saved_by, sort_porch,
 }
 import ./progress { Notes }
 
@@ -88,6 +88,32 @@ test "a tap marks a pane, but a touch that's interrupted doesn't" {
   tab.finger_down(css("#marks"), second.x, second.y)
   tab.cancel_touch()
   expect marked_panes(tab) == [6]
+}
+
+test "two fingers that rest on the floor change nothing, and two taps there change two panes" {
+  set_time_limit(120s)
+  tab = open_chapel_game(has_touch: true)
+  tab.resize(390, 660)
+  tab.scroll_by(css(".scene"), 0.0, -2000.0)
+  wait(1s)
+  canvas = tab.bounding_box(css("#marks"))
+  (left, right, y) = (130.0 - canvas.x, 260.0 - canvas.x, 480.0 - canvas.y)
+  tab.finger_down(css("#marks"), left, y, finger: 1)
+  tab.finger_down(css("#marks"), right, y, finger: 2)
+  wait(500ms)
+  tab.finger_up(finger: 1)
+  wait(each(0ms, 200ms))
+  tab.finger_up(finger: 2)
+  expect counts(tab) == ["0", "21", "0"]
+
+  for x in [left, right] {
+    wait(200ms)
+    tab.finger_down(css("#marks"), x, y)
+    tab.finger_up()
+  }
+
+  expect counts(tab) == ["2", "19", "0"]
+  for pane in ["Ruby 3, reads 4", "Ruby 6, reads 1"] { expect tab.is_visible("{pane}, circle") }
 }
 
 test "the rest can be marked at once, and the eraser takes marks off" {
