@@ -47,8 +47,18 @@ with Browser() as browser:
     tab = browser.new_tab(390, 660, has_touch=True)
     play_the_chapel_game(tab)
     unstopped = flick(tab)
-    stopped = flick(tab, (120, 300))
-    expect(stopped > unstopped, True, "the touch stopped the page")
-    expect(changed_panes(tab), [], "panes that changed")
+    for spot in [(120, 300), (260, 300), (195, 120)]:
+        for hold in [0.05, 0.3, 0.7]:
+            touched = f"a touch at {spot} for {hold} s"
+            expect(flick(tab, spot, hold) > unstopped, True, f"{touched} stopped the page")
+            expect(changed_panes(tab), [], f"panes that {touched} changed")
     tab.visit()
-    expect(changed_panes(tab), [], "panes that changed, after a reload")
+    expect(changed_panes(tab), [], "panes that had changed after a reload")
+
+    # Once the page has been stopped, the next tap counts.
+    top = flick(tab, (120, 300))
+    now = time.time()
+    touch(tab, "Start", now, (130, 480 - top))
+    touch(tab, "End", now + 0.05)
+    tab.wait_until("document.querySelector('.entry[aria-label$=circle]')")
+    expect(changed_panes(tab), ["Ruby 3, reads 4, circle"], "panes that a tap changed")

@@ -116,6 +116,68 @@ test "two fingers that rest on the floor change nothing, and two taps there chan
   for pane in ["Ruby 3, reads 4", "Ruby 6, reads 1"] { expect tab.is_visible("{pane}, circle") }
 }
 
+type Touch = down(finger: Int) | slide(finger: Int) | up(finger: Int) | interrupt
+
+// Every way to go on until fingers 1 and 2 have each touched the screen and left it, with at most
+// one slide.
+fn gestures_after(done: [Touch]) -> List<List<Touch>> {
+  held = [1, 2].filter(finger => is_held(done, finger))
+  var next = [1, 2].map(finger => Touch.down(finger)).filter(touch => not done.has(touch))
+  next.append(held.map(finger => Touch.up(finger)))
+  if not held.is_empty() { next.push(:interrupt) }
+  if not done.any(touch => touch is :slide(_)) { next.append(held.map(it => Touch.slide(it))) }
+  if next.is_empty() { return [done.list()] }
+  next.flat_map(touch => gestures_after(done.list() + [touch]))
+}
+
+fn is_held(done: [Touch], finger: Int) -> Bool {
+  at = done.find(:down(finger)) else return false
+  since = done[at..]
+  not since.has(:up(finger)) and not since.has(:interrupt)
+}
+
+// A tap is a finger that comes down on an empty screen, and goes straight up again.
+fn taps(gesture: [Touch], finger: Int) -> Bool {
+  at = gesture.find(:down(finger)) else return false
+  not is_held(gesture[..at], 3 - finger) and gesture[at + 1] == :up(finger)
+}
+
+test "whatever two fingers do, a pane changes just when one of them taps it alone" {
+  set_time_limit(300s)
+  tab = open_window(:porch, 3, has_touch: true)
+
+  // The first finger is on a pane. The second is on another, on stone, or outside the picture.
+  (target, spot, other_pane) = each<(Text, Point, Int?)>(
+    ("#marks", on_canvas(tab, porch.patches[14].middle), some(14)),
+    ("#marks", on_canvas(tab, stage.window_center), none),
+    (".story", Point { x: 20.0, y: 10.0 }, none),
+  )
+  aims = [(css("#marks"), on_canvas(tab, porch.patches[0].middle)), (css(target), spot)]
+  for gesture in gestures_after([]) {
+    save_elsewhere(tab, :porch, Notes { seed: 3, marks: List.filled(18, none) })
+    for touch in gesture {
+      match touch {
+        :down(finger) => {
+          (on, at) = aims[finger - 1]
+          tab.finger_down(on, at.x, at.y, finger: finger)
+        }
+        :slide(finger) => {
+          (on, at) = aims[finger - 1]
+          tab.finger_move(on, at.x + 40.0, at.y, finger: finger)
+        }
+        :up(finger) => tab.finger_up(finger: finger)
+        :interrupt => tab.cancel_touch()
+      }
+    }
+
+    tapped = List.filled_by(18, pane => {
+      (pane == 0 and taps(gesture, 1)) or (pane == other_pane and taps(gesture, 2))
+    })
+
+    expect (gesture, saved_marks(tab).map(mark => mark is not none)) == (gesture, tapped)
+  }
+}
+
 test "the rest can be marked at once, and the eraser takes marks off" {
   tab = open_porch()
   click_at(tab, porch.panes[0].middle)
