@@ -179,10 +179,13 @@ starting over, a link to the old glass opens it with all of its lamps.
   pane had that mark, rubs it out when it's let go.
 - Neither changes a pane that it didn't touch.
 
-A finger's taps and the notebook's buttons are only tested, and a finger can't drag over panes. Finding
-the panes under the pointer is only tested too, and may miss a corner that's clipped by less than a
-pixel. A drag ends early if the window or its glass changes, and is dropped like any other move if the
-tab's game is out of date. There's no undo.
+The notebook's buttons are only tested. So is finding the panes under the pointer, which may miss a
+corner that's clipped by less than a pixel. A drag ends early if the window or its glass changes, and
+is dropped like any other move if the tab's game is out of date. There's no undo.
+
+**A finger changes a pane only when it taps it.** This is only tested. A tap is one finger, on a page
+that's at rest, and the browser decides what counts as one. A touch that scrolls, zooms, stops the page
+gliding or has a second finger anywhere on the screen changes nothing.
 
 **A tab never saves over a game that it hasn't seen.** It's proved that a save changes only its own
 window's game, is refused just when that isn't the game that the tab says it last saw, and takes away

@@ -58,7 +58,7 @@ with Browser() as browser:
     # Once the page has been stopped, the next tap counts.
     top = flick(tab, (120, 300))
     now = time.time()
-    touch(tab, "Start", now, (130, 480 - top))
+    touch(tab, "Start", now, (260, 480 - top))
     touch(tab, "End", now + 0.05)
     tab.wait_until("document.querySelector('.entry[aria-label$=circle]')")
     expect(changed_panes(tab), ["Ruby 3, reads 4, circle"], "panes that a tap changed")

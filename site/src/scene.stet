@@ -23,6 +23,9 @@ data Press { x: F64, y: F64, time: F64 }
 // The latest click or tap that wasn't on the picture.
 var press_elsewhere: Press? = none
 
+// Whether the latest press on the picture was a finger's, and no second half of a double press.
+var may_be_tap = false
+
 live layout = Stage.of(bench.commission)
 
 live picture = Picture {
@@ -48,7 +51,7 @@ fn is_second_half(event: PointerEvent) -> Bool {
     and (event.client_x - first.x).hypot(event.client_y - first.y) < double_press_pixels
 }
 
-// A finger may be about to scroll the page, so it marks nothing until it's lifted.
+// A finger may be about to scroll the page, so it marks nothing until it has tapped.
 fn press(event: PointerEvent) {
   if event.touch or event.button != 0 or is_second_half(event) { return }
   bench.begin_stroke(pane_under(event))
@@ -69,9 +72,13 @@ fn release(event: PointerEvent) {
   event.stop_propagation()
   follow(event, is_let_go: true)
   bench.end_stroke()
-  if event.touch and not is_second_half(event) and pane_under(event) is some(pane) {
-    bench.toggle(pane)
-  }
+  @may_be_tap = event.touch and not is_second_half(event)
+}
+
+// Only the browser knows if a touch was a tap. It sends no click for one that stopped the page
+// gliding, or had another finger anywhere on the screen.
+fn tap(event: PointerEvent) {
+  if @may_be_tap and pane_under(event) is some(pane) { bench.toggle(pane) }
 }
 
 fn draw_marks(pen: Pen) {
@@ -112,11 +119,13 @@ pub view Scene() {
       id="marks"
       width={stage.width * sharpness}
       height={stage.height * sharpness}
+      role="presentation"
       aria-hidden="true"
       class.on-pane={bench.pointed is not none and bench.verdict is none}
       on.pointerdown={press(event)}
       on.pointermove={follow(event)}
       on.pointerup={release(event)}
+      on.click={tap(event)}
       on.pointercancel={bench.end_stroke()}
       on.lostpointercapture={bench.end_stroke()}
       on.pointerleave={bench.point_at(none)}

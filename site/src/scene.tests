@@ -293,6 +293,16 @@ test "two quick clicks on one pane both count" {
   expect marked_panes(tab) == []
 }
 
+test "two quick taps on one pane both count" {
+  tab = open_window(:porch, 3, has_touch: true)
+  pixel = on_canvas(tab, porch.patches[3].middle)
+  for marked in ["1", "0"] {
+    tab.finger_down(css("#marks"), pixel.x, pixel.y)
+    tab.finger_up()
+    expect counts(tab) == [marked, "0", "0"]
+  }
+}
+
 test "a double click that closes the help doesn't mark the pane that was under it" {
   tab = open_porch()
   tab.click("How to play")
