@@ -1,5 +1,5 @@
 import test_tabs { BrowserTab, css }
-import ./helpers { light_lamp, open_porch, save_unheard, saved_by }
+import ./helpers { light_lamp, open_porch, save_elsewhere, save_unheard, saved_by }
 
 with test_tabs
 
@@ -125,5 +125,75 @@ test "whatever the player has made outlasts another window and a reload" {
     expect work_shown(tab) == made
     tab.reload()
     expect work_shown(tab) == made
+  }
+}
+
+fn everything_stored(tab: BrowserTab) -> Map<Text, Text?> {
+  Map.of(tab.stored_keys(:local), key => (key, tab.stored(:local, key)))
+}
+
+fn reload_with(tab: BrowserTab, stored: Map<Text, Text?>) {
+  for key in tab.stored_keys(:local) { tab.store(:local, key, none, is_heard: false) }
+  for key, text in stored { tab.store(:local, key, text, is_heard: false) }
+  tab.reload()
+}
+
+fn look_at(tab: BrowserTab, place: Place) {
+  tab.click(css("nav button", showing: place.commission().name))
+}
+
+fn game_and_stars(tab: BrowserTab) -> (List<Text>, Int) {
+  (tab.texts(css(".case, .lantern, .sorting")), tab.count(css("nav [aria-current=true] .won")))
+}
+
+// Every pane has its true mark, so handing this in wins three stars.
+fn solved(place: Place) -> Notes {
+  panes = Notes { seed: 3 }.replay(place).puzzle.panes
+  Notes { seed: 3, marks: panes.map(pane => some(Mark.all[pane.workshop])) }
+}
+
+type Play = open_link | light_lamp | mark_pane | hand_in | start_over
+
+fn play(tab: BrowserTab, place: Place, move: Play) {
+  if move != :open_link { look_at(tab, place) }
+  match move {
+    :open_link => {
+      tab.visit("/?{Link { place, seed: 4 }.query()}")
+      tab.click("Open the link")
+    }
+    :light_lamp => {
+      tab.type(css(".shutter:nth-child(1 of :not(.jammed)) input"), "4")
+      tab.click("Light the lamp")
+    }
+    :mark_pane => tab.click(css("[aria-label^='Gold 1,']"))
+    :hand_in => tab.click("Hand it in")
+    :start_over => for control in ["Start over", "Deal new glass"] { tab.click(control) }
+  }
+}
+
+// A browser has no lock. So at worst, each tab starts from the same storage and sees none of the
+// others' writes, and the last write to each key wins.
+test "tabs that play in all five windows at once keep all of their games and stars" {
+  set_time_limit(300s)
+  turn = each(0..Play.all.size)
+  tab = open_porch()
+  for place in Place.all { save_elsewhere(tab, place, solved(place)) }
+  before = everything_stored(tab)
+  var after = copy before, shown = List<(List<Text>, Int)>()
+
+  // Each tab opens at the Great Rose, so the others pass through it after it has been played.
+  for place in Place.all.reversed() {
+    reload_with(tab, before)
+    play(tab, place, Play.all[(Int(place) + turn) % Play.all.size])
+    shown.insert(0, game_and_stars(tab))
+    for key, text in everything_stored(tab) {
+      if before.get(key) != some(text) { after[key] = text }
+    }
+  }
+
+  reload_with(tab, after)
+  for i, place in Place.all {
+    look_at(tab, place)
+    expect game_and_stars(tab) == shown[i]
   }
 }
