@@ -187,13 +187,20 @@ is dropped like any other move if the tab's game is out of date. There's no undo
 that's at rest, and the browser decides what counts as one. A touch that scrolls, zooms, stops the page
 gliding or has a second finger anywhere on the screen changes nothing.
 
-**A tab never saves over a game that it hasn't seen.** It's proved that a save changes only its own
-window's game, is refused just when that isn't the game that the tab says it last saw, and takes away
-no star. Keeping track of what a tab saw, and showing it the newer game, are only tested.
+**Playing in one window never undoes a game or a star in another.** Each window is saved under a key of
+its own, so this holds even for tabs that save at the same moment. It's only tested. Earlier releases
+kept all of the games under one key, and a window reads its game from there until it has been saved
+under its own. After that, it ignores a tab that's still running one of those releases.
 
-That proof, and the one below on what a link can cost, take one save at a time. Browsers have no lock,
-so if two tabs save at nearly the same moment, one save can be lost, whichever windows they're in. That
-moment is a few milliseconds between moves, and about a tenth of a second while a link is loading.
+**A tab never saves over a game that it hasn't seen.** It's proved that a save is refused just when the
+window's game isn't the one that the tab says it last saw, and takes away no star. Keeping track of
+what a tab saw, and showing it the newer game, are only tested.
+
+That proof, and those below on links, take one save at a time. Browsers have no lock, so if two tabs
+**in one window** save at nearly the same moment, one save can be lost, with any lamp or star that it
+added. That moment is a few milliseconds between moves, and about a tenth of a second while a link is
+loading. A window has one game at a time, so two links to it that are opened together end with both
+tabs on the same glass.
 
 **A link stands for the same window and glass in every browser, and holds nothing of the sender's
 play.** It's made from the window and the seed alone. It's proved that it reads back as that window and
@@ -206,7 +213,7 @@ own generator, and tests pin its deals.
 
 - It replaces no game that has a lit lamp or a mark and isn't handed in, unless that very game was
   given up. That the page asks, and gives a game up only on a yes, is only tested.
-- It changes no star, no other window's game, and no game that has the link's glass already.
+- It changes no star, and no game that has the link's glass already.
 - If no game is in its way, it starts an untouched one with that glass.
 
 **Dealing always ends.** It's proved to end, after at most 3,000 tries with its own seed and one with
@@ -235,7 +242,7 @@ It's all in site/src.
 | The forecast's rules | parting, evidence, forecast, promises |
 | Longer lemmas | proofs/light, proofs/color |
 | Windows, deals, saves and links | commissions, dealing, progress, link |
-| The page's state | bench |
+| The page's state | bench, saves |
 | Shapes and drawing | tracery, stage, pen, masonry, painting, badges |
 | The views | app, ledger, lamp_panel, forecast_panel, nave, scene, church, sorting, notebook, patch, outcome, curves, help, sharing |
 

@@ -1,6 +1,8 @@
 import test_tabs { css, open_tab, role }
 import ./glass { Hue }
-import ./helpers { light_lamp, open_porch, open_window, overlay_at, patch_color }
+import ./helpers {
+  light_lamp, open_porch, open_window, overlay_at, patch_color, reload_with_old_save,
+}
 import ./stage { Stage }
 
 with test_tabs
@@ -121,8 +123,7 @@ test "a game that the first release saved still has the glass that its player so
     names = ["circle", "triangle", "square", "star", "cross"]
     marks = workshops.bytes.map(digit => "\"{names[digit - '0']}\"").join(",")
     save = `{"place":"PLACE","notes":[["PLACE",{"seed":987654321,"marks":[MARKS]}]]}`
-    tab.store(:local, "replaced-panes", save.replace("PLACE", place).replace("MARKS", marks))
-    tab.reload()
+    reload_with_old_save(tab, save.replace("PLACE", place).replace("MARKS", marks))
     tab.click("Hand it in")
     expect tab.texts(css("#verdict")) == ["{workshops.size} of {workshops.size} panes right"]
   }

@@ -7,7 +7,8 @@ import ./game { Game, Stars }
 import ./judging { Mark }
 import ./light { Band, Lamp, Level, darkness, daylight }
 import ./link { Link, largest_seed }
-import ./progress { Notes, Progress, notes_on }
+import ./progress { Notes, notes_on }
+import ./saves { browser_saves }
 import ./stroke { Stroke }
 
 // What's lighting the floor. After the verdict, the lamp that's being built can be tried for free.
@@ -21,16 +22,16 @@ pub fn Source.label(self) -> Text {
   }
 }
 
-live saved = storage.slot("replaced-panes", Progress(), on.outside_change: catch_up())
+live saved = browser_saves(on.outside_change: catch_up())
 
 // This has a slot of its own, since it's no part of any game.
 live folded = storage.slot("replaced-panes-forecast-folded", false)
 pub live is_forecast_open = not @folded.value
 
-pub var place = @saved.value.place
+pub var place = @saved.last_place
 
 // What this tab last saved for this window, or last took from the save.
-var seen = @saved.value.notes.get(@place)
+var seen = @saved.of(@place).notes
 var seed = @seen?.seed else new_seed()
 pub var game = (@seen else Notes { seed: @seed }).replay(@place)
 
@@ -158,22 +159,26 @@ pub fn share() -> Link {
   Link { place: @place, seed: @seed }
 }
 
-pub fn stars_at(place: Place) -> Stars { @saved.value.stars_at(place) }
+pub fn stars_at(place: Place) -> Stars { @saved.of(place).stars }
 
-// Each window keeps its own game, so nothing is lost by looking at another.
+// Each window keeps its own game, so nothing is lost by looking at another. A game that's saved
+// already isn't saved again, since that could undo a move that another tab is making.
 pub fn go_to(place: Place) {
   if place == @place { return }
-  save()
+  if @seen is none { save() }
+  @saved.read_again()
+  @saved.note_play_in(place)
   @place = place
-  @seen = @saved.value.notes.get(place)
+  @seen = @saved.of(place).notes
   load(@seen else Notes { seed: new_seed() })
-  save()
+  if @seen is none { save() }
 }
 
 // Shows the link's window. If a game is in the way of the link's glass, this returns that game.
 pub fn follow(link: Link, given_up: Notes?) -> Notes? {
-  @saved.change(progress => progress.follow(link, given_up))
-  notes = @saved.value.notes.get(link.place) else panic("a link leaves a game in its window")
+  @saved.change(link.place, progress => progress.follow(link, given_up))
+  @saved.note_play_in(link.place)
+  notes = @saved.of(link.place).notes else panic("a link leaves a game in its window")
   @place = link.place
   @seen = notes
   load(notes)
@@ -194,10 +199,11 @@ fn load(notes: Notes) {
 // newer game is shown.
 fn save() {
   notes = notes_on(@game, @seed, @draft)
-  (here, known, stars) = (@place, @seen, @verdict?.stars else 0)
-  is_saved = @saved.change(progress => progress.record(here, notes, known, stars: stars))
+  (known, stars) = (@seen, @verdict?.stars else 0)
+  is_saved = @saved.change(@place, progress => progress.record(notes, known, stars: stars))
   if is_saved {
     @seen = notes
+    @saved.note_play_in(@place)
   } else {
     @stroke = none
     catch_up()
@@ -215,7 +221,7 @@ task look_again {
 
 // Another tab has saved. If it was playing this window, its moves count here too.
 fn catch_up() {
-  notes = @saved.value.notes.get(@place) else return
+  notes = @saved.of(@place).notes else return
   if notes == @seen { return }
   @seen = notes
   if notes.seed != @seed { return load(notes) }

@@ -1,5 +1,9 @@
+import json
 import test_tabs { BrowserTab, css }
-import ./helpers { light_lamp, open_porch, save_elsewhere, save_unheard, saved_by }
+import ./helpers {
+  everything_stored, light_lamp, open_porch, reload_with, reload_with_old_save, save_elsewhere,
+  save_unheard, saved_by,
+}
 
 with test_tabs
 
@@ -60,7 +64,7 @@ test "no press in a tab that slept undoes a newer game, and the tab then shows t
   save_unheard(tab, :porch, newer)
   tab.click(steps[steps.size - 1])
   tab.click(css("nav button", showing: "Porch"))
-  expect saved_by(tab).notes.get(:porch)?.replay(:porch) == newer.replay(:porch)
+  expect saved_by(tab, :porch).notes?.replay(:porch) == newer.replay(:porch)
 
   shown = tab.texts(css(".ledger, .sorting, .nave"))
   tab.reload()
@@ -76,6 +80,18 @@ test "with no room to save, a game outlasts a look at another tab and another wi
   tab.click("Mark the rest")
   for name in ["Chapel", "Porch"] { tab.click(css("nav button", showing: name)) }
   expect standing(tab) == ["2 left", "18 of 18 marked"]
+}
+
+test "a game that there was no room for is saved once there is, from whichever window" {
+  tab = open_porch()
+  tab.set_storage_full(true)
+  light_lamp(tab, ["Orange"])
+  look_at(tab, :chapel)
+  tab.set_storage_full(false)
+  tab.click("Mark the rest")
+  tab.reload()
+  look_at(tab, :porch)
+  expect standing(tab) == ["2 left", "0 of 18 marked"]
 }
 
 test "a half-built lamp is still there after a look at another window, and after a reload" {
@@ -128,16 +144,6 @@ test "whatever the player has made outlasts another window and a reload" {
   }
 }
 
-fn everything_stored(tab: BrowserTab) -> Map<Text, Text?> {
-  Map.of(tab.stored_keys(:local), key => (key, tab.stored(:local, key)))
-}
-
-fn reload_with(tab: BrowserTab, stored: Map<Text, Text?>) {
-  for key in tab.stored_keys(:local) { tab.store(:local, key, none, is_heard: false) }
-  for key, text in stored { tab.store(:local, key, text, is_heard: false) }
-  tab.reload()
-}
-
 fn look_at(tab: BrowserTab, place: Place) {
   tab.click(css("nav button", showing: place.commission().name))
 }
@@ -177,7 +183,14 @@ test "tabs that play in all five windows at once keep all of their games and sta
   set_time_limit(300s)
   turn = each(0..Play.all.size)
   tab = open_porch()
-  for place in Place.all { save_elsewhere(tab, place, solved(place)) }
+  if each(true, false) {
+    games = Place.all.map(place => "[\"{place.name}\",{json.encode(solved(place))}]").join(",")
+    reload_with_old_save(tab, `{"place":"west_front","notes":[GAMES]}`.replace("GAMES", games))
+  } else {
+    for place in Place.all { save_elsewhere(tab, place, solved(place)) }
+    look_at(tab, :west_front)
+  }
+
   before = everything_stored(tab)
   var after = copy before, shown = List<(List<Text>, Int)>()
 
@@ -196,4 +209,22 @@ test "tabs that play in all five windows at once keep all of their games and sta
     look_at(tab, place)
     expect game_and_stars(tab) == shown[i]
   }
+}
+
+test "an old save's games and stars are all kept, as each window is played in turn" {
+  set_time_limit(120s)
+  tab = open_porch()
+  reload_with_old_save(
+    tab,
+    `{"place":"chapel","notes":[["chapel",{"seed":75,"marks":["square"]}],["porch",{"seed":3,"lamps":[{"levels":[0,0,0,0,0,0,4,0]}]}]],"best_stars":[["porch",2],["chapel",1],["library",3]]}`,
+  )
+  expect standing(tab) == ["2 left", "1 of 21 marked"]
+  tab.click("Mark the rest")
+  look_at(tab, :library)
+  look_at(tab, :porch)
+  tab.reload()
+  expect standing(tab) == ["2 left", "0 of 18 marked"]
+  look_at(tab, :chapel)
+  expect standing(tab) == ["2 left", "21 of 21 marked"]
+  expect [1, 2, 3, 4].map(at => tab.count(css("nav button:nth-child({at}) .won"))) == [2, 1, 3, 0]
 }

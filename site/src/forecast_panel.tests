@@ -1,5 +1,5 @@
 import test_tabs { BrowserTab, css, open_tab }
-import ./helpers { give_up, light_lamp, open_porch, open_window, parting }
+import ./helpers { reload_with_old_save, give_up, light_lamp, open_porch, open_window, parting }
 import ./light { Band }
 
 with test_tabs
@@ -197,8 +197,7 @@ const old_save = `{"place":"porch","notes":[["porch",{"seed":3,"lamps":[{"levels
 
 test "an old save opens with the forecast, and a fold holds for every window and a reload" {
   tab = open_porch()
-  tab.store(:local, "replaced-panes", old_save)
-  tab.reload()
+  reload_with_old_save(tab, old_save)
   game = css(".lamps-left, .tally, .notebook")
   before = tab.texts(game)
   expect before[..2] == ["2 left", "2 of 18 marked"] and tab.count(css("nav .won")) == 2

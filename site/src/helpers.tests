@@ -4,7 +4,7 @@ import test_tabs { BrowserTab, TestColor, css, open_blank_tab }
 import ./color { Color }
 import ./commissions { Place }
 import ./light { Band }
-import ./progress { Notes, Progress }
+import ./progress { Notes, Progress, WindowProgress }
 import ./stage { Stage }
 import ./tracery { Point }
 
@@ -15,13 +15,14 @@ pub fn open_window(
   has_touch: Bool = false,
   browser: Str = "tab",
 ) -> BrowserTab {
-  var progress = Progress()
-  expect progress.record(place, Notes { seed }, none)
+  var shared = Progress()
+  shared.place = place
   tab = open_blank_tab(browser: browser)
   if has_touch { tab.add_touch_screen() }
   tab.resize(1280, 800)
   tab.set_reduced_motion(true)
-  tab.store(:local, "replaced-panes", json.encode(progress))
+  tab.store(:local, "replaced-panes", json.encode(shared))
+  save_elsewhere(tab, place, Notes { seed })
   tab.visit("/")
   tab
 }
@@ -32,16 +33,31 @@ pub fn open_porch() -> BrowserTab { open_window(:porch, 3) }
 
 pub const porch_workshops = [1, 0, 0, 1, 1, 2, 1, 2, 1, 0, 2, 2, 1, 1, 2, 0, 2, 2]
 
-pub fn saved_by(tab: BrowserTab) -> Progress {
-  json.decode<Progress>(tab.stored(:local, "replaced-panes") else panic("nothing is saved"))
+pub fn saved_by(tab: BrowserTab, place: Place) -> WindowProgress {
+  json.decode<WindowProgress>(tab.stored(:local, "replaced-panes/{place.name}") else `{}`)
+}
+
+pub fn everything_stored(tab: BrowserTab) -> Map<Text, Text?> {
+  Map.of(tab.stored_keys(:local), key => (key, tab.stored(:local, key)))
+}
+
+pub fn reload_with(tab: BrowserTab, stored: Map<Text, Text?>) {
+  for key in tab.stored_keys(:local) { tab.store(:local, key, none, is_heard: false) }
+  for key, text in stored { tab.store(:local, key, text, is_heard: false) }
+  tab.reload()
+}
+
+// Earlier releases kept every window's game under one key.
+pub fn reload_with_old_save(tab: BrowserTab, save: Text) {
+  reload_with(tab, Map.of([save], text => (Text("replaced-panes"), some(text))))
 }
 
 // Saves a game as another tab would.
 pub fn save_elsewhere(tab: BrowserTab, place: Place, notes: Notes, is_heard: Bool = true) {
-  var progress = saved_by(tab)
-  known = copy progress.notes.get(place)
-  expect progress.record(place, notes, known)
-  tab.store(:local, "replaced-panes", json.encode(progress), is_heard: is_heard)
+  var progress = saved_by(tab, place)
+  known = copy progress.notes
+  expect progress.record(notes, known)
+  tab.store(:local, "replaced-panes/{place.name}", json.encode(progress), is_heard: is_heard)
 }
 
 // A tab that's frozen, or kept for the Back button, doesn't hear when another one saves.

@@ -17,16 +17,27 @@ pub data Notes is Json {
   draft: Lamp = darkness,
 }
 
-// Other files can only change this by `record` and `follow`.
+// One window's game and stars. Other files can only change this by `record` and `follow`.
+pub type WindowProgress { pub readonly notes: Notes? = none, pub readonly stars: Stars = 0 }
+
+pub WindowProgress is Json
+
+// The save that all windows share. Earlier releases kept the games and stars in it, and those are
+// only read, for a window that has no save of its own yet.
 pub type Progress {
-  pub readonly place: Place = :porch,
-  pub readonly notes: Map<Place, Notes> = Map(),
+  // The window that the page opens at.
+  pub place: Place = :porch,
+  notes: Map<Place, Notes> = Map(),
   best_stars: Map<Place, Stars> = Map(),
 }
 
 pub Progress is Json
 
 pub fn Progress.new() -> Progress { Progress {} }
+
+pub fn Progress.in_window(self, place: Place) -> WindowProgress {
+  WindowProgress { notes: @notes.get(place), stars: @best_stars.get(place) else 0 }
+}
 
 pub fn notes_on(game: Game, seed: Int, draft: Lamp) -> Notes {
   Notes { seed, lamps: game.lamps, marks: game.marks, is_handed_in: game.is_handed_in, draft }
@@ -40,68 +51,48 @@ pub fn Notes.replay(self, place: Place) -> Game {
   game
 }
 
-pub fn Progress.stars_at(self, place: Place) -> Stars { @best_stars.get(place) else 0 }
-
 // `seen` is what the tab last knew to be saved for this window. If another tab has played there
 // since, this returns false.
-pub fn Progress.record(
-  edit self,
-  place: Place,
-  take notes: Notes,
-  seen: Notes?,
-  stars: Stars = 0,
-) -> Bool {
-  // No game is ever saved over by a tab that hasn't seen it.
-  claim every anywhere, earlier in old @notes {
-    @notes.get(anywhere) == earlier or (anywhere == place and seen == earlier)
-  }
-
-  // Every other save is made.
-  claim result == (not (old @notes).has(place) or (old @notes).get(place) == seen)
-  claim if result { @place == place and @notes.get(place) == notes }
+pub fn WindowProgress.record(edit self, take notes: Notes, seen: Notes?, stars: Stars = 0) -> Bool {
+  // No game is ever saved over by a tab that hasn't seen it, and every other save is made.
+  claim result == (old @notes is none or old @notes == seen)
+  claim if result { @notes == notes } else { identical(self, old self) }
 
   // Playing again never takes away a star.
-  claim every anywhere: Place { @stars_at(anywhere) >= (old self).stars_at(anywhere) }
-  claim if result { @stars_at(place) == max(stars, (old self).stars_at(place)) }
+  claim @stars >= old @stars
+  claim if result { @stars == max(stars, old @stars) }
 
-  if @notes.has(place) and @notes.get(place) != seen { return false }
-  @place = place
-  @notes[place] = notes
-  @best_stars[place] = max(stars, @stars_at(place))
+  if @notes is not none and @notes != seen { return false }
+  @notes = notes
+  @stars = max(stars, @stars)
   true
 }
 
-// Goes to the link's window, and gives it the link's glass. If that would cost a game that's under
-// way, it has to be the one that the player has `given_up`. Otherwise the game stays.
-pub fn Progress.follow(edit self, link: Link, given_up: Notes?) {
+// Gives the link's window the link's glass. If that would cost a game that's under way, it has to
+// be the one that the player has `given_up`. Otherwise the game stays.
+pub fn WindowProgress.follow(edit self, link: Link, given_up: Notes?) {
   // A link never costs an unfinished game unless the player agrees, and never costs a star.
-  claim every place, earlier in old @notes {
-    @notes.get(place) == earlier or given_up == earlier or not earlier.replay(place).is_under_way()
+  claim if old @notes is some(earlier) {
+    @notes == earlier or given_up == earlier or not earlier.replay(link.place).is_under_way()
   }
 
-  claim every place: Place { @stars_at(place) == (old self).stars_at(place) }
-
-  // It goes to its own window, and leaves the others alone.
-  claim @place == link.place
-  claim every place: Place {
-    place == link.place or @notes.get(place) == (old @notes).get(place)
-  }
+  claim @stars == old @stars
 
   // A game that has this glass already goes on, so opening a link again gives no lamp back.
-  claim if (old @notes).get(link.place) is some(earlier)
+  claim if old @notes is some(earlier)
       and (earlier.seed == link.seed
         or (earlier.replay(link.place).is_under_way() and given_up != earlier)) {
-    @notes.get(link.place) == earlier
+    @notes == earlier
   } else {
-    @notes.get(link.place) == Notes { seed: link.seed }
+    @notes == Notes { seed: link.seed }
   }
 
-  saved = copy @notes.get(link.place)
+  saved = copy @notes
   notes = match saved {
     some(it) if it.seed == link.seed => it
     some(it) if given_up != it and it.replay(link.place).is_under_way() => it
     else => Notes { seed: link.seed }
   }
 
-  _ = @record(link.place, notes, saved)
+  _ = @record(notes, saved)
 }

@@ -353,7 +353,7 @@ test "a drag with the eraser rubs out all that it crosses" {
 }
 
 fn saved_marks(tab: BrowserTab) -> List<Mark?> {
-  saved_by(tab).notes.get(:porch)?.marks else panic("the porch has no game")
+  saved_by(tab, :porch).notes?.marks else panic("the porch has no game")
 }
 
 // A route goes by the middles of gold panes, and none is the stone in the middle of the rose. Each

@@ -1,7 +1,7 @@
 import test_tabs { BrowserTab, css, open_blank_tab, open_tab }
 import ./commissions { Place }
 import ./dealing { deal }
-import ./helpers { give_up, open_porch, open_window, save_elsewhere, saved_by }
+import ./helpers { everything_stored, give_up, open_porch, open_window, save_elsewhere, saved_by }
 import ./judging { Mark }
 import ./light { Band, Lamp }
 import ./progress { Notes }
@@ -28,11 +28,12 @@ test "a link is the same before and after the verdict, and copying it changes no
   tab = open_window(:chapel, 75)
   light_green_and_lime(tab)
   tab.click(css("[aria-label^='Ruby 1,']"))
-  saved = saved_by(tab)
+  saved = everything_stored(tab)
   expect not tab.is_visible(copied_notice)
   expect copy_link(tab) == "https://page.test/?window=chapel&glass=75"
   expect tab.is_visible(copied_notice) and tab.has_text(css("[aria-live]"), copied_notice)
-  expect standing(tab) == ["The Chapel", "1 left", "1 of 21 marked"] and saved_by(tab) == saved
+  expect standing(tab) == ["The Chapel", "1 left", "1 of 21 marked"]
+    and everything_stored(tab) == saved
   expect tab.address() == "/"
   give_up(tab)
   expect copy_link(tab) == "https://page.test/?window=chapel&glass=75"
@@ -116,6 +117,10 @@ fn hand_in_the_truth(tab: BrowserTab, place: Place, seed: Int) {
   give_up(tab)
 }
 
+fn saved_games(tab: BrowserTab) -> List<Notes?> {
+  Place.all.map(place => saved_by(tab, place).notes)
+}
+
 fn is_asking(tab: BrowserTab) -> Bool { tab.is_visible("Open the link's glass?") }
 
 test "a friend gets the sender's glass and none of the play, and can win three stars" {
@@ -135,7 +140,7 @@ test "a friend gets the sender's glass and none of the play, and can win three s
   hand_in_the_truth(tab, :chapel, 75)
   tab.reload()
   expect tab.name_of(css(".outcome .rating")) == "3 of 3 stars"
-  expect saved_by(tab).stars_at(:chapel) == 3
+  expect saved_by(tab, :chapel).stars == 3
 }
 
 test "a link opens whatever a chat program adds, with the ranges on the first screen" {
@@ -156,19 +161,19 @@ test "a link asks before it replaces a game that's under way, and leaves the oth
   light(tab, ["Orange"])
   tab.click(css("nav button", showing: "Porch"))
   tab.click("Mark the rest")
-  before = saved_by(tab)
+  before = saved_games(tab)
   tab.visit("/?window=transept&glass=116")
   expect is_asking(tab)
   if each(true, false) { tab.click("Cancel") } else { tab.press("escape") }
   expect standing(tab) == ["The Transept", "1 left", "0 of 27 marked"]
-  expect copy_link(tab).ends_with("glass=33") and saved_by(tab).notes == before.notes
+  expect copy_link(tab).ends_with("glass=33") and saved_games(tab) == before
   tab.reload()
   expect not is_asking(tab) and standing(tab)[0] == "The Transept"
 
   // A reload isn't an answer.
   tab.visit("/?window=transept&glass=116")
   tab.reload()
-  expect saved_by(tab).notes == before.notes
+  expect saved_games(tab) == before
   tab.click("Open the link")
   expect tab.value("Lime, jammed") == "2" and standing(tab)[1] == "2 left"
   light(tab, ["Red"])
@@ -196,7 +201,7 @@ test "a link replaces a finished game unasked and keeps its stars, and starting 
   light(tab, ["Azure", "Orange"])
   expect readings(tab, "Gold") == "8, 6, 3, 6, 8, 4, 3, 4"
   for control in ["Start over", "Deal new glass"] { tab.click(control) }
-  seed = saved_by(tab).notes.get(:library)?.seed else panic("the library has no game")
+  seed = saved_by(tab, :library).notes?.seed else panic("the library has no game")
   expect seed != 3 and copy_link(tab).ends_with("?window=library&glass={seed}")
   tab.reload()
   expect copy_link(tab).ends_with("?window=library&glass={seed}")
@@ -221,7 +226,7 @@ test "a yes doesn't cost the game that another tab has begun since the question"
   newer = Notes { seed: 5, lamps: [Lamp.of([:red])] }
   save_elsewhere(tab, :porch, newer, is_heard: each(true, false))
   tab.click("Open the link")
-  expect is_asking(tab) and saved_by(tab).notes.get(:porch) == newer
+  expect is_asking(tab) and saved_by(tab, :porch).notes == newer
   is_agreed = each(true, false)
   tab.click(if is_agreed { "Open the link" } else { "Cancel" })
   expect not is_asking(tab) and standing(tab)[1] == if is_agreed { "3 left" } else { "2 left" }
@@ -251,7 +256,7 @@ test "a link that can't be read says so, and changes nothing" {
   tab = open_porch()
   tab.click("Mark the rest")
   tab.click(css("nav button", showing: "Chapel"))
-  before = tab.stored(:local, "replaced-panes")
+  before = everything_stored(tab)
   for query in [
     "window=crypt&glass=3",
     "window=porch",
@@ -263,7 +268,7 @@ test "a link that can't be read says so, and changes nothing" {
   ] {
     tab.visit("/?{query}")
     expect tab.is_visible(unreadable_notice) == (query != "from=chat")
-    expect standing(tab)[0] == "The Chapel" and tab.stored(:local, "replaced-panes") == before
+    expect standing(tab)[0] == "The Chapel" and everything_stored(tab) == before
   }
 }
 
