@@ -1,7 +1,9 @@
 import test_tabs { BrowserTab, css, open_blank_tab, open_tab }
 import ./commissions { Place }
 import ./dealing { deal }
-import ./helpers { everything_stored, give_up, open_porch, open_window, save_elsewhere, saved_by }
+import ./helpers {
+  everything_stored, give_up, open_chapel_game, open_porch, open_window, save_elsewhere, saved_by,
+}
 import ./judging { Mark }
 import ./light { Band, Lamp }
 import ./progress { Notes }
@@ -216,6 +218,39 @@ test "opening a link to the glass that I have asks nothing, and gives no lamp ba
   give_up(tab)
   tab.visit("/?window=chapel&glass=75")
   expect tab.is_visible(css("#verdict"))
+}
+
+test "after starting over, a link brings the old game back with its lamps still spent" {
+  set_time_limit(120s)
+  tab = open_chapel_game()
+  light(tab, ["Red"])
+  for control in ["Start over", "Deal new glass"] { tab.click(control) }
+  tab.reload()
+  tab.visit("/?window=chapel&glass=75")
+  expect not is_asking(tab) and standing(tab) == ["The Chapel", "0 left", "21 of 21 marked"]
+  expect tab.texts(css(".palette small")) == ["0", "21", "0"]
+  expect tab.texts(css("[aria-label=Ruby] .patch:nth-child(2)")).join(" ") == "1 2 4 4 2 1 1"
+  expect tab.texts(css("[aria-label=Ruby] .patch:nth-child(3)")).join(" ") == "9 9 12 12 9 9 9"
+  friend = open_as_friend("/?window=chapel&glass=75")
+  expect standing(friend) == ["The Chapel", "2 left", "0 of 21 marked"]
+}
+
+test "a link brings back a verdict, and a game that another link replaced" {
+  set_time_limit(120s)
+  tab = open_chapel_game()
+  tab.click("Hand it in")
+  tab.visit("/?window=chapel&glass=76")
+  light(tab, ["Red"])
+  tab.visit("/?window=chapel&glass=75")
+  expect is_asking(tab)
+  tab.click("Open the link")
+  expect tab.texts(css("#verdict")) == ["9 of 21 panes right"]
+  expect tab.count(css(".won")) == 0 and not tab.is_visible("Hand it in")
+  tab.visit("/?window=chapel&glass=76")
+  expect not is_asking(tab) and standing(tab) == ["The Chapel", "1 left", "0 of 21 marked"]
+  expect tab.value("Red") == "4" and saved_by(tab, :chapel).notes?.lamps == [Lamp.of([:red])]
+  tab.visit("/?window=porch&glass=75")
+  expect not is_asking(tab) and standing(tab) == ["The Porch", "3 left", "0 of 18 marked"]
 }
 
 test "a yes doesn't cost the game that another tab has begun since the question" {
