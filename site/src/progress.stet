@@ -51,6 +51,18 @@ pub fn Notes.replay(self, place: Place) -> Game {
   game
 }
 
+// Whether a fresh start on this glass would give the player back a lamp, or a second verdict.
+pub fn Notes.is_worth_remembering(self) -> Bool {
+  claim result == (@lamps.size > 0 or @is_handed_in)
+
+  not @lamps.is_empty() or @is_handed_in
+}
+
+// The game that the window has, or remembers, on this glass.
+pub fn WindowProgress.game_on(self, seed: Int) -> Notes? {
+  if @notes?.seed == seed { @notes } else { none }
+}
+
 // `seen` is what the tab last knew to be saved for this window. If another tab has played there
 // since, this returns false.
 pub fn WindowProgress.record(edit self, take notes: Notes, seen: Notes?, stars: Stars = 0) -> Bool {
@@ -61,6 +73,11 @@ pub fn WindowProgress.record(edit self, take notes: Notes, seen: Notes?, stars: 
   // Playing again never takes away a star.
   claim @stars >= old @stars
   claim if result { @stars == max(stars, old @stars) }
+
+  // A game with a lit lamp or a verdict is remembered just as it was left.
+  claim if old @notes is some(left) and left.seed != notes.seed and left.is_worth_remembering() {
+    @game_on(left.seed) == left
+  }
 
   if @notes is not none and @notes != seen { return false }
   @notes = notes
