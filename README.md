@@ -67,6 +67,9 @@ different readings.
   may ask again.
 - If the window already has the link's glass, nothing is replaced or asked. That game goes on, or shows
   its verdict.
+- A game that has a lit lamp or a verdict is remembered however it's left, and a link to its glass
+  brings it back as it was. Each window remembers the last 100 such games that were left, besides the
+  one that it has. A link to older glass, or to a game that had only marks, starts afresh.
 - If the window or the glass is wrong or missing, the page says that the link can't be read, and opens
   as usual. Other parts of the address are ignored, and if one of the two is repeated, the first counts.
 - Once a link has been dealt with, it's taken out of the address bar, so a reload doesn't open it again.
@@ -168,8 +171,7 @@ part, each with just the rings where they read alike. Leaving out trial and key 
 - A refused lamp costs nothing, and the reason that's given is true.
 
 That a reload or a second tab doesn't give lamps back is only tested, and needs a browser that lets the
-page save. If it doesn't, the page says so. The limit is for a game, and not for its glass: after
-starting over, a link to the old glass opens it with all of its lamps.
+page save. If it doesn't, the page says so.
 
 **A drag never leaves a pane bare, unless it's the eraser's.** These are proved for a mouse or a pen:
 
@@ -214,7 +216,13 @@ own generator, and tests pin its deals.
 - It replaces no game that has a lit lamp or a mark and isn't handed in, unless that very game was
   given up. That the page asks, and gives a game up only on a yes, is only tested.
 - It changes no star, and no game that has the link's glass already.
-- If no game is in its way, it starts an untouched one with that glass.
+- If no game is in its way, it brings back the window's remembered game on that glass, or starts an
+  untouched one if there's none.
+
+**No link gives back a spent lamp, or a second verdict, on glass that this browser remembers.** Besides
+the last point above, it's proved that any save which changes a window's glass remembers the game that
+was left, if that has a lit lamp or a verdict. It stays remembered until it's taken up again or is the
+oldest of more than 100, and no glass has two games. The wording of the page's questions is only tested.
 
 **Dealing always ends.** It's proved to end, after at most 3,000 tries with its own seed and one with
 a spare seed. That the spare seed gives a puzzle is tested for each of the five windows, and dealing

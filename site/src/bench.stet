@@ -148,8 +148,10 @@ pub fn hand_in() {
   save()
 }
 
+// If chance picks glass that's remembered, a fresh game would give its lamps back.
 pub fn deal_again() {
-  load(Notes { seed: new_seed() })
+  next = new_seed()
+  load(@saved.of(@place).game_on(next) else Notes { seed: next })
   save()
 }
 

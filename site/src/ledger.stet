@@ -35,7 +35,12 @@ pub view Ledger() {
 }
 
 fn start_over() {
-  detail = "You'll get different glass, so this try's lamps and marks will be gone."
+  detail = if bench.game.lamps.is_empty() {
+    "You'll get different glass, so this try's marks will be gone."
+  } else {
+    "You'll get different glass. Only a link to this glass will bring back this try's lamps and marks."
+  }
+
   if not bench.game.is_under_way()
       or await dialog.confirm("Start over?", detail: detail, accept: "Deal new glass") {
     bench.deal_again()

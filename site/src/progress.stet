@@ -17,8 +17,22 @@ pub data Notes is Json {
   draft: Lamp = darkness,
 }
 
-// One window's game and stars. Other files can only change this by `record` and `follow`.
-pub type WindowProgress { pub readonly notes: Notes? = none, pub readonly stars: Stars = 0 }
+const most_put_aside = 100
+
+// One window's games and stars. Other files can only change this by `record` and `follow`.
+pub type WindowProgress {
+  pub readonly notes: Notes? = none,
+  pub readonly stars: Stars = 0,
+  // The earlier games that are worth remembering, in the order that they were left.
+  put_aside: List<Notes> = [],
+}
+  claim @put_aside.size <= most_put_aside
+  // No glass has two games, so a link can't find an older one with more lamps left.
+  claim every game in @put_aside { @notes?.seed != game.seed }
+  // allow(slow-guard): there are at most 100.
+  claim every later in 0..@put_aside.size {
+    every earlier in 0..later { @put_aside[earlier].seed != @put_aside[later].seed }
+  }
 
 pub WindowProgress is Json
 
@@ -60,7 +74,13 @@ pub fn Notes.is_worth_remembering(self) -> Bool {
 
 // The game that the window has, or remembers, on this glass.
 pub fn WindowProgress.game_on(self, seed: Int) -> Notes? {
-  if @notes?.seed == seed { @notes } else { none }
+  claim if result is some(game) {
+    game.seed == seed and (@notes == game or @put_aside.has(game))
+  }
+
+  claim every game in @put_aside { game.seed != seed or result == game }
+
+  if @notes?.seed == seed { @notes } else { @put_aside.first_where(game => game.seed == seed) }
 }
 
 // `seen` is what the tab last knew to be saved for this window. If another tab has played there
@@ -74,12 +94,26 @@ pub fn WindowProgress.record(edit self, take notes: Notes, seen: Notes?, stars: 
   claim @stars >= old @stars
   claim if result { @stars == max(stars, old @stars) }
 
-  // A game with a lit lamp or a verdict is remembered just as it was left.
+  // A game with a lit lamp or a verdict is remembered just as it was left, as the latest.
   claim if old @notes is some(left) and left.seed != notes.seed and left.is_worth_remembering() {
-    @game_on(left.seed) == left
+    @game_on(left.seed) == left and (not result or @put_aside.last() == left)
+  }
+
+  // It stays until it's taken up again, or is the oldest of more than 100.
+  claim every i, game in old @put_aside {
+    @put_aside.has(game) or game.seed == notes.seed or (i == 0 and @put_aside.size >= 100)
   }
 
   if @notes is not none and @notes != seen { return false }
+  if @put_aside.find_where(game => game.seed == notes.seed) is some(at) {
+    _ = @put_aside.remove(at)
+  }
+
+  if @notes is some(left) and left.seed != notes.seed and left.is_worth_remembering() {
+    if @put_aside.size == most_put_aside { _ = @put_aside.remove(0) }
+    @put_aside.push(left)
+  }
+
   @notes = notes
   @stars = max(stars, @stars)
   true
@@ -95,20 +129,21 @@ pub fn WindowProgress.follow(edit self, link: Link, given_up: Notes?) {
 
   claim @stars == old @stars
 
-  // A game that has this glass already goes on, so opening a link again gives no lamp back.
+  // A game that has this glass already goes on, or comes back as it was left. So no link gives back
+  // a lamp or a second verdict.
   claim if old @notes is some(earlier)
       and (earlier.seed == link.seed
         or (earlier.replay(link.place).is_under_way() and given_up != earlier)) {
     @notes == earlier
   } else {
-    @notes == Notes { seed: link.seed }
+    @notes == ((old self).game_on(link.seed) else Notes { seed: link.seed })
   }
 
   saved = copy @notes
   notes = match saved {
     some(it) if it.seed == link.seed => it
     some(it) if given_up != it and it.replay(link.place).is_under_way() => it
-    else => Notes { seed: link.seed }
+    else => @game_on(link.seed) else Notes { seed: link.seed }
   }
 
   _ = @record(notes, saved)

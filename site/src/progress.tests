@@ -61,3 +61,31 @@ test "however a game was left, a link to its glass gives back no lamp and no ver
     notes = progress.notes else panic("the window has no game")
   }
 }
+
+fn lit_on(seed: Int) -> Notes { Notes { seed, lamps: [Lamp.of([:red])] } }
+
+fn go_on_to(edit progress: WindowProgress, notes: Notes) {
+  seen = copy progress.notes
+  expect progress.record(notes, seen)
+}
+
+fn remembered(progress: WindowProgress) -> List<Int> {
+  List.filled_by(300, seed => seed).filter(seed => progress.game_on(seed) == lit_on(seed))
+}
+
+test "a window remembers the last 100 games that were left, and mere marks take no room" {
+  var progress = WindowProgress {}
+  for seed in 0..=100 {
+    go_on_to(edit progress, lit_on(seed))
+    go_on_to(edit progress, Notes { seed: 1000 + seed, marks: [:square] })
+  }
+
+  expect remembered(progress) == List.filled_by(100, i => i + 1) and progress.game_on(1000) is none
+
+  // The oldest can be taken up even when there's no room to spare, and is then the latest.
+  go_on_to(edit progress, lit_on(101))
+  progress.follow(Link { place: :porch, seed: 1 }, lit_on(101))
+  expect remembered(progress) == List.filled_by(101, i => i + 1)
+  go_on_to(edit progress, Notes { seed: 2000 })
+  expect remembered(progress) == [1] + List.filled_by(99, i => i + 3)
+}

@@ -76,9 +76,15 @@ fn follow(link: Link) {
 }
 
 fn agrees_to_replace() -> Bool {
+  cost = if bench.game.lamps.is_empty() {
+    "Its marks will be gone."
+  } else {
+    "Only a link to its own glass will bring back its lamps and marks."
+  }
+
   await dialog.confirm(
     "Open the link's glass?",
-    detail: "You have a game under way in the {bench.commission.name}. Its lamps and marks will be gone.",
+    detail: "You have a game under way in the {bench.commission.name}. {cost}",
     accept: "Open the link",
   )
 }

@@ -2,7 +2,8 @@ import test_tabs { BrowserTab, css, open_blank_tab, open_tab }
 import ./commissions { Place }
 import ./dealing { deal }
 import ./helpers {
-  everything_stored, give_up, open_chapel_game, open_porch, open_window, save_elsewhere, saved_by,
+  everything_stored, give_up, open_chapel_game, open_porch, open_window, reload_with_old_save,
+  save_elsewhere, saved_by,
 }
 import ./judging { Mark }
 import ./light { Band, Lamp }
@@ -223,6 +224,7 @@ test "opening a link to the glass that I have asks nothing, and gives no lamp ba
 test "after starting over, a link brings the old game back with its lamps still spent" {
   set_time_limit(120s)
   tab = open_chapel_game()
+  for band in ["Green", "Lime"] { tab.type(band, "0") }
   light(tab, ["Red"])
   for control in ["Start over", "Deal new glass"] { tab.click(control) }
   tab.reload()
@@ -251,6 +253,33 @@ test "a link brings back a verdict, and a game that another link replaced" {
   expect tab.value("Red") == "4" and saved_by(tab, :chapel).notes?.lamps == [Lamp.of([:red])]
   tab.visit("/?window=porch&glass=75")
   expect not is_asking(tab) and standing(tab) == ["The Porch", "3 left", "0 of 18 marked"]
+}
+
+test "both questions say truly whether a link will bring the game back" {
+  set_time_limit(120s)
+  (has_lamp, is_by_link) = (each(true, false), each(true, false))
+  tab = open_porch()
+  tab.click("Mark the rest")
+  if has_lamp { light(tab, ["Red"]) }
+  if is_by_link { tab.visit("/?window=porch&glass=4") } else { tab.click("Start over") }
+  expect tab.has_text(css("dialog"), "will bring back") == has_lamp
+  expect tab.has_text(css("dialog"), "marks will be gone") == not has_lamp
+  tab.click(if is_by_link { "Open the link" } else { "Deal new glass" })
+  tab.visit("/?window=porch&glass=3")
+  expect standing(tab)[1..]
+    == if has_lamp { ["2 left", "18 of 18 marked"] } else { ["3 left", "0 of 18 marked"] }
+}
+
+test "a verdict with no lamp, from an old save, is remembered after new glass in another tab" {
+  set_time_limit(120s)
+  tab = open_porch()
+  marks = List.filled(18, `"circle"`).join(",")
+  save = `{"notes":[["porch",{"seed":3,"marks":[MARKS],"is_handed_in":true}]]}`
+  reload_with_old_save(tab, save.replace("MARKS", marks))
+  open_tab("/").click("New glass")
+  expect standing(tab) == ["The Porch", "3 left", "0 of 18 marked"]
+  tab.visit("/?window=porch&glass=3")
+  expect tab.texts(css("#verdict")) == ["7 of 18 panes right"]
 }
 
 test "a yes doesn't cost the game that another tab has begun since the question" {
