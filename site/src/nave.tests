@@ -38,3 +38,27 @@ test "with three lamps and a verdict, the chosen light's tab shows whole" {
     }
   }
 }
+
+// The widths are on each side of each change of layout. The picture's width follows the height too.
+fn expect_whole_tabs_on_any_screen(tab: BrowserTab, rows: [Str]) {
+  for width in [320, 390, 703, 704, 844, 1087, 1088, 1366] {
+    for height in [340, 650, 1024] {
+      tab.resize(width, height)
+      for row in rows {
+        is_whole = shows_whole(tab, "{row} [role=tablist]", "[role=tab]")
+        expect (row, width, height, is_whole) == (row, width, height, true)
+      }
+
+      expect not tab.overflows_horizontally(css("html"))
+    }
+  }
+}
+
+test "however many lights there are, every tab on the page shows whole on any screen" {
+  set_time_limit(300s)
+  tab = open_window(:west_front, 7)
+  for band in ["Lime", "Green", "Azure"].first_items(each(1, 2, 3)) { light_alone(tab, band) }
+  expect_whole_tabs_on_any_screen(tab, [".nave"])
+  give_up(tab)
+  expect_whole_tabs_on_any_screen(tab, [".nave", ".curves"])
+}
