@@ -237,8 +237,10 @@ the change would spoil games in progress, and links that have been sent.
 The page tests play in Chromium, with a mouse, a finger and the keys, and read back the canvases'
 pixels, the notebook, the forecast, the verdict and the curves. They check that the ranges, the count
 and the shutters are seen together at 1280 by 800 and 390 by 660, and that moving a shutter shifts
-nothing. Speed was measured by hand. Of the Great Rose's first 400 seeds, 131 has the most accounts,
-684, and there a shutter takes about 5 ms on a desktop, drawing aside.
+nothing. They also check that every light's tab shows whole, on screens from 320 pixels wide.
+
+Speed was measured by hand. Of the Great Rose's first 400 seeds, 131 has the most accounts, 684, and
+there a shutter takes about 5 ms on a desktop, drawing aside. A full 100 remembered games add under 1.
 
 ## The code
 

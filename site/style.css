@@ -189,8 +189,9 @@ main header { display: flex; align-items: center; justify-content: space-between
 
 /* The tabs over the picture */
 
-.nave [role="tablist"] { justify-content: center; gap: 0.25rem; border: 0 }
-.nave [role="tab"] { gap: 0.45rem; padding-inline: 0.6rem }
+/* No tab is ever cut off. When room is short, each spectrum goes above its name, and then the row wraps. */
+.nave [role="tablist"] { flex-wrap: wrap; justify-content: center; gap: 0.25rem; border: 0 }
+.nave [role="tab"] { flex: 1 0 min-content; flex-wrap: wrap; align-content: center; gap: 0 0.45rem; max-width: max-content; padding: 0.15rem min(0.6rem, 2%) }
 .nave [role="tabpanel"] { margin: 0; padding: 0 }
 .spectrum { display: inline-flex; flex: none; align-items: end; gap: 1px; height: 0.9rem }
 .spectrum span { width: 2px; min-height: 1px; background: currentColor }
@@ -294,8 +295,8 @@ dialog.help { width: min(44rem, 100vw - 2rem); max-width: none }
   main { grid-template: "nave" "case" "lantern" "sorting" / minmax(0, 1fr) }
   main:has(.outcome) { grid-template-areas: "nave" "lantern" "sorting" "case" }
   .nave { position: static }
-  .nave [role="tablist"] { justify-content: safe center; gap: 0 }
-  .nave [role="tab"] { flex-direction: column; gap: 0.15rem; height: auto; padding: 0.3rem 0.5rem }
+  .nave [role="tablist"] { gap: 0 }
+  .nave [role="tab"] { flex-direction: column; gap: 0.15rem; height: auto; padding: 0.3rem min(0.5rem, 2%) }
 
   .case > header { gap: 0.75rem }
   .toasts { --toasts-inset: auto 0.75rem 4.25rem auto }
