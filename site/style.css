@@ -289,7 +289,7 @@ dialog.help { width: min(44rem, 100vw - 2rem); max-width: none }
   h1 { font-size: 1.35rem }
   .masthead { column-gap: 0.5rem }
   .masthead nav { justify-content: space-between; gap: 0 }
-  .masthead nav button { padding-inline: 0.4rem; font-size: 0.9rem }
+  .masthead nav button { padding-inline: min(0.4rem, 1.6%); font-size: 0.9rem }
   .masthead nav .article { display: none }
 
   main { grid-template: "nave" "case" "lantern" "sorting" / minmax(0, 1fr) }

@@ -40,8 +40,9 @@ test "with three lamps and a verdict, the chosen light's tab shows whole" {
 }
 
 // The widths are on each side of each change of layout. The picture's width follows the height too.
+// A scroll bar leaves 305 of a window of 320.
 fn expect_whole_tabs_on_any_screen(tab: BrowserTab, rows: [Str]) {
-  for width in [320, 390, 703, 704, 844, 1087, 1088, 1366] {
+  for width in [305, 320, 390, 703, 704, 844, 1087, 1088, 1366] {
     for height in [340, 650, 1024] {
       tab.resize(width, height)
       for row in rows {
