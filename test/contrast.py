@@ -63,15 +63,43 @@ def open_in_theme(browser, forced_colors, scheme):
     return tab
 
 
-for scheme in ["light", "dark"]:
+def hover(tab, selector):
+    x, y = tab.run(f"""{{ const box = document.querySelector({selector!r}).getBoundingClientRect();
+        [box.x + 4, box.y + box.height / 2] }}""")
+    tab.call("Input.dispatchMouseEvent", type="mouseMoved", x=x, y=y)
+    tab.run("Promise.allSettled(document.getAnimations().map(it => it.finished))")
+
+
+def check_the_chapel(tab, theme):
+    play_the_chapel_game(tab)
+    for label in ["Ruby 1,", "Square", "Ruby 3,"]:
+        tab.press(label)
+    first_three = "[aria-label=Ruby] .entry:nth-of-type(-n+3) .mark"
+    corners = tab.run(f"[...document.querySelectorAll({first_three!r})].map(it => it.firstChild.points.length)")
+    expect(corners, [24, 3, 4], "corners of the circle, the triangle and the square")
+    expect_clear_marks(tab, first_three, 3, theme)
+    tab.press("Hand it in")
+    expect_clear_marks(tab, ".curves .mark", 3, theme)
+
+
+# The Great Rose has all five marks. This takes every one on the page, wherever it is.
+def check_every_mark(tab, theme):
+    tab.visit("?window=great-rose&glass=7")
+    for mark, pane in [("Circle", "Gold 1,"), ("Triangle", "Ruby 1,"), ("Square", "Emerald 1,"),
+                       ("Star", "Cobalt 1,"), ("Cross", "Gold 2,")]:
+        tab.run(f"document.querySelector('.palette [aria-label={mark}]').click()")
+        tab.press(pane)
+    expect_clear_marks(tab, ".mark", 10, theme)
+    for button in ["[aria-label=Circle]", "[aria-label=Cross]", "[aria-label^='Gold 1,']"]:
+        hover(tab, button)
+        expect_clear_marks(tab, f"{button} .mark", 1, f"{theme}, under the pointer")
+    tab.press("Mark the rest")
+    tab.press("Hand it in")
+    expect_clear_marks(tab, ".mark", 5, theme)
+
+
+for forced_colors, scheme in [("active", "light"), ("active", "dark"), ("none", "light")]:
     with Browser() as browser:
-        tab = open_in_theme(browser, "active", scheme)
-        play_the_chapel_game(tab)
-        for label in ["Ruby 1,", "Square", "Ruby 3,"]:
-            tab.press(label)
-        first_three = "[aria-label=Ruby] .entry:nth-of-type(-n+3) .mark"
-        corners = tab.run(f"[...document.querySelectorAll({first_three!r})].map(it => it.firstChild.points.length)")
-        expect(corners, [24, 3, 4], "corners of the circle, the triangle and the square")
-        expect_clear_marks(tab, first_three, 3, scheme)
-        tab.press("Hand it in")
-        expect_clear_marks(tab, ".curves .mark", 3, scheme)
+        tab = open_in_theme(browser, forced_colors, scheme)
+        for check in [check_every_mark, check_the_chapel]:
+            check(tab, f"{scheme}, with forced colors {forced_colors}")
