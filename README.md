@@ -22,6 +22,7 @@ It's written in Stet, whose pages are experimental. It has only been tried in Ch
     stet run --watch    # serves it at http://127.0.0.1:8080
     stet prove          # proves the claims
     stet test           # runs the tests, and needs Chromium
+    stet test --scripts # also runs the scripts in test/, which need Python
     stet release        # writes the site to site/dist
 
 ## The forecast
@@ -238,6 +239,11 @@ The page tests play in Chromium, with a mouse, a finger and the keys, and read b
 pixels, the notebook, the forecast, the verdict and the curves. They check that the ranges, the count
 and the shutters are seen together at 1280 by 800 and 390 by 660, and that moving a shutter shifts
 nothing. They also check that every light's tab shows whole, on screens from 320 pixels wide.
+
+The scripts in test/ drive the built site, for what a page test can't do. They stop a gliding page with
+a finger, and open links in several tabs at once. They also measure each mark in the palette, the
+notebook and the verdict, whose shape has a contrast of at least 4.5 with what's behind it, in light
+and dark contrast themes too. A theme doesn't recolor the marks on the picture.
 
 Speed was measured by hand. Of the Great Rose's first 400 seeds, 131 has the most accounts, 684, and
 there a shutter takes about 5 ms on a desktop, drawing aside. A full 100 remembered games add under 1.

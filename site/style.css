@@ -220,7 +220,8 @@ button.entry { grid-template-columns: 100%; align-items: stretch; justify-items:
 button.entry.pointed { outline: 2px solid white; outline-offset: 0 }
 .entry .pane, .patch { display: grid; place-items: center; color: white; font-size: 0.74rem; font-weight: inherit; line-height: 1 }
 .patch.pale { color: black }
-.entry .mark { width: 1.2rem; height: 1.2rem; margin-top: 0.1rem; padding: 0.16rem; border-radius: 50%; background: #120f15 }
+/* A contrast theme would recolor the shape and not its disk, so this keeps both of its own colors. */
+.entry .mark { width: 1.2rem; height: 1.2rem; margin-top: 0.1rem; padding: 0.16rem; border-radius: 50%; background: #120f15; color: white; forced-color-adjust: none }
 
 /* The verdict */
 

@@ -5,19 +5,16 @@ import sys
 sys.dont_write_bytecode = True
 from chromium import Browser, expect, play_the_chapel_game
 
-SCALE = 4
-
 # Gives a mark's color at its middle, and at points just outside the middle of each of its edges.
-SAMPLE = """async (mark, picture, scale) => {
+SAMPLE = """async (mark, picture, clip) => {
     const bytes = Uint8Array.from(atob(picture), it => it.charCodeAt(0))
     const image = await createImageBitmap(new Blob([bytes]))
     const pen = new OffscreenCanvas(image.width, image.height).getContext('2d')
     pen.drawImage(image, 0, 0)
     const colorAt = (x, y) => {
         const point = new DOMPoint(x, y).matrixTransform(mark.getScreenCTM())
-        const box = mark.getBoundingClientRect()
-        return [...pen.getImageData((point.x + scrollX - Math.floor(box.x + scrollX)) * scale,
-            (point.y + scrollY - Math.floor(box.y + scrollY)) * scale, 1, 1).data].slice(0, 3)
+        return [...pen.getImageData((point.x + scrollX - clip.x) * clip.scale,
+            (point.y + scrollY - clip.y) * clip.scale, 1, 1).data].slice(0, 3)
     }
     const corners = [...mark.firstChild.points]
     return [colorAt(0, 0), corners.map((from, i) => {
@@ -43,12 +40,12 @@ def expect_clear_marks(tab, selector, count, theme):
     marks = f"document.querySelectorAll({selector!r})"
     expect(tab.run(f"{marks}.length"), count, f"marks at {selector}")
     for i in range(count):
-        x, y = tab.run(f"""{{ {marks}[{i}].scrollIntoView({{ block: 'nearest' }})
+        x, y = tab.run(f"""{{ {marks}[{i}].scrollIntoView({{ block: 'center' }})
             const box = {marks}[{i}].getBoundingClientRect();
             [Math.floor(box.x + scrollX), Math.floor(box.y + scrollY)] }}""")
-        clip = {"x": x, "y": y, "width": 24, "height": 24, "scale": SCALE}
+        clip = {"x": x - 2, "y": y - 2, "width": 24, "height": 24, "scale": 4}
         picture = tab.call("Page.captureScreenshot", clip=clip)["data"]
-        shape, around = tab.run(f"({SAMPLE})({marks}[{i}], '{picture}', {SCALE})")
+        shape, around = tab.run(f"({SAMPLE})({marks}[{i}], '{picture}', {clip})")
         least = min(contrast(shape, behind) for behind in around)
         expect(least >= 4.5, True, f"{theme}: mark {i + 1} at {selector} has a contrast of {least:.1f}")
 
