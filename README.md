@@ -7,9 +7,9 @@ patches on the floor stop agreeing.
 1. Read the ledger's hints, raise some bands, and light the lamp. You have only two or three, and in
    the later windows some shutters are jammed. The lantern's forecast says what a lamp could show
    before you spend it.
-2. Pick a mark, and click or drag over the panes that you think one workshop made. The notebook has
-   every patch with a light meter's reading, so the game can be played by keyboard, and without
-   telling colors apart.
+2. Pick a mark, and click, tap or drag over the panes that you think one workshop made. Dragging needs
+   a mouse or a pen. The notebook has every patch with a light meter's reading, so the game can be
+   played by keyboard, and without telling colors apart.
 3. Hand it in. You'll see the true groups and each workshop's transmission curves, and can then try
    any lamp for free, with the meter's reading beside each workshop's name. Three stars are for a
    perfect sorting with a lamp to spare.
@@ -88,7 +88,21 @@ seeds.
   several recipes. A lamp with one or two full bands is sure to sort each ring in only 54% of Chapels
   and 42% of Transepts.
 - **A partly raised band beside a leak may sort a window.** That's a fair find, in 15% of Transepts
-  and a few Great Roses. After the Porch, dealing only rules it out for one fully raised band.
+  and a few Great Roses.
+- **One full band may sort a window by the meter,** as it does in 300 of the 400 Transepts and 26 Great
+  Roses. After the Porch, dealing only rules out a lamp with one full band, and any leak, that separates
+  every pair of workshops clearly, by 24 in luma in every color. A smaller gap can still move the meter.
+
+## Known limits
+
+- A browser that's killed can lose its latest play.
+- After the browser's graphics restart, the picture is blank until another light is chosen.
+- A yes to "Start over?" also covers a game that another tab has put in that window since the question.
+- If the browser won't let the page save, a reload loses a link's glass.
+- A screen reader isn't given the true groups.
+- A sideways phone hides part of the floor.
+- N moves the outline, and not the focus.
+- Two tabs in one window can lose a save if they make them at nearly the same moment, as described below.
 
 ## The rules, and how they're checked
 
