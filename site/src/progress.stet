@@ -139,6 +139,15 @@ pub fn WindowProgress.follow(edit self, link: Link, given_up: Notes?) {
     @notes == ((old self).game_on(link.seed) else Notes { seed: link.seed })
   }
 
+  // It forgets no game with a lit lamp or a verdict, except the oldest of more than 100.
+  claim if old @notes is some(earlier) and earlier.is_worth_remembering() {
+    @game_on(earlier.seed) == earlier
+  }
+
+  claim every i, game in old @put_aside {
+    @game_on(game.seed) == game or (i == 0 and @put_aside.size >= 100)
+  }
+
   saved = copy @notes
   notes = match saved {
     some(it) if it.seed == link.seed => it
