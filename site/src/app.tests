@@ -3,6 +3,7 @@ import ./glass { Hue }
 import ./helpers {
   light_lamp, open_porch, open_window, overlay_at, patch_color, reload_with_old_save,
 }
+import ./light { Band }
 import ./stage { Stage }
 
 with test_tabs
@@ -36,7 +37,7 @@ test "keys pick up the window's marks, and go round the lights" {
     expect tab.name_of(css(".palette [aria-pressed=true]")) == held
   }
 
-  light_lamp(tab, ["Red"])
+  light_lamp(tab, [:red])
   for shown in ["Daylight", "Lamp 1"] {
     tab.press("l")
     expect tab.texts(css("[role=tab][aria-selected=true]")) == [shown]
@@ -62,10 +63,7 @@ test "the largest window fits a phone and a tablet, before and after the verdict
   for width in [340, 768] {
     tab = open_window(:west_front, 6, browser: "{width}")
     tab.resize(width, 700)
-    for band in ["Red", "Lime", "Green"] {
-      tab.type(band, "4")
-      tab.click("Light the lamp")
-    }
+    for band in [Band.red, :lime, :green] { light_lamp(tab, [band]) }
 
     // Lighting a lamp brings the floor into view.
     floor = tab.bounding_box(css("#scene"))
@@ -80,7 +78,7 @@ test "the largest window fits a phone and a tablet, before and after the verdict
 test "the game goes on when the browser has no room to save it" {
   tab = open_porch()
   tab.set_storage_full(true)
-  light_lamp(tab, ["Orange"])
+  light_lamp(tab, [:orange])
   tab.click("Mark the rest")
   tab.click("Hand it in")
   expect tab.texts(css("#verdict")) == ["7 of 18 panes right"]

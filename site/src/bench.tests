@@ -2,7 +2,7 @@ import json
 import test_tabs { BrowserTab, css }
 import ./helpers {
   everything_stored, light_lamp, open_porch, reload_with, reload_with_old_save, save_elsewhere,
-  save_unheard, saved_by,
+  save_unheard, saved_by, shutters,
 }
 
 with test_tabs
@@ -74,7 +74,7 @@ test "no press in a tab that slept undoes a newer game, and the tab then shows t
 test "with no room to save, a game outlasts a look at another tab and another window" {
   tab = open_porch()
   tab.set_storage_full(true)
-  light_lamp(tab, ["Orange"])
+  light_lamp(tab, [:orange])
   tab.hide()
   tab.show()
   tab.click("Mark the rest")
@@ -85,7 +85,7 @@ test "with no room to save, a game outlasts a look at another tab and another wi
 test "a game that there was no room for is saved once there is, from whichever window" {
   tab = open_porch()
   tab.set_storage_full(true)
-  light_lamp(tab, ["Orange"])
+  light_lamp(tab, [:orange])
   look_at(tab, :chapel)
   tab.set_storage_full(false)
   tab.click("Mark the rest")
@@ -109,8 +109,7 @@ type Step = shutter(Band, Level) | press(Text)
 // readings follow that light, so it always looks at the last one.
 fn work_shown(tab: BrowserTab) -> List<Text> {
   tab.click(css(".nave [role=tab]:last-of-type"))
-  tab.texts(css(".case, .lantern, .sorting, .nave [role=tab]"))
-    + Band.all.map(band => tab.value(band.label))
+  tab.texts(css(".case, .lantern, .sorting, .nave [role=tab]")) + [shutters(tab)]
 }
 
 // These steps use every control that changes a game, before the verdict and after it.

@@ -3,7 +3,8 @@ import ./commissions { Place }
 import ./dealing { deal }
 import ./progress { Notes }
 import ./helpers {
-  give_up, light_lamp, open_porch, open_window, save_elsewhere, sort_porch, true_sorting,
+  build_lamp, give_up, light_lamp, open_porch, open_window, save_elsewhere, shutters, sort_porch,
+  true_sorting,
 }
 
 with test_tabs
@@ -35,7 +36,7 @@ test "the curves are hidden until the verdict, and then each workshop has its ow
 
 test "a curve is drawn at its glass's height, and is lit where the lamp is" {
   tab = open_porch()
-  light_lamp(tab, ["Orange"])
+  light_lamp(tab, [:orange])
   sort_porch(tab, true_sorting)
   tab.click("Hand it in")
   tab.click(role(:tab, "Ruby"))
@@ -60,8 +61,7 @@ test "the meter tells apart two workshops that look equally bright under the key
   tab = open_window(:chapel, 75)
   give_up(tab)
   tab.click("Key lamp")
-  expect Band.all.map(band => tab.value(css(".shutter:nth-child({Int(band) + 1}) input"))).join("")
-    == "00044000"
+  expect shutters(tab) == "00044000"
   expect readings_of(tab, "Ruby") == "2 4 1"
   expect readings_of(tab, "Gold") == "7 9 6"
   expect readings_of(tab, "Emerald") == "8 10 7"
@@ -71,7 +71,7 @@ test "the meter tells apart two workshops that look equally bright under the key
 
 test "the readings follow the light on the floor, from a lit lamp to daylight and darkness" {
   tab = open_porch()
-  light_lamp(tab, ["Orange"])
+  light_lamp(tab, [:orange])
   give_up(tab)
   expect readings(tab) == "9 6 6" and readings_of(tab, "Cobalt") == "2 0 0"
   tab.click(role(:tab, "Daylight"))
@@ -91,7 +91,7 @@ test "the readings count the light that leaks through a jammed shutter" {
 
 test "before the verdict, a lamp has no readings until it's lit" {
   tab = open_window(:chapel, 75)
-  for band in ["Green", "Lime"] { tab.type(band, "4") }
+  build_lamp(tab, [:green, :lime])
   meter = css(".patch, [aria-label*=reads]")
   expect tab.count(meter) == 0 and not tab.screen().contains("reads")
   tab.click("Light the lamp")

@@ -1,5 +1,7 @@
 import test_tabs { BrowserTab, css, open_tab }
-import ./helpers { reload_with_old_save, give_up, light_lamp, open_porch, open_window, parting }
+import ./helpers {
+  build_lamp, give_up, light_lamp, open_porch, open_window, parting, reload_with_old_save,
+}
 import ./light { Band }
 
 with test_tabs
@@ -18,10 +20,6 @@ fn doubts(tab: BrowserTab) -> List<Text> {
     .filter(line => not line.ends_with(": sure"))
 }
 
-fn raise(tab: BrowserTab, bands: [Str]) {
-  for band in bands { tab.type(band, "4") }
-}
-
 test "the forecast follows the shutters, from darkness to daylight, and spends nothing" {
   tab = open_porch()
   expect tab.texts(css("#ranges")) == ["Gold ring could read"]
@@ -33,15 +31,12 @@ test "the forecast follows the shutters, from darkness to daylight, and spends n
 
   expect summary(tab) == "0, 0, 0; 0 of 3 pairs sure"
   expect doubts(tab) == hopeless and tab.is_disabled("Light the lamp")
-  for band in Band.all { tab.type(band.label, "4") }
+  build_lamp(tab, Band.all)
   expect summary(tab) == "6, 6, 6; 0 of 3 pairs sure"
   expect doubts(tab) == hopeless and tab.is_disabled("Light the lamp")
-  for band in Band.all {
-    tab.type(band.label, if band == :orange { "4" } else { "0" })
-  }
-
+  build_lamp(tab, [:orange])
   expect summary(tab) == "9, 6, 6; 2 of 3 pairs sure" and doubts(tab) == hopeless[2..]
-  raise(tab, ["Azure"])
+  build_lamp(tab, [:azure, :orange])
   expect summary(tab) == "6, 4, 3; 3 of 3 pairs sure" and doubts(tab).is_empty()
   expect tab.texts(css(".lamps-left")) == ["3 left"]
   expect tab.count(css(".patch, [aria-label*=reads]")) == 0
@@ -53,7 +48,7 @@ test "the forecast follows the shutters, from darkness to daylight, and spends n
 test "a partly raised band can make a pair sure" {
   tab = open_window(:chapel, 75)
   expect tab.texts(css("#ranges")) == ["Ruby ring could read"]
-  raise(tab, ["Green", "Lime"])
+  build_lamp(tab, [:green, :lime])
   expect summary(tab) == "2, 3–4, 1–2; 2 of 3 pairs sure"
   expect doubts(tab) == ["The first glaziers and Okoro Studio: may"]
   tab.type("Lime", "3")
@@ -67,7 +62,7 @@ test "two deals with one ledger look alike until a lamp is lit, and a repeat is 
   (seed, after) = each((33, "5, 8, 3, 6"), (137, "5, 8, 4, 6"))
   tab = open_window(:transept, seed)
   expect tab.value("Violet, jammed") == "2"
-  raise(tab, ["Lime", "Orange"])
+  build_lamp(tab, [:lime, :orange])
   expect summary(tab) == "5, 7–8, 3–4, 6; 5 of 6 pairs sure"
   expect doubts(tab) == ["Brother Anselm and Mira Novak: may"]
   tab.click("Light the lamp")
@@ -76,7 +71,7 @@ test "two deals with one ledger look alike until a lamp is lit, and a repeat is 
 
 test "a lamp narrows down a lost page, whatever the marks, in any tab" {
   tab = open_window(:library, 3)
-  raise(tab, ["Azure", "Orange"])
+  build_lamp(tab, [:azure, :orange])
   expect summary(tab) == "6, 4, 3, 3–8; 3 of 6 pairs sure"
   expect doubts(tab) == [
     "The first glaziers and Ines Carvalho: may",
@@ -102,7 +97,7 @@ test "a lamp narrows down a lost page, whatever the marks, in any tab" {
 test "in the Great Rose, the lit lamps count toward parting a pair" {
   tab = open_window(:west_front, 7)
   expect tab.value("Violet, jammed") == "2"
-  raise(tab, ["Lime"])
+  build_lamp(tab, [:lime])
   expect summary(tab) == "7, 5–6, 9–10, 7, 5–10; 5 of 10 pairs sure"
   expect doubts(tab) == [
     "The first glaziers and Atelier Marchand: can't",
@@ -116,16 +111,14 @@ test "in the Great Rose, the lit lamps count toward parting a pair" {
   tab.click("Light the lamp")
   expect summary(tab) == "7, 5–6, 10, 7, 5–6; 9 of 10 pairs sure"
   expect doubts(tab) == ["The first glaziers and Atelier Marchand: can't"]
-  tab.type("Lime", "0")
-  raise(tab, ["Yellow"])
+  build_lamp(tab, [:yellow])
   expect summary(tab) == "7, 10, 5, 5, 5–10; 10 of 10 pairs sure"
 }
 
 test "with no lamp left, the pairs stand on the lit lamps alone, as they do in the verdict" {
   tab = open_window(:transept, 116)
   expect tab.value("Lime, jammed") == "2"
-  raise(tab, ["Red"])
-  tab.click("Light the lamp")
+  light_lamp(tab, [:red])
   expect summary(tab) == "5, 8, 6, 5; 3 of 6 pairs sure"
   expect doubts(tab) == [
     "The first glaziers and Lowe & Sons: can't",
@@ -133,9 +126,7 @@ test "with no lamp left, the pairs stand on the lit lamps alone, as they do in t
     "Lowe & Sons and Mira Novak: can't",
   ]
 
-  tab.type("Red", "0")
-  raise(tab, ["Yellow"])
-  tab.click("Light the lamp")
+  light_lamp(tab, [:yellow])
   for level in ["0", "4"] {
     tab.type("Azure", level)
     expect summary(tab) == "; 5 of 6 pairs sure" and tab.count(css(".scale")) == 0
@@ -156,7 +147,7 @@ test "the forecast follows the player to another window, and to new glass" {
   tab = open_window(:west_front, 7)
   tab.click(css("nav button", showing: "Porch"))
   expect summary(tab) == "0, 0, 0; 0 of 3 pairs sure"
-  light_lamp(tab, ["Orange"])
+  light_lamp(tab, [:orange])
   give_up(tab)
   tab.click("New glass")
   expect summary(tab) == "0, 0, 0; 0 of 3 pairs sure"
@@ -164,7 +155,7 @@ test "the forecast follows the player to another window, and to new glass" {
 
 test "a screen reader gets each range and standing with the workshops' names" {
   tab = open_window(:chapel, 75)
-  raise(tab, ["Green", "Lime"])
+  build_lamp(tab, [:green, :lime])
   expect tab.name_of(css(".ranges")) == "Ruby ring could read"
   expect tab.name_of(css(".ranges li:nth-child(2)")) == "Widow Pell, could read 3–4"
   expect tab.name_of(css(".prospects li:nth-child(2)"))
@@ -174,7 +165,7 @@ test "a screen reader gets each range and standing with the workshops' names" {
 
 test "each range is drawn from its lowest reading to its highest, on the one scale" {
   tab = open_window(:west_front, 7)
-  raise(tab, ["Lime"])
+  build_lamp(tab, [:lime])
   expect tab.texts(css(".ticks span")) == ["0", "3", "6", "9", "12"]
   ticks = tab.bounding_boxes(css(".ticks span"))
   cell = (ticks[4].x - ticks[0].x) / 12.0

@@ -65,21 +65,31 @@ pub fn save_unheard(tab: BrowserTab, place: Place, notes: Notes) {
   save_elsewhere(tab, place, notes, is_heard: false)
 }
 
-// Lights a lamp that has just these bands raised.
-pub fn light_lamp(tab: BrowserTab, raised: [Str]) {
-  for band in Band.all {
-    tab.type(band.label, if raised.has(band.label) { "4" } else { "0" })
-  }
+fn shutter(band: Band) -> Text { css(".shutter:nth-child({Int(band) + 1}) input") }
 
+// Each shutter's level, from violet to red, as in "00400040".
+pub fn shutters(tab: BrowserTab) -> Text { Band.all.map(band => tab.value(shutter(band))).join("") }
+
+// Raises these bands, and lowers any other that isn't jammed.
+pub fn build_lamp(tab: BrowserTab, full: [Band], partly: [(Band, Int)] = []) {
+  for band in Band.all {
+    level = if full.has(band) { 4 } else { partly.first_where(it => it.0 == band)?.1 else 0 }
+    if tab.value(shutter(band)) != "{level}" and (level > 0 or tab.is_enabled(shutter(band))) {
+      tab.type(band.label, "{level}")
+    }
+  }
+}
+
+pub fn light_lamp(tab: BrowserTab, full: [Band], partly: [(Band, Int)] = []) {
+  build_lamp(tab, full, partly: partly)
   tab.click("Light the lamp")
 }
 
 // The Chapel's glass 75, with one lamp lit, a triangle on every pane, and the circle in hand.
 pub fn open_chapel_game(has_touch: Bool = false) -> BrowserTab {
   tab = open_window(:chapel, 75, has_touch: has_touch)
-  tab.type("Green", "4")
-  tab.type("Lime", "3")
-  for control in ["Light the lamp", "Triangle", "Mark the rest", "Circle"] { tab.click(control) }
+  light_lamp(tab, [:green], partly: [(:lime, 3)])
+  for control in ["Triangle", "Mark the rest", "Circle"] { tab.click(control) }
   tab
 }
 

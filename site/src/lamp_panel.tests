@@ -1,13 +1,13 @@
 import test_tabs { BrowserTab, css, role, wait }
 import ./color { Color }
 import ./glass { Hue }
-import ./helpers { light_lamp, open_porch, open_window, patch_color, porch_workshops }
+import ./helpers { light_lamp, open_porch, open_window, patch_color, porch_workshops, shutters }
 
 with test_tabs
 
 test "a lamp parts the patches that daylight showed alike, and both can be seen again" {
   tab = open_porch()
-  light_lamp(tab, ["Orange"])
+  light_lamp(tab, [:orange])
 
   // The original gold, ruby and cobalt pass 76%, 62% and 24% of orange, and both restorers' glass
   // passes 24 points less. These are those shares of 255.
@@ -35,7 +35,7 @@ test "the floor fades to the new light, even if the light is changed on the way"
   tab = open_porch()
   tab.set_reduced_motion(false)
   tab.set_frame_rate(10)
-  light_lamp(tab, ["Orange"])
+  light_lamp(tab, [:orange])
   wait(250ms)
   expect 0.0 < old_opacity(tab) < 1.0
   tab.click(role(:tab, "Daylight"))
@@ -53,7 +53,7 @@ test "a dark lamp, daylight and a repeat are refused, and the hint says why" {
   expect tab.is_disabled("Light the lamp") and tab.has_text(css("#lamp-hint"), "Raise a band")
   for band in Band.all { tab.type(band.label, "2") }
   expect tab.is_disabled("Light the lamp") and tab.has_text(css("#lamp-hint"), "just daylight")
-  light_lamp(tab, ["Red"])
+  light_lamp(tab, [:red])
   tab.type("Red", "1")
   expect tab.is_disabled("Light the lamp") and tab.has_text(css("#lamp-hint"), "mix of lamp 1")
   expect tab.texts(css(".lamps-left")) == ["2 left"]
@@ -61,7 +61,7 @@ test "a dark lamp, daylight and a repeat are refused, and the hint says why" {
 
 test "spent lamps don't come back with a reload, or from a visit to another window" {
   tab = open_porch()
-  for band in ["Red", "Blue", "Lime"] { light_lamp(tab, [band]) }
+  for band in [Band.red, :blue, :lime] { light_lamp(tab, [band]) }
   tab.reload()
   tab.click(css("nav button", showing: "The Chapel"))
   expect tab.texts(css(".lamps-left")) == ["2 left"]
@@ -103,7 +103,7 @@ test "after the verdict, the floor follows the shutters, and that spends nothing
 
   // The key is azure and orange, which set the three workshops' cobalt 31 apart.
   tab.click("Key lamp")
-  expect Band.all.map(band => tab.value(band.label)).join("") == "00400040"
+  expect shutters(tab) == "00400040"
   for (pane, expected) in [(15, 118), (12, 87), (14, 57)] {
     expect (patch_color(tab, :porch, pane).brightness() - expected).abs() <= 1
   }
@@ -115,12 +115,10 @@ test "after the verdict, the floor follows the shutters, and that spends nothing
 
 test "the beams, the flames and each tab's thumbnail show the lamps as they are" {
   tab = open_porch()
-  tab.type("Blue", "1")
-  tab.type("Red", "3")
-  tab.click("Light the lamp")
+  light_lamp(tab, [], partly: [(:blue, 1), (:red, 3)])
   expect heights(tab, ".shutter", ".beam") == "0 25 0 0 0 0 0 75"
   expect tab.count(css(".flame")) == 3 and tab.count(css(".flame.spent")) == 1
-  light_lamp(tab, ["Green"])
+  light_lamp(tab, [:green])
   expect heights(tab, "[role=tab]:nth-child(2) .spectrum > span", "") == "0 25 0 0 0 0 0 75"
   expect heights(tab, "[role=tab]:nth-child(3) .spectrum > span", "") == "0 0 0 100 0 0 0 0"
 }

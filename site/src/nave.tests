@@ -1,5 +1,6 @@
 import test_tabs { BrowserTab, css, role }
-import ./helpers { give_up, open_window }
+import ./helpers { give_up, light_lamp, open_window }
+import ./light { Band }
 
 with test_tabs
 
@@ -17,16 +18,10 @@ fn shows_whole(tab: BrowserTab, row: Str, item: Str) -> Bool {
     })
 }
 
-fn light_alone(tab: BrowserTab, band: Str) {
-  tab.type(band, "4")
-  tab.click("Light the lamp")
-  tab.type(band, "0")
-}
-
 test "with three lamps and a verdict, the chosen light's tab shows whole" {
   set_time_limit(120s)
   tab = open_window(:west_front, 7)
-  for band in ["Lime", "Green", "Azure"] { light_alone(tab, band) }
+  for band in [Band.lime, :green, :azure] { light_lamp(tab, [band]) }
   give_up(tab)
   for (width, height) in [(844, 390), (768, 1024), (1366, 650), (320, 568)] {
     tab.resize(width, height)
@@ -58,7 +53,7 @@ fn expect_whole_tabs_on_any_screen(tab: BrowserTab, rows: [Str]) {
 test "however many lights there are, every tab on the page shows whole on any screen" {
   set_time_limit(300s)
   tab = open_window(:west_front, 7)
-  for band in ["Lime", "Green", "Azure"].first_items(each(1, 2, 3)) { light_alone(tab, band) }
+  for band in [Band.lime, :green, :azure].first_items(each(1, 2, 3)) { light_lamp(tab, [band]) }
   expect_whole_tabs_on_any_screen(tab, [".nave"])
   give_up(tab)
   expect_whole_tabs_on_any_screen(tab, [".nave", ".curves"])

@@ -8,8 +8,8 @@ with test_tabs
 
 test "the notebook has the meter's reading of each pane under each lamp" {
   tab = open_porch()
-  light_lamp(tab, ["Orange"])
-  light_lamp(tab, ["Azure"])
+  light_lamp(tab, [:orange])
+  light_lamp(tab, [:azure])
 
   // The original ruby passes 62% of orange and 24% of azure, which read 158 / 21 and 61 / 21. Both
   // restorers' pass 38% of orange, and the second one's passes no azure.
@@ -22,11 +22,7 @@ test "the notebook has the meter's reading of each pane under each lamp" {
 
 test "two workshops that a lamp dims alike don't swap places from ring to ring" {
   tab = open_window(:porch, 24)
-  for (band, level) in [("Violet", "1"), ("Green", "3"), ("Lime", "3"), ("Orange", "4")] {
-    tab.type(band, level)
-  }
-
-  tab.click("Light the lamp")
+  light_lamp(tab, [:orange], partly: [(:violet, 1), (:green, 3), (:lime, 3)])
 
   // On the screen, the first restorer's gold is 168 to the original's 167, but their cobalt is 71
   // to its 72. A meter that went by the screen read those as 7 to 6, and 2 to 3. Before rounding,
@@ -49,7 +45,7 @@ test "a pane can be found and marked with the keyboard" {
 
 test "the notebook's panes keep their daylight color under a lamp" {
   tab = open_porch()
-  light_lamp(tab, ["Orange"])
+  light_lamp(tab, [:orange])
   day = Hue.ruby.by_day()
   for pane in 1..=6 {
     swatch = tab.attribute(css("[aria-label^='Ruby {pane}'] .pane"), "style")
@@ -62,7 +58,7 @@ test "on a narrow screen, the bar of marks never covers the control that has the
   (width, height) = each((640, 400), (390, 660), (340, 520))
   tab = open_porch()
   tab.resize(width, height)
-  light_lamp(tab, ["Orange"])
+  light_lamp(tab, [:orange])
   tab.click("Mark the rest")
   tab.focus("How to play")
   while not tab.is_focused("Hand it in") {

@@ -1,9 +1,10 @@
 import test_tabs { BrowserTab, css, open_tab }
 import ./commissions { Place }
 import ./helpers {
-  click_at, give_up, light_lamp, open_porch, open_window, overlay_at, parting, sort_porch,
-  true_sorting,
+  build_lamp, click_at, give_up, light_lamp, open_porch, open_window, overlay_at, parting,
+  sort_porch, true_sorting,
 }
+import ./light { Band }
 import ./stage { Stage }
 import ./tracery { Point }
 
@@ -15,7 +16,7 @@ fn stars(tab: BrowserTab, within: Str) -> Int { tab.count(css("{within} .won")) 
 
 test "a true sorting with a lamp to spare wins three stars, whichever marks it uses" {
   tab = open_porch()
-  light_lamp(tab, ["Azure", "Orange"])
+  light_lamp(tab, [:azure, :orange])
   sort_porch(tab, true_sorting)
   tab.click("Hand it in")
   expect tab.texts(css("#verdict")) == ["18 of 18 panes right"] and tab.is_focused(css("#verdict"))
@@ -27,7 +28,7 @@ test "a true sorting with a lamp to spare wins three stars, whichever marks it u
 
 test "using every lamp costs the third star" {
   tab = open_porch()
-  for band in ["Red", "Blue", "Lime"] { light_lamp(tab, [band]) }
+  for band in [Band.red, :blue, :lime] { light_lamp(tab, [band]) }
   sort_porch(tab, true_sorting)
   tab.click("Hand it in")
   expect stars(tab, ".outcome") == 2 and tab.has_text(css(".remark"), "for the third star")
@@ -58,7 +59,7 @@ test "a sorting can't be handed in half done, or changed afterward" {
 
 test "new glass starts afresh, and a worse try keeps the best stars" {
   tab = open_porch()
-  light_lamp(tab, ["Orange"])
+  light_lamp(tab, [:orange])
   sort_porch(tab, true_sorting)
   tab.click("Hand it in")
   ledger = tab.texts(css(".ledger dd"))
@@ -73,7 +74,7 @@ test "new glass starts afresh, and a worse try keeps the best stars" {
 test "starting over asks first, once there's something to lose" {
   tab = open_porch()
   tab.click("Start over")
-  light_lamp(tab, ["Orange"])
+  light_lamp(tab, [:orange])
   tab.click("Start over")
   tab.press("escape")
   expect tab.texts(css(".lamps-left")) == ["2 left"]
@@ -93,8 +94,8 @@ test "the last window has no next, and its lost page turns up with the verdict" 
 
 test "two tabs share one allowance of lamps, and one verdict" {
   (first, second) = (open_porch(), open_tab("/"))
-  light_lamp(first, ["Red"])
-  light_lamp(second, ["Blue"])
+  light_lamp(first, [:red])
+  light_lamp(second, [:blue])
   expect first.texts(css(".lamps-left")) == ["1 left"]
   first.click("Mark the rest")
   second.click("Hand it in")
@@ -111,7 +112,7 @@ test "a long list of corrections is cut short" {
 
 test "the verdict says that no lamp was lit, whatever is tried afterward" {
   tab = open_porch()
-  for band in ["Azure", "Orange"] { tab.type(band, "4") }
+  build_lamp(tab, [:azure, :orange])
   expect parting(tab).is_empty()
   give_up(tab)
   expect parting(tab) == ["You lit no lamp."]
@@ -121,14 +122,14 @@ test "the verdict says that no lamp was lit, whatever is tried afterward" {
 
 test "the verdict says that the lamps parted every pair, even if the sorting was wrong" {
   tab = open_porch()
-  light_lamp(tab, ["Azure", "Orange"])
+  light_lamp(tab, [:azure, :orange])
   give_up(tab)
   expect parting(tab) == ["Your lamps parted every pair of workshops."]
 }
 
 test "the verdict names each pair that the lit lamps didn't part, and where they read alike" {
   tab = open_porch()
-  light_lamp(tab, ["Blue"])
+  light_lamp(tab, [:blue])
   tab.type("Orange", "4")
   give_up(tab)
 

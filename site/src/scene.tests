@@ -196,7 +196,7 @@ test "the window keeps its daylight colors under a lamp, and gives nothing away"
   before = window_colors(tab)
   expect before[0].r > before[0].g > 2 * before[0].b
   expect before[6].r > 2 * before[6].g and before[12].b > 2 * before[12].r
-  light_lamp(tab, ["Orange"])
+  light_lamp(tab, [:orange])
   expect window_colors(tab) == before
 }
 

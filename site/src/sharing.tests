@@ -2,8 +2,8 @@ import test_tabs { BrowserTab, css, open_blank_tab, open_tab }
 import ./commissions { Place }
 import ./dealing { deal }
 import ./helpers {
-  everything_stored, give_up, open_chapel_game, open_porch, open_window, reload_with_old_save,
-  save_elsewhere, saved_by,
+  everything_stored, give_up, light_lamp, open_chapel_game, open_porch, open_window,
+  reload_with_old_save, save_elsewhere, saved_by, shutters,
 }
 import ./judging { Mark }
 import ./light { Band, Lamp }
@@ -21,15 +21,9 @@ fn copy_link(tab: BrowserTab) -> Text {
 
 fn standing(tab: BrowserTab) -> List<Text> { tab.texts(css(".case h2, .lamps-left, .tally")) }
 
-fn light_green_and_lime(tab: BrowserTab) {
-  tab.type("Green", "4")
-  tab.type("Lime", "3")
-  tab.click("Light the lamp")
-}
-
 test "a link is the same before and after the verdict, and copying it changes nothing" {
   tab = open_window(:chapel, 75)
-  light_green_and_lime(tab)
+  light_lamp(tab, [:green], partly: [(:lime, 3)])
   tab.click(css("[aria-label^='Ruby 1,']"))
   saved = everything_stored(tab)
   expect not tab.is_visible(copied_notice)
@@ -97,11 +91,6 @@ fn open_as_friend(address: Str) -> BrowserTab {
   tab
 }
 
-fn light(tab: BrowserTab, bands: [Str]) {
-  for band in bands { tab.type(band, "4") }
-  tab.click("Light the lamp")
-}
-
 fn readings(tab: BrowserTab, ring: Str) -> Text {
   tab.texts(css(".ring[aria-label={ring}] .patch")).join(", ")
 }
@@ -129,7 +118,7 @@ fn is_asking(tab: BrowserTab) -> Bool { tab.is_visible("Open the link's glass?")
 test "a friend gets the sender's glass and none of the play, and can win three stars" {
   set_time_limit(120s)
   sender = open_window(:chapel, 75)
-  light_green_and_lime(sender)
+  light_lamp(sender, [:green], partly: [(:lime, 3)])
   sender.click("Mark the rest")
   tab = open_as_friend(copy_link(sender).replace("https://page.test", ""))
   expect standing(tab) == ["The Chapel", "2 left", "0 of 21 marked"]
@@ -138,7 +127,7 @@ test "a friend gets the sender's glass and none of the play, and can win three s
     expect tab.value(if band == :yellow { "Yellow, jammed" } else { band.label }) == "0"
   }
 
-  light_green_and_lime(tab)
+  light_lamp(tab, [:green], partly: [(:lime, 3)])
   expect readings(tab, "Ruby") == "1, 2, 4, 4, 2, 1, 1"
   hand_in_the_truth(tab, :chapel, 75)
   tab.reload()
@@ -150,7 +139,7 @@ test "a link opens whatever a chat program adds, with the ranges on the first sc
   tab = open_as_friend("/?window=great-rose&glass=7&from=chat")
   expect tab.value("Violet, jammed") == "2" and tab.value("Red, jammed") == "0"
   expect tab.texts(css(".ledger dd"))[4] == "This page is lost."
-  light(tab, ["Lime"])
+  light_lamp(tab, [:lime])
   expect readings(tab, "Gold") == "7, 10, 10, 7, 7, 6, 7, 5"
   tab.scroll_by(css(".shutters"), 0.0, -2000.0)
   expect tab.bounding_box(css(".masthead")).y == 0.0
@@ -161,7 +150,7 @@ test "a link opens whatever a chat program adds, with the ranges on the first sc
 test "a link asks before it replaces a game that's under way, and leaves the other windows alone" {
   set_time_limit(120s)
   tab = open_window(:transept, 33)
-  light(tab, ["Orange"])
+  light_lamp(tab, [:orange])
   tab.click(css("nav button", showing: "Porch"))
   tab.click("Mark the rest")
   before = saved_games(tab)
@@ -179,7 +168,8 @@ test "a link asks before it replaces a game that's under way, and leaves the oth
   expect saved_games(tab) == before
   tab.click("Open the link")
   expect tab.value("Lime, jammed") == "2" and standing(tab)[1] == "2 left"
-  light(tab, ["Red"])
+  expect shutters(tab) == "00002000"
+  light_lamp(tab, [:red])
   expect readings(tab, "Emerald") == "5, 5, 5, 8, 8, 6, 5, 8, 5"
   tab.click(css("nav button", showing: "Porch"))
   expect standing(tab) == ["The Porch", "3 left", "18 of 18 marked"]
@@ -201,7 +191,7 @@ test "a link replaces a finished game unasked and keeps its stars, and starting 
   hand_in_the_truth(tab, :library, 5)
   tab.visit("/?window=library&glass=3")
   expect not is_asking(tab) and tab.count(css("nav [aria-current=true] .won")) == 3
-  light(tab, ["Azure", "Orange"])
+  light_lamp(tab, [:azure, :orange])
   expect readings(tab, "Gold") == "8, 6, 3, 6, 8, 4, 3, 4"
   for control in ["Start over", "Deal new glass"] { tab.click(control) }
   seed = saved_by(tab, :library).notes?.seed else panic("the library has no game")
@@ -212,7 +202,7 @@ test "a link replaces a finished game unasked and keeps its stars, and starting 
 
 test "opening a link to the glass that I have asks nothing, and gives no lamp back" {
   tab = open_as_friend("/?window=chapel&glass=75")
-  light_green_and_lime(tab)
+  light_lamp(tab, [:green], partly: [(:lime, 3)])
   tab.click(css("nav button", showing: "Porch"))
   tab.visit("/?window=chapel&glass=75")
   expect not is_asking(tab) and standing(tab) == ["The Chapel", "1 left", "0 of 21 marked"]
@@ -224,8 +214,7 @@ test "opening a link to the glass that I have asks nothing, and gives no lamp ba
 test "after starting over, a link brings the old game back with its lamps still spent" {
   set_time_limit(120s)
   tab = open_chapel_game()
-  for band in ["Green", "Lime"] { tab.type(band, "0") }
-  light(tab, ["Red"])
+  light_lamp(tab, [:red])
   for control in ["Start over", "Deal new glass"] { tab.click(control) }
   tab.reload()
   tab.visit("/?window=chapel&glass=75")
@@ -242,7 +231,8 @@ test "a link brings back a verdict, and a game that another link replaced" {
   tab = open_chapel_game()
   tab.click("Hand it in")
   tab.visit("/?window=chapel&glass=76")
-  light(tab, ["Red"])
+  expect shutters(tab) == "00000000"
+  light_lamp(tab, [:red])
   tab.visit("/?window=chapel&glass=75")
   expect is_asking(tab)
   tab.click("Open the link")
@@ -260,7 +250,7 @@ test "both questions say truly whether a link will bring the game back" {
   (has_lamp, is_by_link) = (each(true, false), each(true, false))
   tab = open_porch()
   tab.click("Mark the rest")
-  if has_lamp { light(tab, ["Red"]) }
+  if has_lamp { light_lamp(tab, [:red]) }
   if is_by_link { tab.visit("/?window=porch&glass=4") } else { tab.click("Start over") }
   expect tab.has_text(css("dialog"), "will bring back") == has_lamp
   expect tab.has_text(css("dialog"), "marks will be gone") == not has_lamp
@@ -309,7 +299,7 @@ test "a link opens when the browser has no room to save it" {
   tab = open_porch()
   tab.set_storage_full(true)
   tab.visit("/?window=chapel&glass=75")
-  light_green_and_lime(tab)
+  light_lamp(tab, [:green], partly: [(:lime, 3)])
   expect readings(tab, "Ruby") == "1, 2, 4, 4, 2, 1, 1"
 }
 
