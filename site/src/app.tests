@@ -1,7 +1,8 @@
 import test_tabs { css, open_tab, role }
 import ./glass { Hue }
 import ./helpers {
-  light_lamp, open_porch, open_window, overlay_at, patch_color, reload_with_old_save,
+  give_up, light_lamp, look_at, look_away_and_back, open_porch, open_window, overlay_at,
+  patch_color, reload_with_old_save,
 }
 import ./light { Band }
 import ./stage { Stage }
@@ -17,7 +18,7 @@ test "by day, every patch in a ring is the same color" {
 
 test "another window can be chosen, and is still there after a reload" {
   tab = open_tab("/")
-  tab.click(css("nav button", showing: "The Great Rose"))
+  look_at(tab, :west_front)
   tab.reload()
   expect tab.texts(css(".case h2")) == ["The Great Rose"]
   expect patch_color(tab, :west_front, 16) == Hue.emerald.by_day()
@@ -69,8 +70,7 @@ test "the largest window fits a phone and a tablet, before and after the verdict
     floor = tab.bounding_box(css("#scene"))
     expect 0.0 <= floor.y and floor.y + floor.height <= 700.0
     expect not tab.overflows_horizontally(css("html"))
-    tab.click("Mark the rest")
-    tab.click("Hand it in")
+    give_up(tab)
     expect not tab.overflows_horizontally(css("html"))
   }
 }
@@ -79,8 +79,7 @@ test "the game goes on when the browser has no room to save it" {
   tab = open_porch()
   tab.set_storage_full(true)
   light_lamp(tab, [:orange])
-  tab.click("Mark the rest")
-  tab.click("Hand it in")
+  give_up(tab)
   expect tab.texts(css("#verdict")) == ["7 of 18 panes right"]
   expect tab.is_visible(role(:tab, "Lamp 1"))
 }
@@ -93,7 +92,7 @@ test "clicking about at random breaks nothing" {
 test "on a first visit, the porch keeps its glass while another window is looked at" {
   tab = open_tab("/")
   ledger = tab.texts(css(".ledger dd"))
-  for name in ["Chapel", "Porch"] { tab.click(css("nav button", showing: name)) }
+  look_away_and_back(tab)
   expect tab.texts(css(".ledger dd")) == ledger
 }
 
@@ -130,9 +129,7 @@ test "a game that the first release saved still has the glass that its player so
 test "before the verdict and after it, a key outlines each pane in turn with its patch" {
   set_time_limit(120s)
   tab = open_porch()
-  if each(true, false) {
-    for control in ["Mark the rest", "Hand it in"] { tab.click(control) }
-  }
+  if each(true, false) { give_up(tab) }
 
   // An outline's tip is shared with the next ring's panes, but not with any in its own ring.
   porch = Stage.of(Place.porch.commission())

@@ -1,13 +1,11 @@
 import json
 import test_tabs { BrowserTab, css }
 import ./helpers {
-  everything_stored, light_lamp, open_porch, reload_with, reload_with_old_save, save_elsewhere,
-  save_unheard, saved_by, shutters,
+  everything_stored, light_lamp, look_at, look_away_and_back, open_porch, reload_with,
+  reload_with_old_save, save_elsewhere, save_unheard, saved_by, shutters, status,
 }
 
 with test_tabs
-
-fn standing(tab: BrowserTab) -> List<Text> { tab.texts(css(".lamps-left, .tally")) }
 
 const two_lamps_in = Notes {
   seed: 3,
@@ -18,8 +16,8 @@ const two_lamps_in = Notes {
 test "a tab that slept through another's moves doesn't wipe them by changing windows" {
   tab = open_porch()
   save_unheard(tab, :porch, two_lamps_in)
-  for name in ["Chapel", "Porch"] { tab.click(css("nav button", showing: name)) }
-  expect standing(tab) == ["1 left", "2 of 18 marked"]
+  look_away_and_back(tab)
+  expect status(tab) == ["The Porch", "1 left", "2 of 18 marked"]
 }
 
 test "a tab that slept through a game in another window keeps the lamp that it lights" {
@@ -27,7 +25,7 @@ test "a tab that slept through a game in another window keeps the lamp that it l
   tab.type("Orange", "4")
   save_unheard(tab, :chapel, Notes { seed: 1 })
   tab.click("Light the lamp")
-  expect standing(tab) == ["2 left", "0 of 18 marked"]
+  expect status(tab) == ["The Porch", "2 left", "0 of 18 marked"]
 }
 
 test "a tab that's looked at again shows the moves that it slept through" {
@@ -35,7 +33,7 @@ test "a tab that's looked at again shows the moves that it slept through" {
   tab.hide()
   save_unheard(tab, :porch, two_lamps_in)
   tab.show()
-  expect standing(tab) == ["1 left", "2 of 18 marked"]
+  expect status(tab) == ["The Porch", "1 left", "2 of 18 marked"]
 }
 
 // The last press in each list is the one that's tried. The others lead up to it.
@@ -63,7 +61,7 @@ test "no press in a tab that slept undoes a newer game, and the tab then shows t
   for control in steps[..steps.size - 1] { tab.click(control) }
   save_unheard(tab, :porch, newer)
   tab.click(steps[steps.size - 1])
-  tab.click(css("nav button", showing: "Porch"))
+  look_at(tab, :porch)
   expect saved_by(tab, :porch).notes?.replay(:porch) == newer.replay(:porch)
 
   shown = tab.texts(css(".ledger, .sorting, .nave"))
@@ -78,8 +76,8 @@ test "with no room to save, a game outlasts a look at another tab and another wi
   tab.hide()
   tab.show()
   tab.click("Mark the rest")
-  for name in ["Chapel", "Porch"] { tab.click(css("nav button", showing: name)) }
-  expect standing(tab) == ["2 left", "18 of 18 marked"]
+  look_away_and_back(tab)
+  expect status(tab) == ["The Porch", "2 left", "18 of 18 marked"]
 }
 
 test "a game that there was no room for is saved once there is, from whichever window" {
@@ -91,13 +89,13 @@ test "a game that there was no room for is saved once there is, from whichever w
   tab.click("Mark the rest")
   tab.reload()
   look_at(tab, :porch)
-  expect standing(tab) == ["2 left", "0 of 18 marked"]
+  expect status(tab) == ["The Porch", "2 left", "0 of 18 marked"]
 }
 
 test "a half-built lamp is still there after a look at another window, and after a reload" {
   tab = open_porch()
   tab.type("Lime", "3")
-  for name in ["Chapel", "Porch"] { tab.click(css("nav button", showing: name)) }
+  look_away_and_back(tab)
   expect tab.value("Lime") == "3"
   tab.reload()
   expect tab.value("Lime") == "3"
@@ -136,15 +134,11 @@ test "whatever the player has made outlasts another window and a reload" {
     }
 
     made = work_shown(tab)
-    for name in ["Chapel", "Porch"] { tab.click(css("nav button", showing: name)) }
+    look_away_and_back(tab)
     expect work_shown(tab) == made
     tab.reload()
     expect work_shown(tab) == made
   }
-}
-
-fn look_at(tab: BrowserTab, place: Place) {
-  tab.click(css("nav button", showing: place.commission().name))
 }
 
 fn game_and_stars(tab: BrowserTab) -> (List<Text>, Int) {
@@ -217,13 +211,13 @@ test "an old save's games and stars are all kept, as each window is played in tu
     tab,
     `{"place":"chapel","notes":[["chapel",{"seed":75,"marks":["square"]}],["porch",{"seed":3,"lamps":[{"levels":[0,0,0,0,0,0,4,0]}]}]],"best_stars":[["porch",2],["chapel",1],["library",3]]}`,
   )
-  expect standing(tab) == ["2 left", "1 of 21 marked"]
+  expect status(tab) == ["The Chapel", "2 left", "1 of 21 marked"]
   tab.click("Mark the rest")
   look_at(tab, :library)
   look_at(tab, :porch)
   tab.reload()
-  expect standing(tab) == ["2 left", "0 of 18 marked"]
+  expect status(tab) == ["The Porch", "2 left", "0 of 18 marked"]
   look_at(tab, :chapel)
-  expect standing(tab) == ["2 left", "21 of 21 marked"]
+  expect status(tab) == ["The Chapel", "2 left", "21 of 21 marked"]
   expect [1, 2, 3, 4].map(at => tab.count(css("nav button:nth-child({at}) .won"))) == [2, 1, 3, 0]
 }

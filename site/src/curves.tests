@@ -50,11 +50,11 @@ test "a curve is drawn at its glass's height, and is lit where the lamp is" {
 }
 
 // The readings beside the workshops' names, in the ledger's order.
-fn readings(tab: BrowserTab) -> Text { tab.texts(css("figcaption .patch")).join(" ") }
+fn workshop_readings(tab: BrowserTab) -> Text { tab.texts(css("figcaption .patch")).join(" ") }
 
-fn readings_of(tab: BrowserTab, hue: Str) -> Text {
+fn workshop_readings_in(tab: BrowserTab, hue: Str) -> Text {
   tab.click(role(:tab, hue))
-  readings(tab)
+  workshop_readings(tab)
 }
 
 test "the meter tells apart two workshops that look equally bright under the key" {
@@ -62,31 +62,31 @@ test "the meter tells apart two workshops that look equally bright under the key
   give_up(tab)
   tab.click("Key lamp")
   expect shutters(tab) == "00044000"
-  expect readings_of(tab, "Ruby") == "2 4 1"
-  expect readings_of(tab, "Gold") == "7 9 6"
-  expect readings_of(tab, "Emerald") == "8 10 7"
+  expect workshop_readings_in(tab, "Ruby") == "2 4 1"
+  expect workshop_readings_in(tab, "Gold") == "7 9 6"
+  expect workshop_readings_in(tab, "Emerald") == "8 10 7"
   tab.type("Lime", "1")
-  expect readings(tab) == "9 9 6"
+  expect workshop_readings(tab) == "9 9 6"
 }
 
 test "the readings follow the light on the floor, from a lit lamp to daylight and darkness" {
   tab = open_porch()
   light_lamp(tab, [:orange])
   give_up(tab)
-  expect readings(tab) == "9 6 6" and readings_of(tab, "Cobalt") == "2 0 0"
+  expect workshop_readings(tab) == "9 6 6" and workshop_readings_in(tab, "Cobalt") == "2 0 0"
   tab.click(role(:tab, "Daylight"))
-  expect readings_of(tab, "Gold") == "6 6 6"
+  expect workshop_readings_in(tab, "Gold") == "6 6 6"
   tab.type("Orange", "0")
-  expect readings(tab) == "0 0 0"
+  expect workshop_readings(tab) == "0 0 0"
 }
 
 test "the readings count the light that leaks through a jammed shutter" {
   tab = open_window(:transept, 116)
   give_up(tab)
   tab.click("Key lamp")
-  expect tab.value("Lime, jammed") == "2" and readings_of(tab, "Emerald") == "5 8 7 4"
+  expect tab.value("Lime, jammed") == "2" and workshop_readings_in(tab, "Emerald") == "5 8 7 4"
   for band in ["Azure", "Red"] { tab.type(band, "0") }
-  expect readings_of(tab, "Gold") == "9 12 10 9"
+  expect workshop_readings_in(tab, "Gold") == "9 12 10 9"
 }
 
 test "before the verdict, a lamp has no readings until it's lit" {

@@ -1,6 +1,6 @@
 import test_tabs { BrowserTab, css, open_tab }
 import ./helpers {
-  build_lamp, give_up, light_lamp, open_porch, open_window, parting, reload_with_old_save,
+  build_lamp, give_up, light_lamp, look_at, open_porch, open_window, parting, reload_with_old_save,
 }
 import ./light { Band }
 
@@ -145,7 +145,7 @@ test "with no lamp left, the pairs stand on the lit lamps alone, as they do in t
 
 test "the forecast follows the player to another window, and to new glass" {
   tab = open_window(:west_front, 7)
-  tab.click(css("nav button", showing: "Porch"))
+  look_at(tab, :porch)
   expect summary(tab) == "0, 0, 0; 0 of 3 pairs sure"
   light_lamp(tab, [:orange])
   give_up(tab)
@@ -196,11 +196,11 @@ test "an old save opens with the forecast, and a fold holds for every window and
 
   tab.click("Forecast")
   expect not is_open(tab) and tab.stored(:local, "replaced-panes") == old_save
-  tab.click(css("nav button", showing: "Chapel"))
+  look_at(tab, :chapel)
   expect not is_open(tab)
   tab.reload()
   expect not is_open(tab)
-  tab.click(css("nav button", showing: "Porch"))
+  look_at(tab, :porch)
   expect not is_open(tab) and tab.texts(game) == before and tab.count(css("nav .won")) == 2
   expect tab.is_visible("Gold 1, reads 6, circle") and tab.is_visible("Gold 2, reads 9, square")
 

@@ -93,6 +93,24 @@ pub fn open_chapel_game(has_touch: Bool = false) -> BrowserTab {
   tab
 }
 
+pub fn look_at(tab: BrowserTab, place: Place) {
+  tab.click(css("nav button", showing: "The {place.commission().name}"))
+}
+
+// Goes from the Porch to another window, and returns.
+pub fn look_away_and_back(tab: BrowserTab) {
+  look_at(tab, :chapel)
+  look_at(tab, :porch)
+}
+
+// The window's name, the lamps that are left and how many panes are marked.
+pub fn status(tab: BrowserTab) -> List<Text> { tab.texts(css(".case h2, .lamps-left, .tally")) }
+
+pub fn notebook_readings(tab: BrowserTab, ring: Str) -> Text {
+  tab.texts(css(".ring[aria-label={ring}] .patch")).join(", ")
+}
+
+// Gives every bare pane the mark in hand, and hands that in.
 pub fn give_up(tab: BrowserTab) {
   for control in ["Mark the rest", "Hand it in"] { tab.click(control) }
 }

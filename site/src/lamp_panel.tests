@@ -1,7 +1,9 @@
 import test_tabs { BrowserTab, css, role, wait }
 import ./color { Color }
 import ./glass { Hue }
-import ./helpers { light_lamp, open_porch, open_window, patch_color, porch_workshops, shutters }
+import ./helpers {
+  light_lamp, look_at, open_porch, open_window, patch_color, porch_workshops, shutters,
+}
 
 with test_tabs
 
@@ -63,9 +65,9 @@ test "spent lamps don't come back with a reload, or from a visit to another wind
   tab = open_porch()
   for band in [Band.red, :blue, :lime] { light_lamp(tab, [band]) }
   tab.reload()
-  tab.click(css("nav button", showing: "The Chapel"))
+  look_at(tab, :chapel)
   expect tab.texts(css(".lamps-left")) == ["2 left"]
-  tab.click(css("nav button", showing: "The Porch"))
+  look_at(tab, :porch)
   tab.type("Green", "4")
   expect tab.is_disabled("Light the lamp") and tab.texts(css(".lamps-left")) == ["0 left"]
   expect tab.texts(role(:tab)) == ["Daylight", "Lamp 1", "Lamp 2", "Lamp 3"]

@@ -2,7 +2,7 @@ import test_tabs { BrowserTab, css, open_tab }
 import ./commissions { Place }
 import ./helpers {
   build_lamp, click_at, give_up, light_lamp, open_porch, open_window, overlay_at, parting,
-  sort_porch, true_sorting,
+  sort_porch, status, true_sorting,
 }
 import ./light { Band }
 import ./stage { Stage }
@@ -50,8 +50,7 @@ test "a sorting can't be handed in half done, or changed afterward" {
   tab = open_porch()
   sort_porch(tab, true_sorting[..17])
   expect tab.is_disabled("Hand it in")
-  tab.click("Mark the rest")
-  tab.click("Hand it in")
+  give_up(tab)
   click_at(tab, porch.panes[1].middle)
   tab.reload()
   expect tab.texts(css(".misplaced")) == ["Corrected in red: Cobalt 6."]
@@ -64,10 +63,9 @@ test "new glass starts afresh, and a worse try keeps the best stars" {
   tab.click("Hand it in")
   ledger = tab.texts(css(".ledger dd"))
   tab.click("New glass")
-  expect tab.texts(css(".tally, .lamps-left")) == ["3 left", "0 of 18 marked"]
+  expect status(tab) == ["The Porch", "3 left", "0 of 18 marked"]
   expect tab.texts(css(".ledger dd")) != ledger
-  tab.click("Mark the rest")
-  tab.click("Hand it in")
+  give_up(tab)
   expect stars(tab, ".outcome") == 0 and stars(tab, "nav") == 3
 }
 
@@ -86,8 +84,7 @@ test "starting over asks first, once there's something to lose" {
 test "the last window has no next, and its lost page turns up with the verdict" {
   tab = open_window(:west_front, 1)
   expect tab.is_visible("This page is lost.")
-  tab.click("Mark the rest")
-  tab.click("Hand it in")
+  give_up(tab)
   expect tab.texts(css(".outcome footer button")) == ["New glass"]
   expect not tab.is_visible("This page is lost.")
 }

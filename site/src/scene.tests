@@ -1,8 +1,8 @@
 import test_tabs { BrowserTab, TestColor, css, wait }
 import ./commissions { Place }
 import ./helpers {
-  click_at, light_lamp, on_canvas, open_chapel_game, open_porch, open_window, overlay_at, point_at,
-  save_elsewhere, save_unheard, saved_by, sort_porch,
+  click_at, light_lamp, look_at, on_canvas, open_chapel_game, open_porch, open_window, overlay_at,
+  point_at, save_elsewhere, save_unheard, saved_by, sort_porch, status,
 }
 import ./progress { Notes }
 
@@ -211,7 +211,7 @@ fn window_colors(tab: BrowserTab) -> List<TestColor> {
 test "a mark that the next window doesn't have is put down" {
   tab = open_window(:west_front, 1)
   tab.click("Cross")
-  tab.click(css("nav button", showing: "Porch"))
+  look_at(tab, :porch)
   tab.click("Mark the rest")
   expect counts(tab) == ["18", "0", "0"]
 }
@@ -232,7 +232,7 @@ test "a double click on the lantern's button doesn't mark the pane that scrolls 
   tab.resize(390, 660)
   tab.type("Red", "4")
   tab.double_click("Light the lamp")
-  expect tab.texts(css(".lamps-left, .tally")) == ["2 left", "0 of 18 marked"]
+  expect status(tab) == ["The Porch", "2 left", "0 of 18 marked"]
 }
 
 // Each of these ends with a press that scrolls the picture into view, or closes a dialog over it.

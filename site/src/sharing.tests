@@ -2,8 +2,8 @@ import test_tabs { BrowserTab, css, open_blank_tab, open_tab }
 import ./commissions { Place }
 import ./dealing { deal }
 import ./helpers {
-  everything_stored, give_up, light_lamp, open_chapel_game, open_porch, open_window,
-  reload_with_old_save, save_elsewhere, saved_by, shutters,
+  everything_stored, give_up, light_lamp, look_at, notebook_readings, open_chapel_game, open_porch,
+  open_window, reload_with_old_save, save_elsewhere, saved_by, shutters, status,
 }
 import ./judging { Mark }
 import ./light { Band, Lamp }
@@ -19,8 +19,6 @@ fn copy_link(tab: BrowserTab) -> Text {
   tab.copied() else panic("the clipboard is empty")
 }
 
-fn standing(tab: BrowserTab) -> List<Text> { tab.texts(css(".case h2, .lamps-left, .tally")) }
-
 test "a link is the same before and after the verdict, and copying it changes nothing" {
   tab = open_window(:chapel, 75)
   light_lamp(tab, [:green], partly: [(:lime, 3)])
@@ -29,7 +27,7 @@ test "a link is the same before and after the verdict, and copying it changes no
   expect not tab.is_visible(copied_notice)
   expect copy_link(tab) == "https://page.test/?window=chapel&glass=75"
   expect tab.is_visible(copied_notice) and tab.has_text(css("[aria-live]"), copied_notice)
-  expect standing(tab) == ["The Chapel", "1 left", "1 of 21 marked"]
+  expect status(tab) == ["The Chapel", "1 left", "1 of 21 marked"]
     and everything_stored(tab) == saved
   expect tab.address() == "/"
   give_up(tab)
@@ -91,10 +89,6 @@ fn open_as_friend(address: Str) -> BrowserTab {
   tab
 }
 
-fn readings(tab: BrowserTab, ring: Str) -> Text {
-  tab.texts(css(".ring[aria-label={ring}] .patch")).join(", ")
-}
-
 fn hand_in_the_truth(tab: BrowserTab, place: Place, seed: Int) {
   commission = place.commission()
   puzzle = deal(commission, seed)
@@ -121,14 +115,14 @@ test "a friend gets the sender's glass and none of the play, and can win three s
   light_lamp(sender, [:green], partly: [(:lime, 3)])
   sender.click("Mark the rest")
   tab = open_as_friend(copy_link(sender).replace("https://page.test", ""))
-  expect standing(tab) == ["The Chapel", "2 left", "0 of 21 marked"]
+  expect status(tab) == ["The Chapel", "2 left", "0 of 21 marked"]
   expect tab.texts(css(".ledger")) == sender.texts(css(".ledger"))
   for band in Band.all {
     expect tab.value(if band == :yellow { "Yellow, jammed" } else { band.label }) == "0"
   }
 
   light_lamp(tab, [:green], partly: [(:lime, 3)])
-  expect readings(tab, "Ruby") == "1, 2, 4, 4, 2, 1, 1"
+  expect notebook_readings(tab, "Ruby") == "1, 2, 4, 4, 2, 1, 1"
   hand_in_the_truth(tab, :chapel, 75)
   tab.reload()
   expect tab.name_of(css(".outcome .rating")) == "3 of 3 stars"
@@ -140,7 +134,7 @@ test "a link opens whatever a chat program adds, with the ranges on the first sc
   expect tab.value("Violet, jammed") == "2" and tab.value("Red, jammed") == "0"
   expect tab.texts(css(".ledger dd"))[4] == "This page is lost."
   light_lamp(tab, [:lime])
-  expect readings(tab, "Gold") == "7, 10, 10, 7, 7, 6, 7, 5"
+  expect notebook_readings(tab, "Gold") == "7, 10, 10, 7, 7, 6, 7, 5"
   tab.scroll_by(css(".shutters"), 0.0, -2000.0)
   expect tab.bounding_box(css(".masthead")).y == 0.0
   boxes = tab.bounding_boxes(css(".shutters, .ranges li"))
@@ -151,28 +145,28 @@ test "a link asks before it replaces a game that's under way, and leaves the oth
   set_time_limit(120s)
   tab = open_window(:transept, 33)
   light_lamp(tab, [:orange])
-  tab.click(css("nav button", showing: "Porch"))
+  look_at(tab, :porch)
   tab.click("Mark the rest")
   before = saved_games(tab)
   tab.visit("/?window=transept&glass=116")
   expect is_asking(tab)
   if each(true, false) { tab.click("Cancel") } else { tab.press("escape") }
-  expect standing(tab) == ["The Transept", "1 left", "0 of 27 marked"]
+  expect status(tab) == ["The Transept", "1 left", "0 of 27 marked"]
   expect copy_link(tab).ends_with("glass=33") and saved_games(tab) == before
   tab.reload()
-  expect not is_asking(tab) and standing(tab)[0] == "The Transept"
+  expect not is_asking(tab) and status(tab)[0] == "The Transept"
 
   // A reload isn't an answer.
   tab.visit("/?window=transept&glass=116")
   tab.reload()
   expect saved_games(tab) == before
   tab.click("Open the link")
-  expect tab.value("Lime, jammed") == "2" and standing(tab)[1] == "2 left"
+  expect tab.value("Lime, jammed") == "2" and status(tab)[1] == "2 left"
   expect shutters(tab) == "00002000"
   light_lamp(tab, [:red])
-  expect readings(tab, "Emerald") == "5, 5, 5, 8, 8, 6, 5, 8, 5"
-  tab.click(css("nav button", showing: "Porch"))
-  expect standing(tab) == ["The Porch", "3 left", "18 of 18 marked"]
+  expect notebook_readings(tab, "Emerald") == "5, 5, 5, 8, 8, 6, 5, 8, 5"
+  look_at(tab, :porch)
+  expect status(tab) == ["The Porch", "3 left", "18 of 18 marked"]
 }
 
 test "one mark is worth asking about, but a half-built lamp isn't" {
@@ -192,7 +186,7 @@ test "a link replaces a finished game unasked and keeps its stars, and starting 
   tab.visit("/?window=library&glass=3")
   expect not is_asking(tab) and tab.count(css("nav [aria-current=true] .won")) == 3
   light_lamp(tab, [:azure, :orange])
-  expect readings(tab, "Gold") == "8, 6, 3, 6, 8, 4, 3, 4"
+  expect notebook_readings(tab, "Gold") == "8, 6, 3, 6, 8, 4, 3, 4"
   for control in ["Start over", "Deal new glass"] { tab.click(control) }
   seed = saved_by(tab, :library).notes?.seed else panic("the library has no game")
   expect seed != 3 and copy_link(tab).ends_with("?window=library&glass={seed}")
@@ -203,9 +197,9 @@ test "a link replaces a finished game unasked and keeps its stars, and starting 
 test "opening a link to the glass that I have asks nothing, and gives no lamp back" {
   tab = open_as_friend("/?window=chapel&glass=75")
   light_lamp(tab, [:green], partly: [(:lime, 3)])
-  tab.click(css("nav button", showing: "Porch"))
+  look_at(tab, :porch)
   tab.visit("/?window=chapel&glass=75")
-  expect not is_asking(tab) and standing(tab) == ["The Chapel", "1 left", "0 of 21 marked"]
+  expect not is_asking(tab) and status(tab) == ["The Chapel", "1 left", "0 of 21 marked"]
   give_up(tab)
   tab.visit("/?window=chapel&glass=75")
   expect tab.is_visible(css("#verdict"))
@@ -218,12 +212,12 @@ test "after starting over, a link brings the old game back with its lamps still 
   for control in ["Start over", "Deal new glass"] { tab.click(control) }
   tab.reload()
   tab.visit("/?window=chapel&glass=75")
-  expect not is_asking(tab) and standing(tab) == ["The Chapel", "0 left", "21 of 21 marked"]
+  expect not is_asking(tab) and status(tab) == ["The Chapel", "0 left", "21 of 21 marked"]
   expect tab.texts(css(".palette small")) == ["0", "21", "0"]
   expect tab.texts(css("[aria-label=Ruby] .patch:nth-child(2)")).join(" ") == "1 2 4 4 2 1 1"
   expect tab.texts(css("[aria-label=Ruby] .patch:nth-child(3)")).join(" ") == "9 9 12 12 9 9 9"
   friend = open_as_friend("/?window=chapel&glass=75")
-  expect standing(friend) == ["The Chapel", "2 left", "0 of 21 marked"]
+  expect status(friend) == ["The Chapel", "2 left", "0 of 21 marked"]
 }
 
 test "a link brings back a verdict, and a game that another link replaced" {
@@ -239,10 +233,10 @@ test "a link brings back a verdict, and a game that another link replaced" {
   expect tab.texts(css("#verdict")) == ["9 of 21 panes right"]
   expect tab.count(css(".won")) == 0 and not tab.is_visible("Hand it in")
   tab.visit("/?window=chapel&glass=76")
-  expect not is_asking(tab) and standing(tab) == ["The Chapel", "1 left", "0 of 21 marked"]
+  expect not is_asking(tab) and status(tab) == ["The Chapel", "1 left", "0 of 21 marked"]
   expect tab.value("Red") == "4" and saved_by(tab, :chapel).notes?.lamps == [Lamp.of([:red])]
   tab.visit("/?window=porch&glass=75")
-  expect not is_asking(tab) and standing(tab) == ["The Porch", "3 left", "0 of 18 marked"]
+  expect not is_asking(tab) and status(tab) == ["The Porch", "3 left", "0 of 18 marked"]
 }
 
 test "both questions say truly whether a link will bring the game back" {
@@ -256,7 +250,7 @@ test "both questions say truly whether a link will bring the game back" {
   expect tab.has_text(css("dialog"), "marks will be gone") == not has_lamp
   tab.click(if is_by_link { "Open the link" } else { "Deal new glass" })
   tab.visit("/?window=porch&glass=3")
-  expect standing(tab)[1..]
+  expect status(tab)[1..]
     == if has_lamp { ["2 left", "18 of 18 marked"] } else { ["3 left", "0 of 18 marked"] }
 }
 
@@ -267,7 +261,7 @@ test "a verdict with no lamp, from an old save, is remembered after new glass in
   save = `{"notes":[["porch",{"seed":3,"marks":[MARKS],"is_handed_in":true}]]}`
   reload_with_old_save(tab, save.replace("MARKS", marks))
   open_tab("/").click("New glass")
-  expect standing(tab) == ["The Porch", "3 left", "0 of 18 marked"]
+  expect status(tab) == ["The Porch", "3 left", "0 of 18 marked"]
   tab.visit("/?window=porch&glass=3")
   expect tab.texts(css("#verdict")) == ["7 of 18 panes right"]
 }
@@ -283,16 +277,16 @@ test "a yes doesn't cost the game that another tab has begun since the question"
   expect is_asking(tab) and saved_by(tab, :porch).notes == newer
   is_agreed = each(true, false)
   tab.click(if is_agreed { "Open the link" } else { "Cancel" })
-  expect not is_asking(tab) and standing(tab)[1] == if is_agreed { "3 left" } else { "2 left" }
+  expect not is_asking(tab) and status(tab)[1] == if is_agreed { "3 left" } else { "2 left" }
 }
 
 test "a tab that's already open keeps its game until the link's tab has a yes" {
   first = open_porch()
   first.click("Mark the rest")
   second = open_tab("/?window=porch&glass=4")
-  expect standing(first)[2] == "18 of 18 marked"
+  expect status(first)[2] == "18 of 18 marked"
   second.click("Open the link")
-  expect standing(first)[2] == "0 of 18 marked" and copy_link(first).ends_with("glass=4")
+  expect status(first)[2] == "0 of 18 marked" and copy_link(first).ends_with("glass=4")
 }
 
 test "a link opens when the browser has no room to save it" {
@@ -300,7 +294,7 @@ test "a link opens when the browser has no room to save it" {
   tab.set_storage_full(true)
   tab.visit("/?window=chapel&glass=75")
   light_lamp(tab, [:green], partly: [(:lime, 3)])
-  expect readings(tab, "Ruby") == "1, 2, 4, 4, 2, 1, 1"
+  expect notebook_readings(tab, "Ruby") == "1, 2, 4, 4, 2, 1, 1"
 }
 
 const unreadable_notice = "That link can't be read."
@@ -309,7 +303,7 @@ test "a link that can't be read says so, and changes nothing" {
   set_time_limit(120s)
   tab = open_porch()
   tab.click("Mark the rest")
-  tab.click(css("nav button", showing: "Chapel"))
+  look_at(tab, :chapel)
   before = everything_stored(tab)
   for query in [
     "window=crypt&glass=3",
@@ -322,7 +316,7 @@ test "a link that can't be read says so, and changes nothing" {
   ] {
     tab.visit("/?{query}")
     expect tab.is_visible(unreadable_notice) == (query != "from=chat")
-    expect standing(tab)[0] == "The Chapel" and everything_stored(tab) == before
+    expect status(tab)[0] == "The Chapel" and everything_stored(tab) == before
   }
 }
 
