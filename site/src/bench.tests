@@ -2,7 +2,7 @@ import json
 import test_tabs { BrowserTab, css }
 import ./helpers {
   everything_stored, light_lamp, look_at, look_away_and_back, open_porch, reload_with,
-  reload_with_old_save, save_elsewhere, save_unheard, saved_by, shutters, status,
+  reload_with_old_save, save_elsewhere, save_unheard, saved_by, shutters, status, true_marks,
 }
 
 with test_tabs
@@ -145,12 +145,6 @@ fn game_and_stars(tab: BrowserTab) -> (List<Text>, Int) {
   (tab.texts(css(".case, .lantern, .sorting")), tab.count(css("nav [aria-current=true] .won")))
 }
 
-// Every pane has its true mark, so handing this in wins three stars.
-fn solved(place: Place) -> Notes {
-  panes = Notes { seed: 3 }.replay(place).puzzle.panes
-  Notes { seed: 3, marks: panes.map(pane => some(Mark.all[pane.workshop])) }
-}
-
 type Play = open_link | light_lamp | mark_pane | hand_in | start_over
 
 fn play(tab: BrowserTab, place: Place, move: Play) {
@@ -176,11 +170,14 @@ test "tabs that play in all five windows at once keep all of their games and sta
   set_time_limit(300s)
   turn = each(0..Play.all.size)
   tab = open_porch()
+
+  // Handing in any of these wins three stars.
+  begun = Place.all.map(place => (place, Notes { seed: 3, marks: true_marks(place, 3) }))
   if each(true, false) {
-    games = Place.all.map(place => "[\"{place.name}\",{json.encode(solved(place))}]").join(",")
+    games = begun.map(((place, game)) => "[\"{place.name}\",{json.encode(game)}]").join(",")
     reload_with_old_save(tab, `{"place":"west_front","notes":[GAMES]}`.replace("GAMES", games))
   } else {
-    for place in Place.all { save_elsewhere(tab, place, solved(place)) }
+    for (place, game) in begun { save_elsewhere(tab, place, game) }
     look_at(tab, :west_front)
   }
 

@@ -3,8 +3,8 @@ import ./commissions { Place }
 import ./dealing { deal }
 import ./progress { Notes }
 import ./helpers {
-  build_lamp, give_up, light_lamp, open_porch, open_window, save_elsewhere, shutters, sort_porch,
-  true_sorting,
+  build_lamp, give_up, light_lamp, open_porch, open_window, save_elsewhere, shutters, sort_panes,
+  true_marks,
 }
 
 with test_tabs
@@ -18,7 +18,7 @@ fn thorne_at(tab: BrowserTab, band: Band, percent: F64) -> TestColor {
 
 test "the curves are hidden until the verdict, and then each workshop has its own" {
   tab = open_porch()
-  sort_porch(tab, true_sorting)
+  sort_panes(tab, :porch, true_marks(:porch, 3))
   expect tab.count(css(".curves")) == 0
   tab.click("Hand it in")
   expect tab.texts(css(".curves small")) == ["4 panes", "7 panes", "7 panes"]
@@ -37,7 +37,7 @@ test "the curves are hidden until the verdict, and then each workshop has its ow
 test "a curve is drawn at its glass's height, and is lit where the lamp is" {
   tab = open_porch()
   light_lamp(tab, [:orange])
-  sort_porch(tab, true_sorting)
+  sort_panes(tab, :porch, true_marks(:porch, 3))
   tab.click("Hand it in")
   tab.click(role(:tab, "Ruby"))
 

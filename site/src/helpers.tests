@@ -3,6 +3,8 @@ import json
 import test_tabs { BrowserTab, TestColor, css, open_blank_tab }
 import ./color { Color }
 import ./commissions { Place }
+import ./dealing { deal }
+import ./judging { Mark }
 import ./light { Band }
 import ./progress { Notes, Progress, WindowProgress }
 import ./stage { Stage }
@@ -30,8 +32,6 @@ pub fn open_window(
 // In this deal, the first restorer's glass is 24 points weak in orange, and 12 strong in yellow and
 // red. The second's is 24 weak in azure and orange, 24 strong in green, and 12 in violet and red.
 pub fn open_porch() -> BrowserTab { open_window(:porch, 3) }
-
-pub const porch_workshops = [1, 0, 0, 1, 1, 2, 1, 2, 1, 0, 2, 2, 1, 1, 2, 0, 2, 2]
 
 pub fn saved_by(tab: BrowserTab, place: Place) -> WindowProgress {
   json.decode<WindowProgress>(tab.stored(:local, "replaced-panes/{place.name}") else `{}`)
@@ -149,19 +149,34 @@ pub fn overlay_at(tab: BrowserTab, point: Point) -> TestColor {
   tab.color_at(css("#marks"), pixel.x, pixel.y)
 }
 
-// Marks each pane through the notebook. `marks` has a letter for each: c, t or s.
-pub fn sort_porch(tab: BrowserTab, marks: Str) {
-  for mark in ["Circle", "Triangle", "Square"] {
-    tab.click(mark)
-    for pane, letter in marks.bytes {
-      if letter != mark.lower_ascii()[0] { continue }
-      tab.click(css("[aria-label^='{Place.porch.commission().pane_name(pane)},']"))
+// The workshop that really made each pane.
+pub fn true_workshops(place: Place, seed: Int) -> List<Int> {
+  deal(place.commission(), seed).panes.map(pane => pane.workshop)
+}
+
+test "the Porch that most page tests play has the panes that their answers were worked out for" {
+  expect true_workshops(:porch, 3) == [1, 0, 0, 1, 1, 2, 1, 2, 1, 0, 2, 2, 1, 1, 2, 0, 2, 2]
+}
+
+// The true groups. The marks are out of the ledger's order, since that mustn't matter. In the
+// Porch, the first glaziers are squares, Thorne is circles and Marsh is triangles.
+pub fn true_marks(place: Place, seed: Int) -> List<Mark?> {
+  count = place.commission().workshops.size
+  true_workshops(place, seed).map(workshop => some(Mark.all[(workshop - 1).floor_mod(count)]))
+}
+
+// Gives the panes these marks, through the notebook.
+pub fn sort_panes(tab: BrowserTab, place: Place, marks: [Mark?]) {
+  commission = place.commission()
+  for mark in Mark.all[..commission.workshops.size] {
+    tab.click(mark.label)
+    for pane, wanted in marks {
+      if wanted == mark {
+        tab.click(css("[aria-label^='{commission.pane_name(pane)},']"))
+      }
     }
   }
 }
-
-// The true groups, with the first glaziers as squares, Thorne as circles and Marsh as triangles.
-pub const true_sorting = "csscctctcsttcctstt"
 
 // What the verdict says of the lamps.
 pub fn parting(tab: BrowserTab) -> List<Text> { tab.texts(css(".parting p, .parting li")) }

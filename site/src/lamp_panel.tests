@@ -2,7 +2,7 @@ import test_tabs { BrowserTab, css, role, wait }
 import ./color { Color }
 import ./glass { Hue }
 import ./helpers {
-  light_lamp, look_at, open_porch, open_window, patch_color, porch_workshops, shutters,
+  light_lamp, look_at, open_porch, open_window, patch_color, shutters, true_workshops,
 }
 
 with test_tabs
@@ -13,7 +13,7 @@ test "a lamp parts the patches that daylight showed alike, and both can be seen 
 
   // The original gold, ruby and cobalt pass 76%, 62% and 24% of orange, and both restorers' glass
   // passes 24 points less. These are those shares of 255.
-  for pane, workshop in porch_workshops {
+  for pane, workshop in true_workshops(:porch, 3) {
     expected = if workshop == 0 { [194, 158, 61] } else { [133, 97, 0] }
     drawn = patch_color(tab, :porch, pane).brightness()
     expect (drawn - expected[pane / 6]).abs() <= 1

@@ -2,8 +2,9 @@ import test_tabs { BrowserTab, css, open_tab }
 import ./commissions { Place }
 import ./helpers {
   build_lamp, click_at, give_up, light_lamp, open_porch, open_window, overlay_at, parting,
-  sort_porch, status, true_sorting,
+  sort_panes, status, true_marks,
 }
+import ./judging { Mark }
 import ./light { Band }
 import ./stage { Stage }
 import ./tracery { Point }
@@ -17,7 +18,7 @@ fn stars(tab: BrowserTab, within: Str) -> Int { tab.count(css("{within} .won")) 
 test "a true sorting with a lamp to spare wins three stars, whichever marks it uses" {
   tab = open_porch()
   light_lamp(tab, [:azure, :orange])
-  sort_porch(tab, true_sorting)
+  sort_panes(tab, :porch, true_marks(:porch, 3))
   tab.click("Hand it in")
   expect tab.texts(css("#verdict")) == ["18 of 18 panes right"] and tab.is_focused(css("#verdict"))
   expect stars(tab, ".outcome") == 3 and tab.count(css(".misplaced")) == 0
@@ -29,14 +30,17 @@ test "a true sorting with a lamp to spare wins three stars, whichever marks it u
 test "using every lamp costs the third star" {
   tab = open_porch()
   for band in [Band.red, :blue, :lime] { light_lamp(tab, [band]) }
-  sort_porch(tab, true_sorting)
+  sort_panes(tab, :porch, true_marks(:porch, 3))
   tab.click("Hand it in")
   expect stars(tab, ".outcome") == 2 and tab.has_text(css(".remark"), "for the third star")
 }
 
 test "misplaced panes are named, and corrected in red" {
   tab = open_porch()
-  sort_porch(tab, "tsscctctcsttcctsts")
+  var marks = true_marks(:porch, 3)
+  marks[0] = :triangle
+  marks[17] = :square
+  sort_panes(tab, :porch, marks)
   tab.click("Hand it in")
   expect tab.texts(css("#verdict")) == ["16 of 18 panes right"] and stars(tab, ".outcome") == 1
   expect tab.texts(css(".misplaced")) == ["Corrected in red: Gold 1, Cobalt 6."]
@@ -48,7 +52,7 @@ test "misplaced panes are named, and corrected in red" {
 
 test "a sorting can't be handed in half done, or changed afterward" {
   tab = open_porch()
-  sort_porch(tab, true_sorting[..17])
+  sort_panes(tab, :porch, true_marks(:porch, 3)[..17])
   expect tab.is_disabled("Hand it in")
   give_up(tab)
   click_at(tab, porch.panes[1].middle)
@@ -59,7 +63,7 @@ test "a sorting can't be handed in half done, or changed afterward" {
 test "new glass starts afresh, and a worse try keeps the best stars" {
   tab = open_porch()
   light_lamp(tab, [:orange])
-  sort_porch(tab, true_sorting)
+  sort_panes(tab, :porch, true_marks(:porch, 3))
   tab.click("Hand it in")
   ledger = tab.texts(css(".ledger dd"))
   tab.click("New glass")
@@ -101,7 +105,9 @@ test "two tabs share one allowance of lamps, and one verdict" {
 
 test "a long list of corrections is cut short" {
   tab = open_porch()
-  sort_porch(tab, "cssccccccscccccccc")
+  var marks: List<Mark?> = List.filled(18, Mark.circle)
+  for pane in [1, 2, 9] { marks[pane] = :square }
+  sort_panes(tab, :porch, marks)
   tab.click("Hand it in")
   expect tab.texts(css(".misplaced"))
     == ["Corrected in red: Gold 6, Ruby 2, Ruby 5, Ruby 6, Cobalt 3, Cobalt 4 and 2 more."]

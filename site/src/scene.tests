@@ -2,7 +2,7 @@ import test_tabs { BrowserTab, TestColor, css, wait }
 import ./commissions { Place }
 import ./helpers {
   click_at, light_lamp, look_at, on_canvas, open_chapel_game, open_porch, open_window, overlay_at,
-  point_at, save_elsewhere, save_unheard, saved_by, sort_porch, status,
+  point_at, save_elsewhere, save_unheard, saved_by, sort_panes, status,
 }
 import ./progress { Notes }
 
@@ -327,7 +327,7 @@ fn on_floor(panes: [Int]) -> List<Point> { panes.map(pane => porch.patches[pane]
 
 test "a drag that starts on the mark in hand gives that mark to all that it crosses" {
   tab = open_porch()
-  sort_porch(tab, "ctt")
+  sort_panes(tab, :porch, [:circle, :triangle, :triangle])
   tab.click("Circle")
   drag_through(tab, on_floor([0, 1, 2]))
   expect counts(tab) == ["3", "0", "0"]

@@ -1,11 +1,10 @@
 import test_tabs { BrowserTab, css, open_blank_tab, open_tab }
 import ./commissions { Place }
-import ./dealing { deal }
 import ./helpers {
   everything_stored, give_up, light_lamp, look_at, notebook_readings, open_chapel_game, open_porch,
-  open_window, reload_with_old_save, save_elsewhere, saved_by, shutters, status,
+  open_window, reload_with_old_save, save_elsewhere, saved_by, shutters, sort_panes, status,
+  true_marks,
 }
-import ./judging { Mark }
 import ./light { Band, Lamp }
 import ./progress { Notes }
 
@@ -89,20 +88,6 @@ fn open_as_friend(address: Str) -> BrowserTab {
   tab
 }
 
-fn hand_in_the_truth(tab: BrowserTab, place: Place, seed: Int) {
-  commission = place.commission()
-  puzzle = deal(commission, seed)
-  for workshop in 1..puzzle.recipes.size {
-    tab.click(Mark.all[workshop].label)
-    for i, pane in puzzle.panes {
-      if pane.workshop == workshop { tab.click(css("[aria-label^='{commission.pane_name(i)},']")) }
-    }
-  }
-
-  tab.click("Circle")
-  give_up(tab)
-}
-
 fn saved_games(tab: BrowserTab) -> List<Notes?> {
   Place.all.map(place => saved_by(tab, place).notes)
 }
@@ -123,7 +108,8 @@ test "a friend gets the sender's glass and none of the play, and can win three s
 
   light_lamp(tab, [:green], partly: [(:lime, 3)])
   expect notebook_readings(tab, "Ruby") == "1, 2, 4, 4, 2, 1, 1"
-  hand_in_the_truth(tab, :chapel, 75)
+  sort_panes(tab, :chapel, true_marks(:chapel, 75))
+  tab.click("Hand it in")
   tab.reload()
   expect tab.name_of(css(".outcome .rating")) == "3 of 3 stars"
   expect saved_by(tab, :chapel).stars == 3
@@ -182,7 +168,8 @@ test "one mark is worth asking about, but a half-built lamp isn't" {
 test "a link replaces a finished game unasked and keeps its stars, and starting over leaves it" {
   set_time_limit(120s)
   tab = open_window(:library, 5)
-  hand_in_the_truth(tab, :library, 5)
+  sort_panes(tab, :library, true_marks(:library, 5))
+  tab.click("Hand it in")
   tab.visit("/?window=library&glass=3")
   expect not is_asking(tab) and tab.count(css("nav [aria-current=true] .won")) == 3
   light_lamp(tab, [:azure, :orange])
