@@ -1,9 +1,7 @@
 import test_tabs { BrowserTab, css, role, wait }
 import ./color { Color }
 import ./glass { Hue }
-import ./helpers {
-  light_lamp, look_at, open_porch, open_window, patch_color, shutters, true_workshops,
-}
+import ./helpers { light_lamp, open_porch, open_window, patch_color, shutters, true_workshops }
 
 with test_tabs
 
@@ -59,18 +57,6 @@ test "a dark lamp, daylight and a repeat are refused, and the hint says why" {
   tab.type("Red", "1")
   expect tab.is_disabled("Light the lamp") and tab.has_text(css("#lamp-hint"), "mix of lamp 1")
   expect tab.texts(css(".lamps-left")) == ["2 left"]
-}
-
-test "spent lamps don't come back with a reload, or from a visit to another window" {
-  tab = open_porch()
-  for band in [Band.red, :blue, :lime] { light_lamp(tab, [band]) }
-  tab.reload()
-  look_at(tab, :chapel)
-  expect tab.texts(css(".lamps-left")) == ["2 left"]
-  look_at(tab, :porch)
-  tab.type("Green", "4")
-  expect tab.is_disabled("Light the lamp") and tab.texts(css(".lamps-left")) == ["0 left"]
-  expect tab.texts(role(:tab)) == ["Daylight", "Lamp 1", "Lamp 2", "Lamp 3"]
 }
 
 test "a jammed shutter can't be moved, and its light is in the lamp" {

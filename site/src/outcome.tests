@@ -93,16 +93,6 @@ test "the last window has no next, and its lost page turns up with the verdict" 
   expect not tab.is_visible("This page is lost.")
 }
 
-test "two tabs share one allowance of lamps, and one verdict" {
-  (first, second) = (open_porch(), open_tab("/"))
-  light_lamp(first, [:red])
-  light_lamp(second, [:blue])
-  expect first.texts(css(".lamps-left")) == ["1 left"]
-  first.click("Mark the rest")
-  second.click("Hand it in")
-  expect first.texts(css("#verdict")) == ["7 of 18 panes right"]
-}
-
 test "a long list of corrections is cut short" {
   tab = open_porch()
   var marks: List<Mark?> = List.filled(18, Mark.circle)

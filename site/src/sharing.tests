@@ -18,6 +18,8 @@ fn copy_link(tab: BrowserTab) -> Text {
   tab.copied() else panic("the clipboard is empty")
 }
 
+// ## Copying a link
+
 test "a link is the same before and after the verdict, and copying it changes nothing" {
   tab = open_window(:chapel, 75)
   light_lamp(tab, [:green], partly: [(:lime, 3)])
@@ -79,6 +81,8 @@ test "the button shares the line of the longest name, and the notice is clear of
   expect not tab.bounding_box(css(".toast")).overlaps(tab.bounding_box(css(".palette")))
 }
 
+// ## Opening a link
+
 // Opens an address in a browser that has never played.
 fn open_as_friend(address: Str) -> BrowserTab {
   tab = open_blank_tab(browser: "friend")
@@ -87,12 +91,6 @@ fn open_as_friend(address: Str) -> BrowserTab {
   tab.visit(address)
   tab
 }
-
-fn saved_games(tab: BrowserTab) -> List<Notes?> {
-  Place.all.map(place => saved_by(tab, place).notes)
-}
-
-fn is_asking(tab: BrowserTab) -> Bool { tab.is_visible("Open the link's glass?") }
 
 test "a friend gets the sender's glass and none of the play, and can win three stars" {
   set_time_limit(120s)
@@ -126,6 +124,60 @@ test "a link opens whatever a chat program adds, with the ranges on the first sc
   boxes = tab.bounding_boxes(css(".shutters, .ranges li"))
   expect boxes.size == 6 and boxes.all(box => 0.0 <= box.y and box.y + box.height <= 800.0)
 }
+
+test "the smallest and the largest glass both open" {
+  link = "/?window=porch&glass={each(0, 999_999_999)}"
+  tab = open_as_friend(link)
+  expect not tab.is_visible(unreadable_notice) and copy_link(tab) == "https://page.test{link}"
+  expect tab.address() == "/"
+}
+
+// By itself, a path that begins with two slashes would name another site.
+test "a link keeps to the page's own path" {
+  path = each("/index.html", "/.//")
+  tab = open_as_friend("{path}?window=chapel&glass=75")
+  expect tab.address() == path.replace("/./", "/")
+  expect copy_link(tab) == "https://page.test{tab.address()}?window=chapel&glass=75"
+}
+
+test "a link opens when the browser has no room to save it" {
+  tab = open_porch()
+  tab.set_storage_full(true)
+  tab.visit("/?window=chapel&glass=75")
+  light_lamp(tab, [:green], partly: [(:lime, 3)])
+  expect notebook_readings(tab, "Ruby") == "1, 2, 4, 4, 2, 1, 1"
+}
+
+const unreadable_notice = "That link can't be read."
+
+test "a link that can't be read says so, and changes nothing" {
+  set_time_limit(120s)
+  tab = open_porch()
+  tab.click("Mark the rest")
+  look_at(tab, :chapel)
+  before = everything_stored(tab)
+  for query in [
+    "window=crypt&glass=3",
+    "window=porch",
+    "glass=3",
+    "window=porch&glass=-1",
+    "window=porch&glass=3.5",
+    "window=porch&glass=1000000000",
+    "from=chat",
+  ] {
+    tab.visit("/?{query}")
+    expect tab.is_visible(unreadable_notice) == (query != "from=chat")
+    expect status(tab)[0] == "The Chapel" and everything_stored(tab) == before
+  }
+}
+
+// ## A game that's in a link's way
+
+fn saved_games(tab: BrowserTab) -> List<Notes?> {
+  Place.all.map(place => saved_by(tab, place).notes)
+}
+
+fn is_asking(tab: BrowserTab) -> Bool { tab.is_visible("Open the link's glass?") }
 
 test "a link asks before it replaces a game that's under way, and leaves the other windows alone" {
   set_time_limit(120s)
@@ -192,6 +244,31 @@ test "opening a link to the glass that I have asks nothing, and gives no lamp ba
   expect tab.is_visible(css("#verdict"))
 }
 
+test "a tab that's already open keeps its game until the link's tab has a yes" {
+  first = open_porch()
+  first.click("Mark the rest")
+  second = open_tab("/?window=porch&glass=4")
+  expect status(first)[2] == "18 of 18 marked"
+  second.click("Open the link")
+  expect status(first)[2] == "0 of 18 marked" and copy_link(first).ends_with("glass=4")
+}
+
+test "a yes doesn't cost the game that another tab has begun since the question" {
+  set_time_limit(120s)
+  tab = open_porch()
+  tab.click("Mark the rest")
+  tab.visit("/?window=porch&glass=4")
+  newer = Notes { seed: 5, lamps: [Lamp.of([:red])] }
+  save_elsewhere(tab, :porch, newer, is_heard: each(true, false))
+  tab.click("Open the link")
+  expect is_asking(tab) and saved_by(tab, :porch).notes == newer
+  is_agreed = each(true, false)
+  tab.click(if is_agreed { "Open the link" } else { "Cancel" })
+  expect not is_asking(tab) and status(tab)[1] == if is_agreed { "3 left" } else { "2 left" }
+}
+
+// ## Remembered games
+
 test "after starting over, a link brings the old game back with its lamps still spent" {
   set_time_limit(120s)
   tab = open_chapel_game()
@@ -226,6 +303,18 @@ test "a link brings back a verdict, and a game that another link replaced" {
   expect not is_asking(tab) and status(tab) == ["The Porch", "3 left", "0 of 18 marked"]
 }
 
+test "a verdict with no lamp, from an old save, is remembered after new glass in another tab" {
+  set_time_limit(120s)
+  tab = open_porch()
+  marks = List.filled(18, `"circle"`).join(",")
+  save = `{"notes":[["porch",{"seed":3,"marks":[MARKS],"is_handed_in":true}]]}`
+  reload_with_old_save(tab, save.replace("MARKS", marks))
+  open_tab("/").click("New glass")
+  expect status(tab) == ["The Porch", "3 left", "0 of 18 marked"]
+  tab.visit("/?window=porch&glass=3")
+  expect tab.texts(css("#verdict")) == ["7 of 18 panes right"]
+}
+
 test "both questions say truly whether a link will bring the game back" {
   set_time_limit(120s)
   (has_lamp, is_by_link) = (each(true, false), each(true, false))
@@ -239,85 +328,4 @@ test "both questions say truly whether a link will bring the game back" {
   tab.visit("/?window=porch&glass=3")
   expect status(tab)[1..]
     == if has_lamp { ["2 left", "18 of 18 marked"] } else { ["3 left", "0 of 18 marked"] }
-}
-
-test "a verdict with no lamp, from an old save, is remembered after new glass in another tab" {
-  set_time_limit(120s)
-  tab = open_porch()
-  marks = List.filled(18, `"circle"`).join(",")
-  save = `{"notes":[["porch",{"seed":3,"marks":[MARKS],"is_handed_in":true}]]}`
-  reload_with_old_save(tab, save.replace("MARKS", marks))
-  open_tab("/").click("New glass")
-  expect status(tab) == ["The Porch", "3 left", "0 of 18 marked"]
-  tab.visit("/?window=porch&glass=3")
-  expect tab.texts(css("#verdict")) == ["7 of 18 panes right"]
-}
-
-test "a yes doesn't cost the game that another tab has begun since the question" {
-  set_time_limit(120s)
-  tab = open_porch()
-  tab.click("Mark the rest")
-  tab.visit("/?window=porch&glass=4")
-  newer = Notes { seed: 5, lamps: [Lamp.of([:red])] }
-  save_elsewhere(tab, :porch, newer, is_heard: each(true, false))
-  tab.click("Open the link")
-  expect is_asking(tab) and saved_by(tab, :porch).notes == newer
-  is_agreed = each(true, false)
-  tab.click(if is_agreed { "Open the link" } else { "Cancel" })
-  expect not is_asking(tab) and status(tab)[1] == if is_agreed { "3 left" } else { "2 left" }
-}
-
-test "a tab that's already open keeps its game until the link's tab has a yes" {
-  first = open_porch()
-  first.click("Mark the rest")
-  second = open_tab("/?window=porch&glass=4")
-  expect status(first)[2] == "18 of 18 marked"
-  second.click("Open the link")
-  expect status(first)[2] == "0 of 18 marked" and copy_link(first).ends_with("glass=4")
-}
-
-test "a link opens when the browser has no room to save it" {
-  tab = open_porch()
-  tab.set_storage_full(true)
-  tab.visit("/?window=chapel&glass=75")
-  light_lamp(tab, [:green], partly: [(:lime, 3)])
-  expect notebook_readings(tab, "Ruby") == "1, 2, 4, 4, 2, 1, 1"
-}
-
-const unreadable_notice = "That link can't be read."
-
-test "a link that can't be read says so, and changes nothing" {
-  set_time_limit(120s)
-  tab = open_porch()
-  tab.click("Mark the rest")
-  look_at(tab, :chapel)
-  before = everything_stored(tab)
-  for query in [
-    "window=crypt&glass=3",
-    "window=porch",
-    "glass=3",
-    "window=porch&glass=-1",
-    "window=porch&glass=3.5",
-    "window=porch&glass=1000000000",
-    "from=chat",
-  ] {
-    tab.visit("/?{query}")
-    expect tab.is_visible(unreadable_notice) == (query != "from=chat")
-    expect status(tab)[0] == "The Chapel" and everything_stored(tab) == before
-  }
-}
-
-test "the smallest and the largest glass both open" {
-  link = "/?window=porch&glass={each(0, 999_999_999)}"
-  tab = open_as_friend(link)
-  expect not tab.is_visible(unreadable_notice) and copy_link(tab) == "https://page.test{link}"
-  expect tab.address() == "/"
-}
-
-// By itself, a path that begins with two slashes would name another site.
-test "a link keeps to the page's own path" {
-  path = each("/index.html", "/.//")
-  tab = open_as_friend("{path}?window=chapel&glass=75")
-  expect tab.address() == path.replace("/./", "/")
-  expect copy_link(tab) == "https://page.test{tab.address()}?window=chapel&glass=75"
 }

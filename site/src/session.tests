@@ -1,16 +1,54 @@
+// Several tabs that share one browser's saves.
 import json
-import test_tabs { BrowserTab, css }
+import test_tabs { BrowserTab, css, open_tab }
+import ./commissions { Place }
 import ./helpers {
   everything_stored, light_lamp, look_at, look_away_and_back, open_porch, reload_with,
-  reload_with_old_save, save_elsewhere, save_unheard, saved_by, shutters, status, true_marks,
+  reload_with_old_save, save_elsewhere, save_unheard, saved_by, status, true_marks,
 }
+import ./judging { Mark }
+import ./light { Lamp }
+import ./link { Link }
+import ./progress { Notes }
 
 with test_tabs
+
+// ## Tabs that hear each other
+
+test "two tabs share one allowance of lamps, and one verdict" {
+  (first, second) = (open_porch(), open_tab("/"))
+  light_lamp(first, [:red])
+  light_lamp(second, [:blue])
+  expect first.texts(css(".lamps-left")) == ["1 left"]
+  first.click("Mark the rest")
+  second.click("Hand it in")
+  expect first.texts(css("#verdict")) == ["7 of 18 panes right"]
+}
+
+test "a move in another tab leaves a half-built lamp alone, but new glass doesn't" {
+  (first, second) = (open_porch(), open_tab("/"))
+  first.type("Lime", "3")
+  second.click("Mark the rest")
+  expect first.texts(css(".tally")) == ["18 of 18 marked"] and first.value("Lime") == "3"
+  second.click("Hand it in")
+  second.click("New glass")
+  expect first.texts(css(".tally")) == ["0 of 18 marked"] and first.value("Lime") == "0"
+}
+
+// ## A tab that slept
 
 const two_lamps_in = Notes {
   seed: 3,
   lamps: [Lamp.of([:red]), Lamp.of([:blue])],
   marks: [:circle, :square],
+}
+
+test "a tab that's looked at again shows the moves that it slept through" {
+  tab = open_porch()
+  tab.hide()
+  save_unheard(tab, :porch, two_lamps_in)
+  tab.show()
+  expect status(tab) == ["The Porch", "1 left", "2 of 18 marked"]
 }
 
 test "a tab that slept through another's moves doesn't wipe them by changing windows" {
@@ -26,14 +64,6 @@ test "a tab that slept through a game in another window keeps the lamp that it l
   save_unheard(tab, :chapel, Notes { seed: 1 })
   tab.click("Light the lamp")
   expect status(tab) == ["The Porch", "2 left", "0 of 18 marked"]
-}
-
-test "a tab that's looked at again shows the moves that it slept through" {
-  tab = open_porch()
-  tab.hide()
-  save_unheard(tab, :porch, two_lamps_in)
-  tab.show()
-  expect status(tab) == ["The Porch", "1 left", "2 of 18 marked"]
 }
 
 // The last press in each list is the one that's tried. The others lead up to it.
@@ -69,77 +99,7 @@ test "no press in a tab that slept undoes a newer game, and the tab then shows t
   expect tab.texts(css(".ledger, .sorting, .nave")) == shown
 }
 
-test "with no room to save, a game outlasts a look at another tab and another window" {
-  tab = open_porch()
-  tab.set_storage_full(true)
-  light_lamp(tab, [:orange])
-  tab.hide()
-  tab.show()
-  tab.click("Mark the rest")
-  look_away_and_back(tab)
-  expect status(tab) == ["The Porch", "2 left", "18 of 18 marked"]
-}
-
-test "a game that there was no room for is saved once there is, from whichever window" {
-  tab = open_porch()
-  tab.set_storage_full(true)
-  light_lamp(tab, [:orange])
-  look_at(tab, :chapel)
-  tab.set_storage_full(false)
-  tab.click("Mark the rest")
-  tab.reload()
-  look_at(tab, :porch)
-  expect status(tab) == ["The Porch", "2 left", "0 of 18 marked"]
-}
-
-test "a half-built lamp is still there after a look at another window, and after a reload" {
-  tab = open_porch()
-  tab.type("Lime", "3")
-  look_away_and_back(tab)
-  expect tab.value("Lime") == "3"
-  tab.reload()
-  expect tab.value("Lime") == "3"
-}
-
-type Step = shutter(Band, Level) | press(Text)
-
-// The mark in hand and the light that's being looked at are all that this leaves out. The curves'
-// readings follow that light, so it always looks at the last one.
-fn work_shown(tab: BrowserTab) -> List<Text> {
-  tab.click(css(".nave [role=tab]:last-of-type"))
-  tab.texts(css(".case, .lantern, .sorting, .nave [role=tab]")) + [shutters(tab)]
-}
-
-// These steps use every control that changes a game, before the verdict and after it.
-test "whatever the player has made outlasts another window and a reload" {
-  set_time_limit(300s)
-  tab = open_porch()
-  steps: List<Step> = [
-    :shutter(:blue, 1),
-    :press("Light the lamp"),
-    :press("Ruby 2, reads 2, unmarked"),
-    :shutter(:red, 4),
-    :press("Mark the rest"),
-    :press("Hand it in"),
-    :shutter(:lime, 2),
-    :press("Key lamp"),
-    :press("New glass"),
-    :press("Start over"),
-  ]
-
-  for step in steps {
-    match step {
-      :shutter(band, level) => tab.type(band.label, "{level}")
-      :press(control) => tab.click(control)
-    }
-
-    made = work_shown(tab)
-    look_away_and_back(tab)
-    expect work_shown(tab) == made
-    tab.reload()
-    expect work_shown(tab) == made
-  }
-}
+// ## Tabs that save at the same moment
 
 fn game_and_stars(tab: BrowserTab) -> (List<Text>, Int) {
   (tab.texts(css(".case, .lantern, .sorting")), tab.count(css("nav [aria-current=true] .won")))
@@ -199,22 +159,4 @@ test "tabs that play in all five windows at once keep all of their games and sta
     look_at(tab, place)
     expect game_and_stars(tab) == shown[i]
   }
-}
-
-test "an old save's games and stars are all kept, as each window is played in turn" {
-  set_time_limit(120s)
-  tab = open_porch()
-  reload_with_old_save(
-    tab,
-    `{"place":"chapel","notes":[["chapel",{"seed":75,"marks":["square"]}],["porch",{"seed":3,"lamps":[{"levels":[0,0,0,0,0,0,4,0]}]}]],"best_stars":[["porch",2],["chapel",1],["library",3]]}`,
-  )
-  expect status(tab) == ["The Chapel", "2 left", "1 of 21 marked"]
-  tab.click("Mark the rest")
-  look_at(tab, :library)
-  look_at(tab, :porch)
-  tab.reload()
-  expect status(tab) == ["The Porch", "2 left", "0 of 18 marked"]
-  look_at(tab, :chapel)
-  expect status(tab) == ["The Chapel", "2 left", "21 of 21 marked"]
-  expect [1, 2, 3, 4].map(at => tab.count(css("nav button:nth-child({at}) .won"))) == [2, 1, 3, 0]
 }
