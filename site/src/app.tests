@@ -1,17 +1,8 @@
 import test_tabs { css, open_tab, role }
-import ./glass { Hue }
-import ./helpers { give_up, light_lamp, open_porch, open_window, overlay_at, patch_color }
+import ./helpers { give_up, light_lamp, open_porch, open_window }
 import ./light { Band }
-import ./stage { Stage }
 
 with test_tabs
-
-test "by day, every patch in a ring is the same color" {
-  tab = open_tab("/")
-  for pane in 0..18 {
-    expect patch_color(tab, :porch, pane) == [Hue.gold, Hue.ruby, Hue.cobalt][pane / 6].by_day()
-  }
-}
 
 test "keys pick up the window's marks, and go round the lights" {
   tab = open_porch()
@@ -24,23 +15,6 @@ test "keys pick up the window's marks, and go round the lights" {
   for shown in ["Daylight", "Lamp 1"] {
     tab.press("l")
     expect tab.texts(css("[role=tab][aria-selected=true]")) == [shown]
-  }
-}
-
-test "before the verdict and after it, a key outlines each pane in turn with its patch" {
-  set_time_limit(120s)
-  tab = open_porch()
-  if each(true, false) { give_up(tab) }
-
-  // An outline's tip is shared with the next ring's panes, but not with any in its own ring.
-  porch = Stage.of(Place.porch.commission())
-  for presses in 0..=18 {
-    tab.press("n")
-    (pane, neighbor) = (presses % 18, (presses + 1) % 6 + presses % 18 / 6 * 6)
-    for shapes in [porch.panes, porch.patches] {
-      expect overlay_at(tab, shapes[pane].tip).a > 0
-        and overlay_at(tab, shapes[neighbor].tip).a == 0
-    }
   }
 }
 

@@ -33,6 +33,8 @@ pub fn open_window(
 // red. The second's is 24 weak in azure and orange, 24 strong in green, and 12 in violet and red.
 pub fn open_porch() -> BrowserTab { open_window(:porch, 3) }
 
+pub const porch = Stage.of(Place.porch.commission())
+
 pub fn saved_by(tab: BrowserTab, place: Place) -> WindowProgress {
   json.decode<WindowProgress>(tab.stored(:local, "replaced-panes/{place.name}") else `{}`)
 }
@@ -148,6 +150,21 @@ pub fn overlay_at(tab: BrowserTab, point: Point) -> TestColor {
   pixel = on_canvas(tab, point)
   tab.color_at(css("#marks"), pixel.x, pixel.y)
 }
+
+// The Porch's panes that show a mark, which has to be both in the window and on the floor.
+pub fn marked_panes(tab: BrowserTab) -> List<Int> {
+  var marked = List<Int>()
+  for i, pane in porch.panes {
+    in_window = overlay_at(tab, pane.middle).a > 0
+    expect in_window == (overlay_at(tab, porch.patches[i].middle).a > 0)
+    if in_window { marked.push(i) }
+  }
+
+  marked
+}
+
+// How many panes have each mark, as the palette says.
+pub fn mark_counts(tab: BrowserTab) -> List<Text> { tab.texts(css(".palette small")) }
 
 // The workshop that really made each pane.
 pub fn true_workshops(place: Place, seed: Int) -> List<Int> {

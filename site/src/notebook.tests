@@ -1,8 +1,6 @@
 import test_tabs { css }
-import ./commissions { Place }
 import ./glass { Hue }
-import ./helpers { light_lamp, open_porch, open_window, overlay_at }
-import ./stage { Stage }
+import ./helpers { light_lamp, open_porch, open_window, overlay_at, porch }
 
 with test_tabs
 
@@ -34,7 +32,7 @@ test "two workshops that a lamp dims alike don't swap places from ring to ring" 
 
 test "a pane can be found and marked with the keyboard" {
   tab = open_porch()
-  patch = Stage.of(Place.porch.commission()).patches[13]
+  patch = porch.patches[13]
   tab.focus("Cobalt 2, unmarked")
   expect overlay_at(tab, patch.outline[8]).a > 0
   tab.press("enter")

@@ -1,17 +1,13 @@
 import test_tabs { BrowserTab, css, open_tab }
-import ./commissions { Place }
 import ./helpers {
-  build_lamp, click_at, give_up, light_lamp, open_porch, open_window, overlay_at, parting,
+  build_lamp, click_at, give_up, light_lamp, open_porch, open_window, overlay_at, parting, porch,
   sort_panes, status, true_marks,
 }
 import ./judging { Mark }
 import ./light { Band }
-import ./stage { Stage }
 import ./tracery { Point }
 
 with test_tabs
-
-const porch = Stage.of(Place.porch.commission())
 
 fn stars(tab: BrowserTab, within: Str) -> Int { tab.count(css("{within} .won")) }
 
