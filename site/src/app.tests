@@ -1,20 +1,29 @@
 import test_tabs { css, open_tab, role }
-import ./helpers { give_up, light_lamp, open_porch, open_window }
+import ./helpers {
+  give_up, light_lamp, light_shown, mark_in_hand, open_porch, open_window, play_the_example,
+  stars_here,
+}
 import ./light { Band }
 
 with test_tabs
+
+test "the example in README.md wins three stars" {
+  tab = play_the_example()
+  expect tab.texts(css("#verdict")) == ["18 of 18 panes right"] and stars_here(tab) == 3
+  expect tab.name_of(css(".outcome .rating")) == "3 of 3 stars"
+}
 
 test "keys pick up the window's marks, and go round the lights" {
   tab = open_porch()
   for (key, held) in [("3", "Square"), ("4", "Square"), ("e", "Eraser"), ("2", "Triangle")] {
     tab.press(key)
-    expect tab.name_of(css(".palette [aria-pressed=true]")) == held
+    expect mark_in_hand(tab) == held
   }
 
   light_lamp(tab, [:red])
   for shown in ["Daylight", "Lamp 1"] {
     tab.press("l")
-    expect tab.texts(css("[role=tab][aria-selected=true]")) == [shown]
+    expect light_shown(tab) == [shown]
   }
 }
 

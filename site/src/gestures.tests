@@ -1,8 +1,8 @@
 import test_tabs { BrowserTab, css, wait }
 import ./commissions { Place }
 import ./helpers {
-  click_at, mark_counts, marked_panes, on_canvas, open_chapel_game, open_porch, open_window,
-  point_at, porch, save_elsewhere, save_unheard, saved_by, sort_panes, status,
+  click_at, mark_counts, mark_in_hand, marked_panes, on_canvas, open_chapel_game, open_porch,
+  open_window, point_at, porch, save_elsewhere, save_unheard, saved_by, sort_panes, status,
 }
 import ./judging { Mark }
 import ./progress { Notes }
@@ -163,8 +163,7 @@ test "a drag keeps the mark that it began with, even if a key picks up the erase
   tab.press("e")
   point_at(tab, porch.patches[1].middle)
   tab.pointer_up()
-  expect mark_counts(tab) == ["2", "0", "0"]
-    and tab.name_of(css(".palette [aria-pressed=true]")) == "Eraser"
+  expect mark_counts(tab) == ["2", "0", "0"] and mark_in_hand(tab) == "Eraser"
 }
 
 test "a stroke ends when the keyboard goes to another window" {
@@ -229,6 +228,21 @@ test "two fingers that rest on the floor change nothing, and two taps there chan
 
   expect mark_counts(tab) == ["2", "19", "0"]
   for pane in ["Ruby 3, reads 4", "Ruby 6, reads 1"] { expect tab.is_visible("{pane}, circle") }
+}
+
+test "after a finger's tap, each click of a mouse still counts once" {
+  tab = open_window(:chapel, 75, has_touch: true)
+  patches = Stage.of(Place.chapel.commission()).patches
+  pixel = on_canvas(tab, patches[5].middle)
+  tab.finger_down(css("#marks"), pixel.x, pixel.y)
+  tab.finger_up()
+  wait(1s)
+  click_at(tab, patches[2].middle)
+  expect tab.is_visible("Ruby 6, circle") and tab.is_visible("Ruby 3, circle")
+  expect mark_counts(tab) == ["2", "0", "0"]
+  wait(1s)
+  click_at(tab, patches[2].middle)
+  expect tab.is_visible("Ruby 6, circle") and mark_counts(tab) == ["1", "0", "0"]
 }
 
 type Touch = down(finger: Int) | slide(finger: Int) | up(finger: Int) | interrupt

@@ -29,6 +29,15 @@ pub fn open_window(
   tab
 }
 
+// Opens an address in a browser that has never played.
+pub fn open_as_newcomer(address: Str) -> BrowserTab {
+  tab = open_blank_tab(browser: "newcomer")
+  tab.resize(1280, 800)
+  tab.set_reduced_motion(true)
+  tab.visit(address)
+  tab
+}
+
 // In this deal, the first restorer's glass is 24 points weak in orange, and 12 strong in yellow and
 // red. The second's is 24 weak in azure and orange, 24 strong in green, and 12 in violet and red.
 pub fn open_porch() -> BrowserTab { open_window(:porch, 3) }
@@ -107,6 +116,13 @@ pub fn look_away_and_back(tab: BrowserTab) {
 
 // The window's name, the lamps that are left and how many panes are marked.
 pub fn status(tab: BrowserTab) -> List<Text> { tab.texts(css(".case h2, .lamps-left, .tally")) }
+
+pub fn light_shown(tab: BrowserTab) -> List<Text> { tab.texts(css(".nave [aria-selected=true]")) }
+
+pub fn mark_in_hand(tab: BrowserTab) -> Text { tab.name_of(css(".palette [aria-pressed=true]")) }
+
+// The stars beside the name of the window that's open.
+pub fn stars_here(tab: BrowserTab) -> Int { tab.count(css("nav [aria-current=true] .won")) }
 
 pub fn notebook_readings(tab: BrowserTab, ring: Str) -> Text {
   tab.texts(css(".ring[aria-label={ring}] .patch")).join(", ")
@@ -193,6 +209,28 @@ pub fn sort_panes(tab: BrowserTab, place: Place, marks: [Mark?]) {
       }
     }
   }
+}
+
+// Plays the example in README.md, going by the readings alone.
+pub fn play_the_example() -> BrowserTab {
+  tab = open_as_newcomer("/?window=porch&glass=3")
+  light_lamp(tab, [:azure, :orange])
+  var marks = List<Mark?>()
+  for (ring, readings) in [
+    ("Gold", [4, 6, 6, 4, 4, 3]),
+    ("Ruby", [3, 2, 3, 5, 2, 2]),
+    ("Cobalt", [4, 4, 2, 5, 2, 2]),
+  ] {
+    expect notebook_readings(tab, ring) == readings.map(it => "{it}").join(", ")
+    marks += readings.map(it => {
+      if it == readings.min() { return some(Mark.circle) }
+      if it == readings.max() { :square } else { :triangle }
+    })
+  }
+
+  sort_panes(tab, :porch, marks)
+  tab.click("Hand it in")
+  tab
 }
 
 // What the verdict says of the lamps.

@@ -1,5 +1,5 @@
 import test_tabs { BrowserTab, css, role }
-import ./helpers { give_up, light_lamp, open_window }
+import ./helpers { give_up, light_lamp, light_shown, open_window }
 import ./light { Band }
 
 with test_tabs
@@ -27,7 +27,7 @@ test "with three lamps and a verdict, the chosen light's tab shows whole" {
     tab.resize(width, height)
     for light in lights {
       tab.click(role(:tab, light))
-      expect tab.texts(css(".nave [aria-selected=true]")) == [light]
+      expect light_shown(tab) == [light]
       expect shows_whole(tab, ".nave [role=tablist]", "[aria-selected=true]")
       expect not tab.overflows_horizontally(css("html"))
     }

@@ -1,9 +1,11 @@
 // What outlasts a reload, and what happens when the browser's storage lets the page down.
 import test_tabs { BrowserTab, css, open_tab, role }
+import ./commissions { Place }
 import ./glass { Hue }
 import ./helpers {
-  give_up, light_lamp, look_at, look_away_and_back, open_porch, patch_color, reload_with_old_save,
-  shutters, status,
+  give_up, light_lamp, light_shown, look_at, look_away_and_back, notebook_readings, open_porch,
+  open_window, patch_color, play_the_example, reload_with, reload_with_old_save, shutters,
+  stars_here, status,
 }
 import ./light { Band, Level }
 
@@ -45,6 +47,17 @@ test "spent lamps don't come back with a reload, or from a visit to another wind
   tab.type("Green", "4")
   expect tab.is_disabled("Light the lamp") and tab.texts(css(".lamps-left")) == ["0 left"]
   expect tab.texts(role(:tab)) == ["Daylight", "Lamp 1", "Lamp 2", "Lamp 3"]
+}
+
+test "a reload goes back to the last lamp that was lit, and keeps the trial lamp's shutters" {
+  tab = open_porch()
+  light_lamp(tab, [:red])
+  light_lamp(tab, [:blue])
+  give_up(tab)
+  tab.type("Lime", "2")
+  expect light_shown(tab) == ["Trial"]
+  tab.reload()
+  expect light_shown(tab) == ["Lamp 2"] and shutters(tab) == "04002000"
 }
 
 type Step = shutter(Band, Level) | press(Text)
@@ -121,6 +134,25 @@ test "a game that there was no room for is saved once there is, from whichever w
   expect status(tab) == ["The Porch", "2 left", "0 of 18 marked"]
 }
 
+test "in every window, a save that failed is tried again on the way to another window" {
+  set_time_limit(120s)
+  (place, panes) = each<(Place, Int)>(
+    (:porch, 18),
+    (:chapel, 21),
+    (:library, 24),
+    (:transept, 27),
+    (:west_front, 32),
+  )
+  tab = open_window(place, 3)
+  tab.set_storage_full(true)
+  tab.click("Mark the rest")
+  tab.set_storage_full(false)
+  look_at(tab, place.next() else :porch)
+  tab.reload()
+  look_at(tab, place)
+  expect status(tab)[2] == "{panes} of {panes} marked"
+}
+
 test "a save that can't be read starts the player at the porch" {
   tab = open_tab("/")
   tab.store(:local, "replaced-panes", `{"place": "crypt"}`)
@@ -128,7 +160,44 @@ test "a save that can't be read starts the player at the porch" {
   expect tab.texts(css(".case h2")) == ["The Porch"]
 }
 
-// ## What earlier releases saved
+test "a window whose save can't be read starts afresh, and the others keep their games" {
+  set_time_limit(120s)
+  tab = play_the_example()
+  tab.visit("/?window=chapel&glass=75")
+  light_lamp(tab, [:green], partly: [(:lime, 3)])
+  tab.visit("/?window=library&glass=5")
+  light_lamp(tab, [:azure])
+  expect status(tab) == ["The Library", "2 left", "0 of 24 marked"]
+  tab.store(:local, "replaced-panes/library", `{`, is_heard: false)
+  tab.reload()
+  expect status(tab) == ["The Library", "3 left", "0 of 24 marked"]
+  look_at(tab, :chapel)
+  expect status(tab) == ["The Chapel", "1 left", "0 of 21 marked"]
+  look_at(tab, :porch)
+  expect tab.texts(css("#verdict")) == ["18 of 18 panes right"] and stars_here(tab) == 3
+}
+
+// ## What's stored, by this release and earlier ones
+
+test "a stored game that was left comes back by its link, and is stored in the same form" {
+  tab = open_porch()
+  key = "replaced-panes/west_front"
+  save = `{"notes":{"seed":8},"stars":2,"put_aside":[{"seed":7,"lamps":[{"levels":[2,0,0,0,4,0,0,0]}],"marks":["cross"],"draft":{"levels":[2,0,0,0,0,3,0,0]}}]}`
+  reload_with(tab, Map.of([save], text => (Text(key), some(Text(text)))))
+  tab.visit("/?window=great-rose&glass=7")
+  expect tab.count(css("dialog")) == 0
+  expect status(tab) == ["The Great Rose", "2 left", "1 of 32 marked"]
+  expect tab.is_visible("Gold 1, reads 7, cross")
+  expect notebook_readings(tab, "Gold") == "7, 10, 10, 7, 7, 6, 7, 5"
+  expect tab.value("Yellow") == "3" and stars_here(tab) == 2
+
+  tab.visit("/?window=great-rose&glass=8")
+  tab.click("Open the link")
+  expect tab.stored_keys(:local).sorted() == ["replaced-panes", key]
+  expect tab.stored(:local, "replaced-panes") == `{"place":"west_front","notes":[],"best_stars":[]}`
+  expect tab.stored(:local, key)
+    == `{"notes":{"seed":8,"lamps":[],"marks":[],"is_handed_in":false,"draft":{"levels":[0,0,0,0,0,0,0,0]}},"stars":2,"put_aside":[{"seed":7,"lamps":[{"levels":[2,0,0,0,4,0,0,0]}],"marks":["cross"],"is_handed_in":false,"draft":{"levels":[2,0,0,0,0,3,0,0]}}]}`
+}
 
 // The marks in these saves are the true groups of the glass that the first release dealt.
 test "a game that the first release saved still has the glass that its player sorted" {

@@ -3,8 +3,9 @@ import json
 import test_tabs { BrowserTab, css, open_tab }
 import ./commissions { Place }
 import ./helpers {
-  everything_stored, light_lamp, look_at, look_away_and_back, open_porch, reload_with,
-  reload_with_old_save, save_elsewhere, save_unheard, saved_by, status, true_marks,
+  everything_stored, light_lamp, light_shown, look_at, look_away_and_back, mark_counts,
+  mark_in_hand, open_porch, open_window, reload_with, reload_with_old_save, save_elsewhere,
+  save_unheard, saved_by, stars_here, status, true_marks,
 }
 import ./judging { Mark }
 import ./light { Lamp }
@@ -35,6 +36,17 @@ test "a move in another tab leaves a half-built lamp alone, but new glass doesn'
   expect first.texts(css(".tally")) == ["0 of 18 marked"] and first.value("Lime") == "0"
 }
 
+test "another tab's lamp is shown and leaves the mark in hand, but new glass puts that down" {
+  (first, second) = (open_porch(), open_tab("/"))
+  first.click("Square")
+  light_lamp(second, [:red])
+  expect light_shown(first) == ["Lamp 1"] and status(first)[1] == "2 left"
+  expect mark_in_hand(first) == "Square"
+  for control in ["Start over", "Deal new glass"] { second.click(control) }
+  expect light_shown(first) == ["Daylight"] and status(first)[1] == "3 left"
+  expect mark_in_hand(first) == "Circle"
+}
+
 // ## A tab that slept
 
 const two_lamps_in = Notes {
@@ -49,6 +61,16 @@ test "a tab that's looked at again shows the moves that it slept through" {
   save_unheard(tab, :porch, two_lamps_in)
   tab.show()
   expect status(tab) == ["The Porch", "1 left", "2 of 18 marked"]
+}
+
+test "in every window, a tab that's looked at again shows a mark that it didn't hear of" {
+  set_time_limit(120s)
+  place = Place.all[each(0..Place.all.size)]
+  tab = open_window(place, 3)
+  tab.hide()
+  save_unheard(tab, place, Notes { seed: 3, marks: [:square] })
+  tab.show()
+  expect status(tab)[2].starts_with("1 of ") and mark_counts(tab)[2] == "1"
 }
 
 test "a tab that slept through another's moves doesn't wipe them by changing windows" {
@@ -102,7 +124,7 @@ test "no press in a tab that slept undoes a newer game, and the tab then shows t
 // ## Tabs that save at the same moment
 
 fn game_and_stars(tab: BrowserTab) -> (List<Text>, Int) {
-  (tab.texts(css(".case, .lantern, .sorting")), tab.count(css("nav [aria-current=true] .won")))
+  (tab.texts(css(".case, .lantern, .sorting")), stars_here(tab))
 }
 
 type Play = open_link | light_lamp | mark_pane | hand_in | start_over

@@ -1,9 +1,9 @@
-import test_tabs { BrowserTab, css, open_blank_tab, open_tab }
+import test_tabs { BrowserTab, css, open_tab }
 import ./commissions { Place }
 import ./helpers {
-  everything_stored, give_up, light_lamp, look_at, notebook_readings, open_chapel_game, open_porch,
-  open_window, reload_with_old_save, save_elsewhere, saved_by, shutters, sort_panes, status,
-  true_marks,
+  everything_stored, give_up, light_lamp, look_at, notebook_readings, open_as_newcomer,
+  open_chapel_game, open_porch, open_window, reload_with_old_save, save_elsewhere, saved_by,
+  shutters, sort_panes, stars_here, status, true_marks,
 }
 import ./light { Band, Lamp }
 import ./progress { Notes }
@@ -83,21 +83,12 @@ test "the button shares the line of the longest name, and the notice is clear of
 
 // ## Opening a link
 
-// Opens an address in a browser that has never played.
-fn open_as_friend(address: Str) -> BrowserTab {
-  tab = open_blank_tab(browser: "friend")
-  tab.resize(1280, 800)
-  tab.set_reduced_motion(true)
-  tab.visit(address)
-  tab
-}
-
 test "a friend gets the sender's glass and none of the play, and can win three stars" {
   set_time_limit(120s)
   sender = open_window(:chapel, 75)
   light_lamp(sender, [:green], partly: [(:lime, 3)])
   sender.click("Mark the rest")
-  tab = open_as_friend(copy_link(sender).replace("https://page.test", ""))
+  tab = open_as_newcomer(copy_link(sender).replace("https://page.test", ""))
   expect status(tab) == ["The Chapel", "2 left", "0 of 21 marked"]
   expect tab.texts(css(".ledger")) == sender.texts(css(".ledger"))
   for band in Band.all {
@@ -114,7 +105,7 @@ test "a friend gets the sender's glass and none of the play, and can win three s
 }
 
 test "a link opens whatever a chat program adds, with the ranges on the first screen" {
-  tab = open_as_friend("/?window=great-rose&glass=7&from=chat")
+  tab = open_as_newcomer("/?window=great-rose&glass=7&from=chat")
   expect tab.value("Violet, jammed") == "2" and tab.value("Red, jammed") == "0"
   expect tab.texts(css(".ledger dd"))[4] == "This page is lost."
   light_lamp(tab, [:lime])
@@ -127,7 +118,7 @@ test "a link opens whatever a chat program adds, with the ranges on the first sc
 
 test "the smallest and the largest glass both open" {
   link = "/?window=porch&glass={each(0, 999_999_999)}"
-  tab = open_as_friend(link)
+  tab = open_as_newcomer(link)
   expect not tab.is_visible(unreadable_notice) and copy_link(tab) == "https://page.test{link}"
   expect tab.address() == "/"
 }
@@ -135,7 +126,7 @@ test "the smallest and the largest glass both open" {
 // By itself, a path that begins with two slashes would name another site.
 test "a link keeps to the page's own path" {
   path = each("/index.html", "/.//")
-  tab = open_as_friend("{path}?window=chapel&glass=75")
+  tab = open_as_newcomer("{path}?window=chapel&glass=75")
   expect tab.address() == path.replace("/./", "/")
   expect copy_link(tab) == "https://page.test{tab.address()}?window=chapel&glass=75"
 }
@@ -223,7 +214,7 @@ test "a link replaces a finished game unasked and keeps its stars, and starting 
   sort_panes(tab, :library, true_marks(:library, 5))
   tab.click("Hand it in")
   tab.visit("/?window=library&glass=3")
-  expect not is_asking(tab) and tab.count(css("nav [aria-current=true] .won")) == 3
+  expect not is_asking(tab) and stars_here(tab) == 3
   light_lamp(tab, [:azure, :orange])
   expect notebook_readings(tab, "Gold") == "8, 6, 3, 6, 8, 4, 3, 4"
   for control in ["Start over", "Deal new glass"] { tab.click(control) }
@@ -234,7 +225,7 @@ test "a link replaces a finished game unasked and keeps its stars, and starting 
 }
 
 test "opening a link to the glass that I have asks nothing, and gives no lamp back" {
-  tab = open_as_friend("/?window=chapel&glass=75")
+  tab = open_as_newcomer("/?window=chapel&glass=75")
   light_lamp(tab, [:green], partly: [(:lime, 3)])
   look_at(tab, :porch)
   tab.visit("/?window=chapel&glass=75")
@@ -280,7 +271,7 @@ test "after starting over, a link brings the old game back with its lamps still 
   expect tab.texts(css(".palette small")) == ["0", "21", "0"]
   expect tab.texts(css("[aria-label=Ruby] .patch:nth-child(2)")).join(" ") == "1 2 4 4 2 1 1"
   expect tab.texts(css("[aria-label=Ruby] .patch:nth-child(3)")).join(" ") == "9 9 12 12 9 9 9"
-  friend = open_as_friend("/?window=chapel&glass=75")
+  friend = open_as_newcomer("/?window=chapel&glass=75")
   expect status(friend) == ["The Chapel", "2 left", "0 of 21 marked"]
 }
 
