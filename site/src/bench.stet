@@ -7,7 +7,7 @@ import ./game { Game, Stars }
 import ./judging { Mark }
 import ./light { Band, Lamp, Level, darkness, daylight }
 import ./link { Link, largest_seed }
-import ./progress { Notes, notes_on }
+import ./progress { SavedGame }
 import ./saves { browser_saves }
 import ./stroke { Stroke }
 
@@ -31,9 +31,9 @@ pub live is_forecast_open = not @folded.value
 pub var place = @saved.last_place
 
 // What this tab last saved for this window, or last took from the save.
-var seen = @saved.of(@place).notes
+var seen = @saved.of(@place).current
 var seed = @seen?.seed else new_seed()
-pub var game = (@seen else Notes { seed: @seed }).replay(@place)
+pub var game = (@seen else SavedGame { seed: @seed }).replay(@place)
 
 // The lamp that's being built.
 pub var draft = @game.puzzle.lantern.nearest(@seen?.draft else darkness)
@@ -151,7 +151,7 @@ pub fn hand_in() {
 // If chance picks glass that's remembered, a fresh game would give its lamps back.
 pub fn deal_again() {
   next = new_seed()
-  load(@saved.of(@place).game_on(next) else Notes { seed: next })
+  load(@saved.of(@place).game_on(next) else SavedGame { seed: next })
   save()
 }
 
@@ -171,26 +171,26 @@ pub fn go_to(place: Place) {
   @saved.read_again()
   @saved.note_play_in(place)
   @place = place
-  @seen = @saved.of(place).notes
-  load(@seen else Notes { seed: new_seed() })
+  @seen = @saved.of(place).current
+  load(@seen else SavedGame { seed: new_seed() })
   if @seen is none { save() }
 }
 
 // Shows the link's window. If a game is in the way of the link's glass, this returns that game.
-pub fn follow(link: Link, given_up: Notes?) -> Notes? {
+pub fn follow(link: Link, given_up: SavedGame?) -> SavedGame? {
   @saved.change(link.place, progress => progress.follow(link, given_up))
   @saved.note_play_in(link.place)
-  notes = @saved.of(link.place).notes else panic("a link leaves a game in its window")
+  saved_game = @saved.of(link.place).current else panic("a link leaves a game in its window")
   @place = link.place
-  @seen = notes
-  load(notes)
-  if notes.seed == link.seed { none } else { notes }
+  @seen = saved_game
+  load(saved_game)
+  if saved_game.seed == link.seed { none } else { saved_game }
 }
 
-fn load(notes: Notes) {
-  @seed = notes.seed
-  @game = notes.replay(@place)
-  @draft = @game.puzzle.lantern.nearest(notes.draft)
+fn load(saved_game: SavedGame) {
+  @seed = saved_game.seed
+  @game = saved_game.replay(@place)
+  @draft = @game.puzzle.lantern.nearest(saved_game.draft)
   @source = latest_source(@game)
   @brush = :circle
   @stroke = none
@@ -200,11 +200,11 @@ fn load(notes: Notes) {
 // A move that was made on an out-of-date game is dropped, with the rest of its stroke, and the
 // newer game is shown.
 fn save() {
-  notes = notes_on(@game, @seed, @draft)
+  saved_game = SavedGame.of(@game, @seed, @draft)
   (known, stars) = (@seen, @verdict?.stars else 0)
-  is_saved = @saved.change(@place, progress => progress.record(notes, known, stars: stars))
+  is_saved = @saved.change(@place, progress => progress.record(saved_game, known, stars: stars))
   if is_saved {
-    @seen = notes
+    @seen = saved_game
     @saved.note_play_in(@place)
   } else {
     @stroke = none
@@ -223,13 +223,13 @@ task look_again {
 
 // Another tab has saved. If it was playing this window, its moves count here too.
 fn catch_up() {
-  notes = @saved.of(@place).notes else return
-  if notes == @seen { return }
-  @seen = notes
-  if notes.seed != @seed { return load(notes) }
+  saved_game = @saved.of(@place).current else return
+  if saved_game == @seen { return }
+  @seen = saved_game
+  if saved_game.seed != @seed { return load(saved_game) }
 
   // It's the same glass, so the mark in hand can stay.
-  @game = notes.replay(@place)
-  @draft = @game.puzzle.lantern.nearest(notes.draft)
+  @game = saved_game.replay(@place)
+  @draft = @game.puzzle.lantern.nearest(saved_game.draft)
   @source = latest_source(@game)
 }

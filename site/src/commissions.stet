@@ -5,6 +5,7 @@ import ./light { Level }
 import ./parting { Pair }
 import ./tracery { Style }
 
+// `west_front` is the Great Rose. Saves hold these names, so they can't change.
 pub type Place = porch | chapel | library | transept | west_front
 pub Place is Json
 

@@ -1,7 +1,7 @@
 import test_tabs { BrowserTab, TestColor, css, role }
 import ./commissions { Place }
 import ./dealing { deal }
-import ./progress { Notes }
+import ./progress { SavedGame }
 import ./helpers {
   build_lamp, give_up, light_lamp, open_porch, open_window, save_elsewhere, shutters, sort_panes,
   true_marks,
@@ -109,7 +109,7 @@ test "in every window, each patch of the notebook can be read again after the ve
   (commission, puzzle) = (place.commission(), deal(place.commission(), 6))
   lamps = puzzle.key_lamps
   tab = open_window(place, 6)
-  save_elsewhere(tab, place, Notes { seed: 6, lamps })
+  save_elsewhere(tab, place, SavedGame { seed: 6, lamps })
   noted = List.filled_by(lamps.size, lamp => List.filled_by(puzzle.panes.size, pane => {
     patch_at(tab, "[aria-label^='{commission.pane_name(pane)},'] .patch:nth-child({lamp + 2})")
   }))

@@ -3,7 +3,7 @@ import ./game { Game }
 import ./glass { original_recipe, restorers_recipes }
 import ./light { Band, Level }
 import ./parting { unparted_pairs }
-import ./progress { Notes }
+import ./progress { SavedGame }
 
 // This slow model is written from the rules in README.md, and shares only the meter with the code.
 
@@ -92,7 +92,7 @@ fn Shutters.lamp(self, game: Game) -> Lamp {
 
 test "the forecast agrees with a slow model" (place: Place, seed: u32, steps: [Shutters; 4]) {
   set_time_limit(120s)
-  var game = Notes { seed }.replay(place)
+  var game = SavedGame { seed }.replay(place)
   for step in steps {
     draft = step.lamp(game)
     expect forecast_in(place, game, draft) == model_forecast(place, game, draft)
@@ -102,7 +102,7 @@ test "the forecast agrees with a slow model" (place: Place, seed: u32, steps: [S
 
 test "the true glass bears the forecast out" (place: Place, seed: u32, lamps: [Lamp; 3]) {
   set_time_limit(120s)
-  var game = Notes { seed }.replay(place)
+  var game = SavedGame { seed }.replay(place)
   for wanted in lamps {
     draft = game.puzzle.lantern.nearest(wanted)
     forecast = forecast_in(place, game, draft)
@@ -120,7 +120,7 @@ test "the true glass bears the forecast out" (place: Place, seed: u32, lamps: [L
 }
 
 test "two deals with one ledger have one forecast, until a lamp is lit" (wanted: Lamp) {
-  games = [33, 137].map(seed => Notes { seed }.replay(:transept))
+  games = [33, 137].map(seed => SavedGame { seed }.replay(:transept))
   draft = games[0].puzzle.lantern.nearest(wanted)
   expect games[0].puzzle.recipes != games[1].puzzle.recipes
   expect forecast_in(:transept, games[0], draft) == forecast_in(:transept, games[1], draft)

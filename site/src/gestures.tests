@@ -5,7 +5,7 @@ import ./helpers {
   open_window, point_at, porch, save_elsewhere, save_unheard, saved_by, sort_panes, status,
 }
 import ./judging { Mark }
-import ./progress { Notes }
+import ./progress { SavedGame }
 import ./stage { Stage }
 import ./tracery { Point }
 
@@ -26,7 +26,7 @@ fn drag_through(tab: BrowserTab, points: [Point]) {
 fn on_floor(panes: [Int]) -> List<Point> { panes.map(pane => porch.patches[pane].middle) }
 
 fn saved_marks(tab: BrowserTab) -> List<Mark?> {
-  saved_by(tab, :porch).notes?.marks else panic("the porch has no game")
+  saved_by(tab, :porch).current?.marks else panic("the porch has no game")
 }
 
 // ## Clicks
@@ -142,7 +142,7 @@ test "whatever the panes had, only the eraser or a click on the mark in hand rub
   for route in routes {
     for turn in 0..kinds.size {
       before = List.filled_by(18, pane => kinds[(pane + turn) % kinds.size])
-      save_elsewhere(tab, :porch, Notes { seed: 3, marks: before })
+      save_elsewhere(tab, :porch, SavedGame { seed: 3, marks: before })
       drag_through(tab, route.map(stop => stop.map(pane => shapes[pane].middle) else stone))
 
       touched = Set.of(route.filter_map(stop => stop))
@@ -178,7 +178,7 @@ test "a stroke ends when the keyboard goes to another window" {
 test "a drag outlasts another tab's move, and leaves that tab's other marks alone" {
   tab = open_porch()
   press_on(tab, porch.patches[0].middle)
-  save_elsewhere(tab, :porch, Notes { seed: 3, marks: [none, :square, :square] })
+  save_elsewhere(tab, :porch, SavedGame { seed: 3, marks: [none, :square, :square] })
   point_at(tab, porch.patches[1].middle)
   tab.pointer_up()
   expect saved_marks(tab)[..3] == [:circle, :circle, :square]
@@ -187,7 +187,7 @@ test "a drag outlasts another tab's move, and leaves that tab's other marks alon
 
 test "a stroke on an out-of-date game is dropped whole, and the newer game is shown" {
   tab = open_porch()
-  save_unheard(tab, :porch, Notes { seed: 3, marks: [:square, :square] })
+  save_unheard(tab, :porch, SavedGame { seed: 3, marks: [:square, :square] })
   drag_through(tab, on_floor(each([0, 0], [0, 1])))
   expect mark_counts(tab) == ["0", "0", "2"] and saved_marks(tab) == [:square, :square]
 }
@@ -283,7 +283,7 @@ test "whatever two fingers do, a pane changes just when one of them taps it alon
   )
   aims = [(css("#marks"), on_canvas(tab, porch.patches[0].middle)), (css(target), spot)]
   for gesture in gestures_after([]) {
-    save_elsewhere(tab, :porch, Notes { seed: 3, marks: List.filled(18, none) })
+    save_elsewhere(tab, :porch, SavedGame { seed: 3, marks: List.filled(18, none) })
     for touch in gesture {
       match touch {
         :down(finger) => {

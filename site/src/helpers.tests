@@ -6,7 +6,7 @@ import ./commissions { Place }
 import ./dealing { deal }
 import ./judging { Mark }
 import ./light { Band }
-import ./progress { Notes, Progress, WindowProgress }
+import ./progress { SavedGame, WindowProgress }
 import ./stage { Stage }
 import ./tracery { Point }
 
@@ -17,14 +17,12 @@ pub fn open_window(
   has_touch: Bool = false,
   browser: Str = "tab",
 ) -> BrowserTab {
-  var shared = Progress()
-  shared.place = place
   tab = open_blank_tab(browser: browser)
   if has_touch { tab.add_touch_screen() }
   tab.resize(1280, 800)
   tab.set_reduced_motion(true)
-  tab.store(:local, "replaced-panes", json.encode(shared))
-  save_elsewhere(tab, place, Notes { seed })
+  tab.store(:local, "replaced-panes", json.fill(`{"place":?}`, place.name))
+  save_elsewhere(tab, place, SavedGame { seed })
   tab.visit("/")
   tab
 }
@@ -64,16 +62,16 @@ pub fn reload_with_old_save(tab: BrowserTab, save: Text) {
 }
 
 // Saves a game as another tab would.
-pub fn save_elsewhere(tab: BrowserTab, place: Place, notes: Notes, is_heard: Bool = true) {
+pub fn save_elsewhere(tab: BrowserTab, place: Place, game: SavedGame, is_heard: Bool = true) {
   var progress = saved_by(tab, place)
-  known = copy progress.notes
-  expect progress.record(notes, known)
+  known = copy progress.current
+  expect progress.record(game, known)
   tab.store(:local, "replaced-panes/{place.name}", json.encode(progress), is_heard: is_heard)
 }
 
 // A tab that's frozen, or kept for the Back button, doesn't hear when another one saves.
-pub fn save_unheard(tab: BrowserTab, place: Place, notes: Notes) {
-  save_elsewhere(tab, place, notes, is_heard: false)
+pub fn save_unheard(tab: BrowserTab, place: Place, game: SavedGame) {
+  save_elsewhere(tab, place, game, is_heard: false)
 }
 
 fn shutter(band: Band) -> Text { css(".shutter:nth-child({Int(band) + 1}) input") }

@@ -16,19 +16,20 @@ test "any game comes back from its save just as it was" (
   seed: u32,
   moves: List<Move>,
 ) {
-  var game = Notes { seed }.replay(place)
+  var game = SavedGame { seed }.replay(place)
   for move in moves { make_move(edit game, move) }
-  expect json.decode<Notes>(json.encode(notes_on(game, seed, darkness))).replay(place) == game
+  expect json.decode<SavedGame>(json.encode(SavedGame.of(game, seed, darkness))).replay(place)
+    == game
 }
 
-test "whatever a save holds, it loads" (place: Place, notes: Notes) {
-  game = notes.replay(place)
+test "whatever a save holds, it loads" (place: Place, saved: SavedGame) {
+  game = saved.replay(place)
   expect (game.verdict() is not none) == game.is_handed_in
 }
 
 test "an edited save gets no extra lamps, and no verdict on unmarked panes" {
   lamps = Band.all.map(band => Lamp.of([band]))
-  game = Notes { seed: 1, lamps, marks: [:star], is_handed_in: true }.replay(:porch)
+  game = SavedGame { seed: 1, lamps, marks: [:star], is_handed_in: true }.replay(:porch)
   expect game.lamps == lamps[..3] and game.verdict() is none
 }
 
@@ -38,35 +39,36 @@ type Step = play(Move) | start_over | open_link(Seed, agrees: Bool)
 test "however a game was left, a link to its glass gives back no lamp and no verdict" (
   steps: List<Step>,
 ) {
-  var progress = WindowProgress {}, notes = Notes { seed: 0 }, spent = Map<Int, Notes>()
-  expect progress.record(notes, none)
+  var progress = WindowProgress {}, saved = SavedGame { seed: 0 }, spent = Map<Int, SavedGame>()
+  expect progress.record(saved, none)
   for i, step in steps {
     match step {
       :play(move) => {
-        var game = notes.replay(:porch)
+        var game = saved.replay(:porch)
         make_move(edit game, move)
-        played = notes_on(game, notes.seed, Lamp.of([Band.all[i % Band.all.size]]))
-        expect progress.record(played, notes)
+        played = SavedGame.of(game, saved.seed, Lamp.of([Band.all[i % Band.all.size]]))
+        expect progress.record(played, saved)
         if game.lamps_left() < 3 or game.verdict() is not none { spent[played.seed] = played }
       }
-      :start_over => expect progress.record(Notes { seed: 100 + i }, notes)
+      :start_over => expect progress.record(SavedGame { seed: 100 + i }, saved)
       :open_link(seed, agrees) => {
-        progress.follow(Link { place: :porch, seed }, if agrees { notes } else { none })
-        stays = notes.seed == seed or (not agrees and notes.replay(:porch).is_under_way())
-        expect progress.notes == if stays { notes } else { spent.get(seed) else Notes { seed } }
+        progress.follow(Link { place: :porch, seed }, if agrees { saved } else { none })
+        stays = saved.seed == seed or (not agrees and saved.replay(:porch).is_under_way())
+        expect progress.current
+          == if stays { saved } else { spent.get(seed) else SavedGame { seed } }
       }
     }
 
     progress = json.decode<WindowProgress>(json.encode(progress))
-    notes = progress.notes else panic("the window has no game")
+    saved = progress.current else panic("the window has no game")
   }
 }
 
-fn lit_on(seed: Int) -> Notes { Notes { seed, lamps: [Lamp.of([:red])] } }
+fn lit_on(seed: Int) -> SavedGame { SavedGame { seed, lamps: [Lamp.of([:red])] } }
 
-fn go_on_to(edit progress: WindowProgress, notes: Notes) {
-  seen = copy progress.notes
-  expect progress.record(notes, seen)
+fn go_on_to(edit progress: WindowProgress, saved: SavedGame) {
+  seen = copy progress.current
+  expect progress.record(saved, seen)
 }
 
 fn remembered(progress: WindowProgress) -> List<Int> {
@@ -77,7 +79,7 @@ test "a window remembers the last 100 games that were left, and mere marks take 
   var progress = WindowProgress {}
   for seed in 0..=100 {
     go_on_to(edit progress, lit_on(seed))
-    go_on_to(edit progress, Notes { seed: 1000 + seed, marks: [:square] })
+    go_on_to(edit progress, SavedGame { seed: 1000 + seed, marks: [:square] })
   }
 
   expect remembered(progress) == List.filled_by(100, i => i + 1) and progress.game_on(1000) is none
@@ -86,6 +88,6 @@ test "a window remembers the last 100 games that were left, and mere marks take 
   go_on_to(edit progress, lit_on(101))
   progress.follow(Link { place: :porch, seed: 1 }, lit_on(101))
   expect remembered(progress) == List.filled_by(101, i => i + 1)
-  go_on_to(edit progress, Notes { seed: 2000 })
+  go_on_to(edit progress, SavedGame { seed: 2000 })
   expect remembered(progress) == [1] + List.filled_by(99, i => i + 3)
 }

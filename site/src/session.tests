@@ -10,7 +10,7 @@ import ./helpers {
 import ./judging { Mark }
 import ./light { Lamp }
 import ./link { Link }
-import ./progress { Notes }
+import ./progress { SavedGame }
 
 with test_tabs
 
@@ -49,7 +49,7 @@ test "another tab's lamp is shown and leaves the mark in hand, but new glass put
 
 // ## A tab that slept
 
-const two_lamps_in = Notes {
+const two_lamps_in = SavedGame {
   seed: 3,
   lamps: [Lamp.of([:red]), Lamp.of([:blue])],
   marks: [:circle, :square],
@@ -68,7 +68,7 @@ test "in every window, a tab that's looked at again shows a mark that it didn't 
   place = Place.all[each(0..Place.all.size)]
   tab = open_window(place, 3)
   tab.hide()
-  save_unheard(tab, place, Notes { seed: 3, marks: [:square] })
+  save_unheard(tab, place, SavedGame { seed: 3, marks: [:square] })
   tab.show()
   expect status(tab)[2].starts_with("1 of ") and mark_counts(tab)[2] == "1"
 }
@@ -83,7 +83,7 @@ test "a tab that slept through another's moves doesn't wipe them by changing win
 test "a tab that slept through a game in another window keeps the lamp that it lights" {
   tab = open_porch()
   tab.type("Orange", "4")
-  save_unheard(tab, :chapel, Notes { seed: 1 })
+  save_unheard(tab, :chapel, SavedGame { seed: 1 })
   tab.click("Light the lamp")
   expect status(tab) == ["The Porch", "2 left", "0 of 18 marked"]
 }
@@ -99,10 +99,10 @@ const presses: List<List<Text>> = [
   ["Mark the rest", "Hand it in", "Next window"],
 ]
 
-const newer_games: List<Notes> = [
+const newer_games: List<SavedGame> = [
   two_lamps_in,
-  Notes { ..two_lamps_in, seed: 4 },
-  Notes { ..two_lamps_in, marks: List.filled(18, Mark.square), is_handed_in: true },
+  SavedGame { ..two_lamps_in, seed: 4 },
+  SavedGame { ..two_lamps_in, marks: List.filled(18, Mark.square), is_handed_in: true },
 ]
 
 test "no press in a tab that slept undoes a newer game, and the tab then shows that game" {
@@ -114,7 +114,7 @@ test "no press in a tab that slept undoes a newer game, and the tab then shows t
   save_unheard(tab, :porch, newer)
   tab.click(steps[steps.size - 1])
   look_at(tab, :porch)
-  expect saved_by(tab, :porch).notes?.replay(:porch) == newer.replay(:porch)
+  expect saved_by(tab, :porch).current?.replay(:porch) == newer.replay(:porch)
 
   shown = tab.texts(css(".ledger, .sorting, .nave"))
   tab.reload()
@@ -154,7 +154,7 @@ test "tabs that play in all five windows at once keep all of their games and sta
   tab = open_porch()
 
   // Handing in any of these wins three stars.
-  begun = Place.all.map(place => (place, Notes { seed: 3, marks: true_marks(place, 3) }))
+  begun = Place.all.map(place => (place, SavedGame { seed: 3, marks: true_marks(place, 3) }))
   if each(true, false) {
     games = begun.map(((place, game)) => "[\"{place.name}\",{json.encode(game)}]").join(",")
     reload_with_old_save(tab, `{"place":"west_front","notes":[GAMES]}`.replace("GAMES", games))

@@ -6,7 +6,7 @@ import ./helpers {
   shutters, sort_panes, stars_here, status, true_marks,
 }
 import ./light { Band, Lamp }
-import ./progress { Notes }
+import ./progress { SavedGame }
 
 with test_tabs
 
@@ -164,8 +164,8 @@ test "a link that can't be read says so, and changes nothing" {
 
 // ## A game that's in a link's way
 
-fn saved_games(tab: BrowserTab) -> List<Notes?> {
-  Place.all.map(place => saved_by(tab, place).notes)
+fn saved_games(tab: BrowserTab) -> List<SavedGame?> {
+  Place.all.map(place => saved_by(tab, place).current)
 }
 
 fn is_asking(tab: BrowserTab) -> Bool { tab.is_visible("Open the link's glass?") }
@@ -218,7 +218,7 @@ test "a link replaces a finished game unasked and keeps its stars, and starting 
   light_lamp(tab, [:azure, :orange])
   expect notebook_readings(tab, "Gold") == "8, 6, 3, 6, 8, 4, 3, 4"
   for control in ["Start over", "Deal new glass"] { tab.click(control) }
-  seed = saved_by(tab, :library).notes?.seed else panic("the library has no game")
+  seed = saved_by(tab, :library).current?.seed else panic("the library has no game")
   expect seed != 3 and copy_link(tab).ends_with("?window=library&glass={seed}")
   tab.reload()
   expect copy_link(tab).ends_with("?window=library&glass={seed}")
@@ -249,10 +249,10 @@ test "a yes doesn't cost the game that another tab has begun since the question"
   tab = open_porch()
   tab.click("Mark the rest")
   tab.visit("/?window=porch&glass=4")
-  newer = Notes { seed: 5, lamps: [Lamp.of([:red])] }
+  newer = SavedGame { seed: 5, lamps: [Lamp.of([:red])] }
   save_elsewhere(tab, :porch, newer, is_heard: each(true, false))
   tab.click("Open the link")
-  expect is_asking(tab) and saved_by(tab, :porch).notes == newer
+  expect is_asking(tab) and saved_by(tab, :porch).current == newer
   is_agreed = each(true, false)
   tab.click(if is_agreed { "Open the link" } else { "Cancel" })
   expect not is_asking(tab) and status(tab)[1] == if is_agreed { "3 left" } else { "2 left" }
@@ -289,7 +289,7 @@ test "a link brings back a verdict, and a game that another link replaced" {
   expect tab.count(css(".won")) == 0 and not tab.is_visible("Hand it in")
   tab.visit("/?window=chapel&glass=76")
   expect not is_asking(tab) and status(tab) == ["The Chapel", "1 left", "0 of 21 marked"]
-  expect tab.value("Red") == "4" and saved_by(tab, :chapel).notes?.lamps == [Lamp.of([:red])]
+  expect tab.value("Red") == "4" and saved_by(tab, :chapel).current?.lamps == [Lamp.of([:red])]
   tab.visit("/?window=porch&glass=75")
   expect not is_asking(tab) and status(tab) == ["The Porch", "3 left", "0 of 18 marked"]
 }
