@@ -169,7 +169,8 @@ pub fn go_to(place: Place) {
   if place == @place { return }
   if @seen is none { save() }
   @saved.read_again()
-  @saved.note_play_in(place)
+  @saved.set_last_place(place)
+  @saved.retry_failed_saves()
   @place = place
   @seen = @saved.of(place).current
   load(@seen else SavedGame { seed: new_seed() })
@@ -179,7 +180,8 @@ pub fn go_to(place: Place) {
 // Shows the link's window. If a game is in the way of the link's glass, this returns that game.
 pub fn follow(link: Link, given_up: SavedGame?) -> SavedGame? {
   @saved.change(link.place, progress => progress.follow(link, given_up))
-  @saved.note_play_in(link.place)
+  @saved.set_last_place(link.place)
+  @saved.retry_failed_saves()
   saved_game = @saved.of(link.place).current else panic("a link leaves a game in its window")
   @place = link.place
   @seen = saved_game
@@ -205,7 +207,8 @@ fn save() {
   is_saved = @saved.change(@place, progress => progress.record(saved_game, known, stars: stars))
   if is_saved {
     @seen = saved_game
-    @saved.note_play_in(@place)
+    @saved.set_last_place(@place)
+    @saved.retry_failed_saves()
   } else {
     @stroke = none
     catch_up()

@@ -27,6 +27,9 @@ fn SharedSave.old_progress_in(self, place: Place) -> WindowProgress {
   WindowProgress(@old_games.get(place), @old_stars.get(place) else 0)
 }
 
+// Stet can't keep slots in a list or hand one to a closure, and `stet accept` only records a key
+// that's written out. So each window is declared here, and is reached by a `match`, which won't
+// compile if a window is missing.
 pub helper browser_saves(on.outside_change) {
   live shared =
     storage.slot("replaced-panes", SharedSave {}, on.outside_change: on.outside_change())
@@ -55,6 +58,7 @@ pub helper browser_saves(on.outside_change) {
     on.outside_change: on.outside_change(),
   )
 
+  // This is the Great Rose.
   live west_front = storage.slot(
     "replaced-panes/west_front",
     @shared.value.old_progress_in(:west_front),
@@ -63,15 +67,7 @@ pub helper browser_saves(on.outside_change) {
 
   pub live last_place = @shared.value.last_place
 
-  // Every move and change of window comes here, so this also tries again any save that failed.
-  pub fn note_play_in(place: Place) {
-    @shared.change(it => it.last_place = place)
-    for it in Place.all {
-      if has_failed(it) {
-        change(it, _ => {})
-      }
-    }
-  }
+  pub fn set_last_place(place: Place) { @shared.change(it => it.last_place = place) }
 
   pub fn of(place: Place) -> WindowProgress {
     match place {
@@ -93,22 +89,34 @@ pub helper browser_saves(on.outside_change) {
     }
   }
 
-  fn has_failed(place: Place) -> Bool {
-    match place {
-      :porch => @porch.has_failed
-      :chapel => @chapel.has_failed
-      :library => @library.has_failed
-      :transept => @transept.has_failed
-      :west_front => @west_front.has_failed
-    }
-  }
+  pub fn retry_failed_saves() { in_every_window(:retry) }
 
   pub fn read_again() {
     @shared.read_again()
-    @porch.read_again()
-    @chapel.read_again()
-    @library.read_again()
-    @transept.read_again()
-    @west_front.read_again()
+    in_every_window(:read_again)
+  }
+
+  fn in_every_window(chore: Chore) {
+    for place in Place.all {
+      match place {
+        :porch => do_chore(@porch, chore)
+        :chapel => do_chore(@chapel, chore)
+        :library => do_chore(@library, chore)
+        :transept => do_chore(@transept, chore)
+        :west_front => do_chore(@west_front, chore)
+      }
+    }
+  }
+}
+
+type Chore = read_again | retry
+
+fn do_chore(slot: storage.slot<WindowProgress>, chore: Chore) {
+  match chore {
+    :read_again => slot.read_again()
+    // A slot keeps what it couldn't save, and writes that with its next change, even an empty one.
+    :retry => if slot.has_failed {
+      slot.change(_ => {})
+    }
   }
 }
