@@ -51,6 +51,7 @@ pub var pointed: Int? = none
 pub live commission = @place.commission()
 pub live marks = Mark.all[..@game.puzzle.recipes.size].list()
 pub live verdict = @game.verdict()
+pub live will_be_remembered = as_saved().is_worth_remembering()
 pub live by_day = @game.puzzle.floor(daylight)
 pub live floors = @game.lamps.map(lamp => @game.puzzle.floor(lamp))
 pub live readings = @game.lamps.map(lamp => @game.puzzle.readings(lamp))
@@ -65,6 +66,8 @@ pub live sources = [Source.day]
 
 pub live shown_lamp = lamp_of(@source)
 pub live floor = @game.puzzle.floor(@shown_lamp)
+
+fn as_saved() -> SavedGame { SavedGame.of(@game, @seed, @draft) }
 
 fn new_seed() -> Int { Random.below(largest_seed + 1) }
 
@@ -202,7 +205,7 @@ fn load(saved_game: SavedGame) {
 // A move that was made on an out-of-date game is dropped, with the rest of its stroke, and the
 // newer game is shown.
 fn save() {
-  saved_game = SavedGame.of(@game, @seed, @draft)
+  saved_game = as_saved()
   (known, stars) = (@seen, @verdict?.stars else 0)
   is_saved = @saved.change(@place, progress => progress.record(saved_game, known, stars: stars))
   if is_saved {

@@ -35,10 +35,10 @@ pub view Ledger() {
 }
 
 fn start_over() {
-  detail = if bench.game.lamps.is_empty() {
-    "You'll get different glass, so this try's marks will be gone."
-  } else {
+  detail = if bench.will_be_remembered {
     "You'll get different glass. Only a link to this glass will bring back this try's lamps and marks."
+  } else {
+    "You'll get different glass, so this try's marks will be gone."
   }
 
   if not bench.game.is_under_way()

@@ -76,10 +76,10 @@ fn follow(link: Link) {
 }
 
 fn agrees_to_replace() -> Bool {
-  cost = if bench.game.lamps.is_empty() {
-    "Its marks will be gone."
-  } else {
+  cost = if bench.will_be_remembered {
     "Only a link to its own glass will bring back its lamps and marks."
+  } else {
+    "Its marks will be gone."
   }
 
   await dialog.confirm(
