@@ -3,24 +3,14 @@ import storage
 import ./commissions { Place }
 import ./evidence { Evidence }
 import ./forecast { Forecaster }
-import ./game { Game, Stars }
+import ./game { Stars }
 import ./judging { Mark }
-import ./light { Band, Lamp, Level, darkness, daylight }
+import ./light { Band, Lamp, Level, daylight }
 import ./link { Link, largest_seed }
+import ./play { Hand, Play, Source, latest_source }
 import ./progress { SavedGame }
 import ./saves { browser_saves }
 import ./stroke { Stroke }
-
-// What's lighting the floor. After the verdict, the lamp that's being built can be tried for free.
-pub type Source = day | lit(lamp: Int) | trial
-
-pub fn Source.label(self) -> Text {
-  match self {
-    :day => "Daylight"
-    :lit(lamp) => "Lamp {lamp + 1}"
-    :trial => "Trial"
-  }
-}
 
 live saved = browser_saves(on.outside_change: catch_up())
 
@@ -32,26 +22,21 @@ pub var place = @saved.last_place
 
 // What this tab last saved for this window, or last took from the save.
 var seen = @saved.of(@place).current
-var seed = @seen?.seed else new_seed()
-pub var game = (@seen else SavedGame { seed: @seed }).replay(@place)
 
-// The lamp that's being built.
-pub var draft = @game.puzzle.lantern.nearest(@seen?.draft else darkness)
-pub var source = latest_source(@game)
+var play = Play(@seen else new_game(), @place)
+var hand = Hand {}
 
-// The mark in hand, or none for the eraser.
-pub var brush: Mark? = :circle
-
-// The press that's under way on the picture.
-pub var stroke: Stroke? = none
-
-// The pane that's outlined, by the pointer or from the keyboard.
-pub var pointed: Int? = none
+pub live game = @play.game
+pub live draft = @play.draft
+pub live source = @play.source
+pub live brush = @hand.brush
+pub live stroke = @hand.stroke
+pub live pointed = @hand.pointed
 
 pub live commission = @place.commission()
 pub live marks = Mark.all[..@game.puzzle.recipes.size].list()
 pub live verdict = @game.verdict()
-pub live will_be_remembered = as_saved().is_worth_remembering()
+pub live will_be_remembered = @play.as_saved().is_worth_remembering()
 pub live by_day = @game.puzzle.floor(daylight)
 pub live floors = @game.lamps.map(lamp => @game.puzzle.floor(lamp))
 pub live readings = @game.lamps.map(lamp => @game.puzzle.readings(lamp))
@@ -67,13 +52,7 @@ pub live sources = [Source.day]
 pub live shown_lamp = lamp_of(@source)
 pub live floor = @game.puzzle.floor(@shown_lamp)
 
-fn as_saved() -> SavedGame { SavedGame.of(@game, @seed, @draft) }
-
-fn new_seed() -> Int { Random.below(largest_seed + 1) }
-
-fn latest_source(game: Game) -> Source {
-  if game.lamps.is_empty() { :day } else { :lit(game.lamps.size - 1) }
-}
+fn new_game() -> SavedGame { SavedGame { seed: Random.below(largest_seed + 1) } }
 
 pub fn lamp_of(source: Source) -> Lamp {
   match source {
@@ -83,11 +62,11 @@ pub fn lamp_of(source: Source) -> Lamp {
   }
 }
 
-pub fn show(source: Source) { @source = source }
+pub fn show(source: Source) { @play.source = source }
 
 pub fn show_next() {
   shown = @sources.find(@source) else panic("the light that's shown isn't on offer")
-  @source = @sources[(shown + 1) % @sources.size]
+  @play.source = @sources[(shown + 1) % @sources.size]
 }
 
 pub fn set_level(band: Band, level: Level) {
@@ -97,71 +76,71 @@ pub fn set_level(band: Band, level: Level) {
 }
 
 pub fn build(wanted: Lamp) {
-  @draft = @game.puzzle.lantern.nearest(wanted)
-  if @game.is_handed_in { @source = :trial }
+  @play.draft = @game.puzzle.lantern.nearest(wanted)
+  if @game.is_handed_in { @play.source = :trial }
   save()
 }
 
 pub fn light_draft() {
-  if not @game.light(@draft) { return }
-  @source = latest_source(@game)
+  if not @play.game.light(@draft) { return }
+  @play.source = latest_source(@game)
   save()
 }
 
 pub fn toggle_forecast() { @folded.set(@is_forecast_open) }
 
-pub fn pick_up(brush: Mark?) { @brush = brush }
+pub fn pick_up(brush: Mark?) { @hand.brush = brush }
 
-pub fn point_at(pane: Int?) { @pointed = pane }
+pub fn point_at(pane: Int?) { @hand.pointed = pane }
 
 pub fn point_at_next() {
-  @pointed = @pointed.map(pane => (pane + 1) % @game.marks.size) else 0
+  @hand.pointed = @pointed.map(pane => (pane + 1) % @game.marks.size) else 0
 }
 
 // A tap or a notebook's button gives the mark in hand, or rubs that out if it's already there.
 pub fn toggle(pane: Int) {
   mark = if @game.marks[pane] == @brush { none } else { @brush }
   if @game.marks[pane] == mark { return }
-  @game.mark(pane, mark)
+  @play.game.mark(pane, mark)
   save()
 }
 
-pub fn begin_stroke(pane: Int?) { @stroke = Stroke(@game, @brush, pane) }
+pub fn begin_stroke(pane: Int?) { @hand.stroke = Stroke(@game, @brush, pane) }
 
 pub fn continue_stroke(panes: Set<Int>, is_let_go: Bool) {
   var longer = copy @stroke else return
   longer.cross(panes, is_let_go)
   marked = longer.applied_to(@game)
-  @stroke = longer
+  @hand.stroke = longer
   if marked.marks == @game.marks { return }
-  @game = marked
+  @play.game = marked
   save()
 }
 
-pub fn end_stroke() { @stroke = none }
+pub fn end_stroke() { @hand.stroke = none }
 
 pub fn mark_the_rest() {
-  @game.mark_the_rest(@brush else return)
+  @play.game.mark_the_rest(@brush else return)
   save()
 }
 
 pub fn hand_in() {
-  @game.hand_in()
-  @pointed = none
+  @play.game.hand_in()
+  @hand.pointed = none
   save()
 }
 
 // If chance picks glass that's remembered, a fresh game would give its lamps back.
 pub fn deal_again() {
-  next = new_seed()
-  load(@saved.of(@place).game_on(next) else SavedGame { seed: next })
+  fresh = new_game()
+  load(@saved.of(@place).game_on(fresh.seed) else fresh)
   save()
 }
 
 // On a first visit nothing is saved yet, and a reload would take away the glass that was sent.
 pub fn share() -> Link {
   if @seen is none { save() }
-  Link { place: @place, seed: @seed }
+  Link { place: @place, seed: @play.seed }
 }
 
 pub fn stars_at(place: Place) -> Stars { @saved.of(place).stars }
@@ -176,7 +155,7 @@ pub fn go_to(place: Place) {
   @saved.retry_failed_saves()
   @place = place
   @seen = @saved.of(place).current
-  load(@seen else SavedGame { seed: new_seed() })
+  load(@seen else new_game())
   if @seen is none { save() }
 }
 
@@ -193,19 +172,14 @@ pub fn follow(link: Link, given_up: SavedGame?) -> SavedGame? {
 }
 
 fn load(saved_game: SavedGame) {
-  @seed = saved_game.seed
-  @game = saved_game.replay(@place)
-  @draft = @game.puzzle.lantern.nearest(saved_game.draft)
-  @source = latest_source(@game)
-  @brush = :circle
-  @stroke = none
-  @pointed = none
+  @play = Play(saved_game, @place)
+  @hand = Hand {}
 }
 
 // A move that was made on an out-of-date game is dropped, with the rest of its stroke, and the
 // newer game is shown.
 fn save() {
-  saved_game = as_saved()
+  saved_game = @play.as_saved()
   (known, stars) = (@seen, @verdict?.stars else 0)
   is_saved = @saved.change(@place, progress => progress.record(saved_game, known, stars: stars))
   if is_saved {
@@ -213,7 +187,7 @@ fn save() {
     @saved.set_last_place(@place)
     @saved.retry_failed_saves()
   } else {
-    @stroke = none
+    @hand.stroke = none
     catch_up()
   }
 }
@@ -232,10 +206,8 @@ fn catch_up() {
   saved_game = @saved.of(@place).current else return
   if saved_game == @seen { return }
   @seen = saved_game
-  if saved_game.seed != @seed { return load(saved_game) }
+  if saved_game.seed != @play.seed { return load(saved_game) }
 
-  // It's the same glass, so the mark in hand can stay.
-  @game = saved_game.replay(@place)
-  @draft = @game.puzzle.lantern.nearest(saved_game.draft)
-  @source = latest_source(@game)
+  // It's the same glass, so the hand stays as it is.
+  @play = Play(saved_game, @place)
 }

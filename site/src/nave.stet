@@ -1,7 +1,8 @@
 // The middle of the page: the picture, and a tab for each light that the floor can be seen by.
 import widgets/tabs
-import ./bench { Source }
+import ./bench
 import ./lamp_panel { Spectrum }
+import ./play { Source }
 import ./scene { Scene }
 
 pub view Nave() {

@@ -127,9 +127,9 @@ fn game_and_stars(tab: BrowserTab) -> (List<Text>, Int) {
   (tab.texts(css(".case, .lantern, .sorting")), stars_here(tab))
 }
 
-type Play = open_link | light_lamp | mark_pane | hand_in | start_over
+type Move = open_link | light_lamp | mark_pane | hand_in | start_over
 
-fn play(tab: BrowserTab, place: Place, move: Play) {
+fn make_move(tab: BrowserTab, place: Place, move: Move) {
   if move != :open_link { look_at(tab, place) }
   match move {
     :open_link => {
@@ -150,7 +150,7 @@ fn play(tab: BrowserTab, place: Place, move: Play) {
 // others' writes, and the last write to each key wins.
 test "tabs that play in all five windows at once keep all of their games and stars" {
   set_time_limit(300s)
-  turn = each(0..Play.all.size)
+  turn = each(0..Move.all.size)
   tab = open_porch()
 
   // Handing in any of these wins three stars.
@@ -169,7 +169,7 @@ test "tabs that play in all five windows at once keep all of their games and sta
   // Each tab opens at the Great Rose, so the others pass through it after it has been played.
   for place in Place.all.reversed() {
     reload_with(tab, before)
-    play(tab, place, Play.all[(Int(place) + turn) % Play.all.size])
+    make_move(tab, place, Move.all[(Int(place) + turn) % Move.all.size])
     shown.insert(0, game_and_stars(tab))
     for key, text in everything_stored(tab) {
       if before.get(key) != some(text) { after[key] = text }
