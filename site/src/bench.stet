@@ -1,5 +1,4 @@
 // What the page knows, and everything that the player can do to it.
-import storage
 import ./commissions { Place }
 import ./evidence { Evidence }
 import ./forecast { Forecaster }
@@ -9,21 +8,15 @@ import ./light { Band, Lamp, Level, daylight }
 import ./link { Link, largest_seed }
 import ./play { Hand, Play, Source, latest_source }
 import ./progress { SavedGame }
-import ./saves { browser_saves }
+import ./session { tab_session }
 import ./stroke { Stroke }
 
-live saved = browser_saves(on.outside_change: catch_up())
+// ## What the page knows
 
-// This has a slot of its own, since it's no part of any game.
-live folded = storage.slot("replaced-panes-forecast-folded", false)
-pub live is_forecast_open = not @folded.value
+live session = tab_session(on.newer_game: take_up(value))
+pub live place = @session.place
 
-pub var place = @saved.last_place
-
-// What this tab last saved for this window, or last took from the save.
-var seen = @saved.of(@place).current
-
-var play = Play(@seen else new_game(), @place)
+var play = Play(@session.seen else new_game(), @place)
 var hand = Hand {}
 
 pub live game = @play.game
@@ -52,8 +45,6 @@ pub live sources = [Source.day]
 pub live shown_lamp = lamp_of(@source)
 pub live floor = @game.puzzle.floor(@shown_lamp)
 
-fn new_game() -> SavedGame { SavedGame { seed: Random.below(largest_seed + 1) } }
-
 pub fn lamp_of(source: Source) -> Lamp {
   match source {
     :day => daylight
@@ -61,6 +52,10 @@ pub fn lamp_of(source: Source) -> Lamp {
     :trial => @draft
   }
 }
+
+pub fn stars_at(place: Place) -> Stars { @session.progress_in(place).stars }
+
+// ## The player's moves
 
 pub fn show(source: Source) { @play.source = source }
 
@@ -86,8 +81,6 @@ pub fn light_draft() {
   @play.source = latest_source(@game)
   save()
 }
-
-pub fn toggle_forecast() { @folded.set(@is_forecast_open) }
 
 pub fn pick_up(brush: Mark?) { @hand.brush = brush }
 
@@ -130,84 +123,53 @@ pub fn hand_in() {
   save()
 }
 
+// A move that was made on an out-of-date game is dropped, with the rest of its stroke.
+fn save() {
+  if not @session.save(@play.as_saved(), @verdict?.stars else 0) { end_stroke() }
+}
+
+// ## Going to another game
+
 // If chance picks glass that's remembered, a fresh game would give its lamps back.
 pub fn deal_again() {
   fresh = new_game()
-  load(@saved.of(@place).game_on(fresh.seed) else fresh)
+  load(@session.progress_in(@place).game_on(fresh.seed) else fresh)
   save()
 }
 
-// On a first visit nothing is saved yet, and a reload would take away the glass that was sent.
-pub fn share() -> Link {
-  if @seen is none { save() }
-  Link { place: @place, seed: @play.seed }
-}
-
-pub fn stars_at(place: Place) -> Stars { @saved.of(place).stars }
-
-// Each window keeps its own game, so nothing is lost by looking at another. A game that's saved
-// already isn't saved again, since that could undo a move that another tab is making.
+// Each window keeps its own game, so nothing is lost by looking at another.
 pub fn go_to(place: Place) {
   if place == @place { return }
-  if @seen is none { save() }
-  @saved.read_again()
-  @saved.set_last_place(place)
-  @saved.retry_failed_saves()
-  @place = place
-  @seen = @saved.of(place).current
-  load(@seen else new_game())
-  if @seen is none { save() }
+  keep_the_glass()
+  load(@session.go_to(place) else new_game())
+  keep_the_glass()
 }
 
 // Shows the link's window. If a game is in the way of the link's glass, this returns that game.
 pub fn follow(link: Link, given_up: SavedGame?) -> SavedGame? {
-  @saved.change(link.place, progress => progress.follow(link, given_up))
-  @saved.set_last_place(link.place)
-  @saved.retry_failed_saves()
-  saved_game = @saved.of(link.place).current else panic("a link leaves a game in its window")
-  @place = link.place
-  @seen = saved_game
-  load(saved_game)
-  if saved_game.seed == link.seed { none } else { saved_game }
+  found = @session.follow(link, given_up)
+  load(found)
+  if found.seed == link.seed { none } else { found }
 }
 
-fn load(saved_game: SavedGame) {
-  @play = Play(saved_game, @place)
+pub fn share() -> Link {
+  keep_the_glass()
+  Link { place: @place, seed: @play.seed }
+}
+
+// A window's first game isn't saved as it's dealt, so until it is, a reload would deal another.
+fn keep_the_glass() {
+  if @session.seen is none { save() }
+}
+
+fn new_game() -> SavedGame { SavedGame { seed: Random.below(largest_seed + 1) } }
+
+fn load(saved: SavedGame) {
+  @play = Play(saved, @place)
   @hand = Hand {}
 }
 
-// A move that was made on an out-of-date game is dropped, with the rest of its stroke, and the
-// newer game is shown.
-fn save() {
-  saved_game = @play.as_saved()
-  (known, stars) = (@seen, @verdict?.stars else 0)
-  is_saved = @saved.change(@place, progress => progress.record(saved_game, known, stars: stars))
-  if is_saved {
-    @seen = saved_game
-    @saved.set_last_place(@place)
-    @saved.retry_failed_saves()
-  } else {
-    @hand.stroke = none
-    catch_up()
-  }
-}
-
-// A tab that's frozen, or kept for the Back button, doesn't hear other tabs save.
-task look_again {
-  loop {
-    await Window.wait_for(["visibilitychange", "pageshow"])
-    @saved.read_again()
-    @folded.read_again()
-  }
-}
-
-// Another tab has saved. If it was playing this window, its moves count here too.
-fn catch_up() {
-  saved_game = @saved.of(@place).current else return
-  if saved_game == @seen { return }
-  @seen = saved_game
-  if saved_game.seed != @play.seed { return load(saved_game) }
-
-  // It's the same glass, so the hand stays as it is.
-  @play = Play(saved_game, @place)
+// Another tab's moves count here too. While the glass is the same, the hand stays as it is.
+fn take_up(newer: SavedGame) {
+  if newer.seed == @play.seed { @play = Play(newer, @place) } else { load(newer) }
 }

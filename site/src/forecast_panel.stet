@@ -1,30 +1,39 @@
 // The forecast under the shutters. Its lines are the same whatever they say, so nothing shifts.
 import icons { Icon }
+import storage
 import ./bench
 import ./forecast { Prospect, Range }
 import ./glass { Hue }
+import ./session { may_have_slept }
 
 // The scale has a cell for each reading, from 0 to 12.
 const cell_width = 100.0 / 13.0
 
+// This has a slot of its own, since it's no part of any game.
+live folded = storage.slot("replaced-panes-forecast-folded", false)
+live is_unfolded = not @folded.value
+
+task look_again {
+  loop {
+    await may_have_slept()
+    @folded.read_again()
+  }
+}
+
 pub view ForecastPanel() {
   <section class="forecast" aria-label="The forecast">
     <header>
-      <button
-        class="plain"
-        aria-expanded={bench.is_forecast_open}
-        on.click={bench.toggle_forecast()}
-      >
-        <Icon name={if bench.is_forecast_open { icons.chevron_down } else { icons.chevron_right }}/>
+      <button class="plain" aria-expanded={@is_unfolded} on.click={@folded.set(@is_unfolded)}>
+        <Icon name={if @is_unfolded { icons.chevron_down } else { icons.chevron_right }}/>
         "Forecast"
       </button>
-      if bench.is_forecast_open {
+      if @is_unfolded {
         <p class="sure-count" role="status">
           "{bench.forecast.sure_count()} of {bench.forecast.prospects.size} pairs sure"
         </p>
       }
     </header>
-    if not bench.is_forecast_open { return }
+    if not @is_unfolded { return }
     if bench.evidence.has_lamp_left {
       <Ranges ranges={bench.forecast.ranges} ring={bench.evidence.rings[0]}/>
       <p class="hint" id="prospects">

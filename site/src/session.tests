@@ -1,4 +1,3 @@
-// Several tabs that share one browser's saves.
 import json
 import test_tabs { BrowserTab, css, open_tab }
 import ./commissions { Place }
