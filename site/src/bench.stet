@@ -9,7 +9,7 @@ import ./link { Link, largest_seed }
 import ./play { Hand, Play, Source, latest_source }
 import ./progress { SavedGame }
 import ./session { tab_session }
-import ./stroke { Stroke }
+import ./stroke { Stroke, mark_after_click }
 
 // ## What the page knows
 
@@ -90,9 +90,9 @@ pub fn point_at_next() {
   @hand.pointed = @pointed.map(pane => (pane + 1) % @game.marks.size) else 0
 }
 
-// A tap or a notebook's button gives the mark in hand, or rubs that out if it's already there.
+// A tap or a notebook's button is a click that can't become a drag, so it needs no stroke.
 pub fn toggle(pane: Int) {
-  mark = if @game.marks[pane] == @brush { none } else { @brush }
+  mark = mark_after_click(@game.marks[pane], @brush)
   if @game.marks[pane] == mark { return }
   @play.game.mark(pane, mark)
   save()

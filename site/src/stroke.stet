@@ -2,6 +2,14 @@
 import ./game { Game }
 import ./judging { Mark }
 
+// The mark that a click leaves on a pane. A tap and a notebook's button go by this too.
+pub fn mark_after_click(had: Mark?, brush: Mark?) -> Mark? {
+  // It gives the mark in hand, or rubs that out if it's already there.
+  claim if had == brush { result is none } else { result == brush }
+
+  if had == brush { none } else { brush }
+}
+
 pub type Stroke {
   // The mark that was in hand at the press, or none for the eraser.
   pub readonly brush: Mark?,
@@ -71,7 +79,7 @@ pub fn Stroke.applied_to(self, game: Game) -> Game {
   rubs_out = @is_let_go and @began_on_its_mark and @touched.size == 1
   var marked = copy game
   for pane in @touched {
-    marked.mark(pane, if rubs_out and game.marks[pane] == @brush { none } else { @brush })
+    marked.mark(pane, if rubs_out { mark_after_click(game.marks[pane], @brush) } else { @brush })
   }
 
   marked
