@@ -23,8 +23,8 @@ pub data Commission {
   lamp_limit: Size,
   // A shutter is jammed at each of these levels. Which ones changes from deal to deal.
   jams: List<Level> = [],
-  // If this is true, no lamp with a single band fully raised separates all of the workshops. Beside
-  // a leaking shutter, one that's partly raised may.
+  // If this is true, no lamp with a single band fully raised separates every pair of workshops,
+  // though it may part them on the meter. Beside a leak, a partly raised band may separate them.
   needs_mixing: Bool = true,
 }
 

@@ -1,9 +1,12 @@
 // Makes a puzzle for a commission. This only proposes, and it's `Puzzle.if_fair` that decides.
+// It asks whether a lamp *separates* two workshops, by a gap of 24 in luma in every color. That's
+// more than it takes to *part* them, which is only to differ on the meter (parting.stet).
 import random { Rng }
 import ./commissions { Commission }
 import ./glass { Recipe, original_recipe, restorers_recipes }
 import ./lantern { Lantern }
 import ./light { Band, Lamp }
+import ./parting { Pair, pairs_among }
 import ./puzzle { Pane, Puzzle, separates }
 
 // The Chapel is the hardest to deal, and 1 try in 71 succeeds. So the chance that any of the page's
@@ -32,8 +35,8 @@ pub fn deal(commission: Commission, seed: Int, tries: Size = most_tries) -> Puzz
 fn propose(commission: Commission, edit rng: Rng) -> Puzzle? {
   recipes = [original_recipe] + rng.sample(restorers_recipes, commission.workshops.size - 1)
   lantern = jam_shutters(commission, edit rng)
-  if pairs_of(recipes).any(((one, other)) => read_alike(one, other)) { return none }
-  if commission.needs_mixing and falls_to_one_band(recipes, lantern) { return none }
+  if two_share_a_page(recipes) { return none }
+  if commission.needs_mixing and one_band_separates_all(recipes, lantern) { return none }
 
   // The key leaves a lamp to spare, so that the best rating can always be won.
   key_lamps = try find_key(recipes, lantern, commission.lamp_limit - 1)
@@ -69,55 +72,54 @@ fn glaze(commission: Commission, edit rng: Rng) -> List<Pane> {
   panes
 }
 
-// Two pages of the ledger that said the same would give no hint of how to part their workshops.
-fn read_alike(one: Recipe, other: Recipe) -> Bool { one.page() == other.page() }
-
-fn falls_to_one_band(recipes: [Recipe], lantern: Lantern) -> Bool {
-  pairs = pairs_of(recipes)
-  Band.all.any(band => parts_all(pairs, lantern.nearest(Lamp.of([band]))))
+// Two pages of the ledger that said the same would give no hint of how their workshops differ.
+fn two_share_a_page(recipes: [Recipe]) -> Bool {
+  pairs_among(recipes.size).any(pair => recipes[pair.one].page() == recipes[pair.other].page())
 }
 
-// Keeps taking whichever lamp leaves the fewest pairs of workshops alike.
+fn one_band_separates_all(recipes: [Recipe], lantern: Lantern) -> Bool {
+  pairs = pairs_among(recipes.size)
+  Band.all.any(band => separates_each(lantern.nearest(Lamp.of([band])), pairs, recipes))
+}
+
+// Keeps taking whichever lamp leaves the fewest pairs of workshops unseparated.
 fn find_key(recipes: [Recipe], lantern: Lantern, most_lamps: Int) -> List<Lamp>? {
   claim if result is some(lamps) { lamps.size <= max(0, most_lamps) }
 
   candidates = simple_lamps().map(lamp => lantern.nearest(lamp))
-  var alike = pairs_of(recipes), key = List<Lamp>()
-  while not alike.is_empty() {
+  var pairs_left = pairs_among(recipes.size), key = List<Lamp>()
+  while not pairs_left.is_empty() {
     if key.size >= most_lamps { return none }
 
     // Most tries fail here. The last lamp has to finish the job, so its first miss rules it out.
     best = try if key.size + 1 == most_lamps {
-      candidates.first_where(lamp => parts_all(alike, lamp))
+      candidates.first_where(lamp => separates_each(lamp, pairs_left, recipes))
     } else {
-      candidates.min_by(lamp => left_alike(alike, lamp).size)
+      candidates.min_by(lamp => unseparated_by(lamp, pairs_left, recipes).size)
     }
 
-    alike = left_alike(alike, best)
+    pairs_left = unseparated_by(best, pairs_left, recipes)
     key.push(best)
   }
 
   key
 }
 
-// The lamps that have one band raised, and then those that have two.
+// The lamps that have one band raised, and then those that have two. The key takes the earliest of
+// those that are equally good, so another order would change the deals.
 fn simple_lamps() -> List<Lamp> {
-  Band.all.map(band => Lamp.of([band])) + pairs_of(Band.all).map(((a, b)) => Lamp.of([a, b]))
-}
-
-fn parts_all(pairs: [(Recipe, Recipe)], lamp: Lamp) -> Bool {
-  pairs.all(((one, other)) => separates(lamp, one, other))
-}
-
-fn left_alike(pairs: [(Recipe, Recipe)], lamp: Lamp) -> List<(Recipe, Recipe)> {
-  pairs.filter(((one, other)) => not separates(lamp, one, other))
-}
-
-fn pairs_of<T: Copy>(items: [T]) -> List<(T, T)> {
-  var pairs = List<(T, T)>()
-  for i, later in items {
-    for earlier in items[..i] { pairs.push((earlier, later)) }
+  var lamps = Band.all.map(band => Lamp.of([band]))
+  for at, later in Band.all {
+    for earlier in Band.all[..at] { lamps.push(Lamp.of([earlier, later])) }
   }
 
-  pairs
+  lamps
+}
+
+fn separates_each(lamp: Lamp, pairs: [Pair], recipes: [Recipe]) -> Bool {
+  pairs.all(pair => separates(lamp, recipes[pair.one], recipes[pair.other]))
+}
+
+fn unseparated_by(lamp: Lamp, pairs: [Pair], recipes: [Recipe]) -> List<Pair> {
+  pairs.filter(pair => not separates(lamp, recipes[pair.one], recipes[pair.other]))
 }

@@ -17,7 +17,10 @@ test "every deal is the window that its commission describes" (place: Place, see
   expect 1 <= puzzle.key_lamps.size < puzzle.lamp_limit
 }
 
-test "under the key lamps, a ring's twins read alike and no others do" (place: Place, seed: u32) {
+test "under the key lamps, a ring's panes read alike just when one workshop made them" (
+  place: Place,
+  seed: u32,
+) {
   puzzle = deal(place.commission(), seed)
   readings = puzzle.panes.map(pane => {
     puzzle.key_lamps.map(lamp => meter_reading(lamp, puzzle.glass(pane)))
@@ -32,12 +35,14 @@ test "under the key lamps, a ring's twins read alike and no others do" (place: P
   }
 }
 
-test "after the porch, one full band never sorts a whole window" (place: Place, seed: u32) {
+test "after the porch, no lamp with one full band separates every pair" (place: Place, seed: u32) {
   if place == :porch { return }
   puzzle = deal(place.commission(), seed)
   for band in Band.all {
     lamp = puzzle.lantern.nearest(Lamp.of([band]))
-    expect pairs_of(puzzle.recipes).any(((one, other)) => not separates(lamp, one, other))
+    expect pairs_among(puzzle.recipes.size).any(pair => {
+      not separates(lamp, puzzle.recipes[pair.one], puzzle.recipes[pair.other])
+    })
   }
 }
 
@@ -50,7 +55,7 @@ test "a seed repeats its deal, and another seed gives another" {
 test "no two workshops have the same page in the ledger" (place: Place, seed: u32) {
   pages =
     deal(place.commission(), seed).recipes.map(it => (it.weakest_bands(), it.strongest_bands()))
-  expect pairs_of(pages).all(((one, other)) => one != other)
+  expect Set.of(pages).size == pages.size
 }
 
 test "a deal that runs out of tries gets the spare glass, which suits every window" {
@@ -111,11 +116,12 @@ test fingerprint_of_deals {
 // A small change to the colors can tip one close pair of recipes, and so change a few seeds in a
 // thousand, which a sample would miss. This has every pair, under every lamp that dealing tries.
 test "the lamps that dealing tries separate the same recipes as ever" {
-  pairs = pairs_of(every_recipe)
   var answers = ""
   for lamp in lamps_that_are_tried() {
-    for (one, other) in pairs {
-      answers.push(if separates(lamp, one, other) { 'y' } else { 'n' })
+    for at, later in every_recipe {
+      for earlier in every_recipe[..at] {
+        answers.push(if separates(lamp, earlier, later) { 'y' } else { 'n' })
+      }
     }
   }
 

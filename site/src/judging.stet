@@ -116,7 +116,7 @@ pub spec fn are_true_groups(answers: [Answer]) -> Bool {
   }
 }
 
-// A full score is never given to a grouping that parts a workshop or mixes two.
+// A full score is never given to a grouping that splits a workshop or mixes two.
 pub proof fn full_score_means_true_groups(answers: [Answer]) {
   require score(answers) == answers.size
   claim are_true_groups(answers)

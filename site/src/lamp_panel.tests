@@ -5,7 +5,7 @@ import ./helpers { light_lamp, open_porch, open_window, patch_color, shutters, t
 
 with test_tabs
 
-test "a lamp parts the patches that daylight showed alike, and both can be seen again" {
+test "a lamp shows a gap between patches that match by day, and both lights can be seen again" {
   tab = open_porch()
   light_lamp(tab, [:orange])
 

@@ -140,7 +140,7 @@ fn separate_all(lamps: [Lamp], recipes: [Recipe]) -> Bool {
   true
 }
 
-// Whether one recipe's glass is clearly the brighter under this lamp, in every color.
+// Whether one recipe's glass is clearly the brighter under this lamp, by 24 in luma in every color.
 pub fn separates(lamp: Lamp, one: Recipe, other: Recipe) -> Bool {
   claim if result {
     every hue: Hue { differ_clearly(lamp, one.glass(hue), other.glass(hue)) }
