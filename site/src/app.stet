@@ -4,12 +4,12 @@ import widgets/shortcuts
 import widgets/toasts
 import ./bench
 import ./commissions { Place }
+import ./gestures { note_press_elsewhere }
 import ./help { Help, Shortcut }
 import ./lamp_panel { LampPanel }
 import ./ledger { Ledger }
 import ./nave { Nave }
 import ./outcome { Outcome, Rating }
-import ./scene { note_press_elsewhere }
 import ./sharing { BrowserCopier, Copier }
 import ./sorting { Sorting }
 

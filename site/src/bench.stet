@@ -9,6 +9,7 @@ import ./link { Link, largest_seed }
 import ./play { Hand, Play, Source, latest_source }
 import ./progress { SavedGame }
 import ./session { tab_session }
+import ./stage { Stage }
 import ./stroke { Stroke, mark_after_click }
 
 // ## What the page knows
@@ -27,6 +28,7 @@ pub live stroke = @hand.stroke
 pub live pointed = @hand.pointed
 
 pub live commission = @place.commission()
+pub live layout = Stage.of(@commission)
 pub live marks = Mark.all[..@game.puzzle.recipes.size].list()
 pub live verdict = @game.verdict()
 pub live will_be_remembered = @play.as_saved().is_worth_remembering()

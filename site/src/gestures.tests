@@ -7,7 +7,6 @@ import ./helpers {
 import ./judging { Mark }
 import ./progress { SavedGame }
 import ./stage { Stage }
-import ./tracery { Point }
 
 with test_tabs
 

@@ -5,28 +5,11 @@ import ./badges { draw_badge }
 import ./bench
 import ./church { Church }
 import ./color { glow_color }
+import ./gestures { hear }
 import ./judging { Mark }
 import ./painting { Picture }
 import ./pen { Pen, fresh_pen, sharpness, stroke, trace_shape }
-import ./stage { Stage }
-import ./tracery { Point }
-
-// How far the stroke has got, since a quick pointer jumps over panes between two events.
-var stroke_end = Point { x: 0.0, y: 0.0 }
-
-// The two halves of a double click or tap are at most this far apart, in time and on the screen.
-const double_press_ms = 500.0
-const double_press_pixels = 30.0
-
-data Press { x: F64, y: F64, time: F64 }
-
-// The latest click or tap that wasn't on the picture.
-var press_elsewhere: Press? = none
-
-// Whether the latest press on the picture was a finger's, and no second half of a double press.
-var may_be_tap = false
-
-live layout = Stage.of(bench.commission)
+import ./stage
 
 live picture = Picture {
   by_day: bench.by_day,
@@ -34,56 +17,9 @@ live picture = Picture {
   glow: glow_color(bench.shown_lamp),
 }
 
-fn point_of(event: PointerEvent) -> Point {
-  Point { x: event.x, y: event.y } * (stage.width / event.width)
-}
-
-fn pane_under(event: PointerEvent) -> Int? { @layout.pane_at(point_of(event)) }
-
-pub fn note_press_elsewhere(event: PointerEvent) {
-  @press_elsewhere = Press { x: event.client_x, y: event.client_y, time: event.time_stamp }
-}
-
-// The first half of a double press may close a dialog, or scroll the picture under the pointer.
-fn is_second_half(event: PointerEvent) -> Bool {
-  first = @press_elsewhere else return false
-  event.time_stamp - first.time < double_press_ms
-    and (event.client_x - first.x).hypot(event.client_y - first.y) < double_press_pixels
-}
-
-// A finger may be about to scroll the page, so it marks nothing until it has tapped.
-fn press(event: PointerEvent) {
-  if event.touch or event.button != 0 or is_second_half(event) { return }
-  bench.begin_stroke(pane_under(event))
-  @stroke_end = point_of(event)
-  follow(event)
-}
-
-fn follow(event: PointerEvent, is_let_go: Bool = false) {
-  if event.touch { return }
-  bench.point_at(pane_under(event))
-  if bench.stroke is none { return }
-  bench.continue_stroke(@layout.panes_along(@stroke_end, point_of(event)), is_let_go)
-  @stroke_end = point_of(event)
-}
-
-fn release(event: PointerEvent) {
-  // Otherwise the page would take this for a press elsewhere.
-  event.stop_propagation()
-  follow(event, is_let_go: true)
-  bench.end_stroke()
-  @may_be_tap = event.touch and not is_second_half(event)
-}
-
-// Only the browser knows if a touch was a tap. It sends no click for one that stopped the page
-// gliding, or had another finger anywhere on the screen.
-fn tap(event: PointerEvent) {
-  if @may_be_tap and pane_under(event) is some(pane) { bench.toggle(pane) }
-}
-
 fn draw_marks(pen: Pen) {
   if bench.pointed is some(pane) {
-    for shape in [@layout.panes[pane], @layout.patches[pane]] {
+    for shape in [bench.layout.panes[pane], bench.layout.patches[pane]] {
       trace_shape(pen, shape.outline)
       stroke(pen, "#ffffff", 2.2)
     }
@@ -91,8 +27,8 @@ fn draw_marks(pen: Pen) {
 
   for pane, marked in bench.game.marks {
     mark = true_mark(pane) else marked else continue
-    draw_badge(pen, mark, @layout.panes[pane].middle, 8.5, is_corrected: marked != mark)
-    draw_badge(pen, mark, @layout.patches[pane].middle, 9.5, is_corrected: marked != mark)
+    draw_badge(pen, mark, bench.layout.panes[pane].middle, 8.5, is_corrected: marked != mark)
+    draw_badge(pen, mark, bench.layout.patches[pane].middle, 9.5, is_corrected: marked != mark)
   }
 }
 
@@ -111,7 +47,7 @@ pub view Scene() {
 
   <div class="scene">
     <Church
-      layout={@layout}
+      layout={bench.layout}
       picture={@picture}
       label="The window by day, and the patches on the floor under {bench.source.label()}"
     />
@@ -122,13 +58,13 @@ pub view Scene() {
       role="presentation"
       aria-hidden="true"
       class.on-pane={bench.pointed is not none and bench.verdict is none}
-      on.pointerdown={press(event)}
-      on.pointermove={follow(event)}
-      on.pointerup={release(event)}
-      on.click={tap(event)}
-      on.pointercancel={bench.end_stroke()}
-      on.lostpointercapture={bench.end_stroke()}
-      on.pointerleave={bench.point_at(none)}
+      on.pointerdown={hear(:down, event)}
+      on.pointermove={hear(:move, event)}
+      on.pointerup={hear(:up, event)}
+      on.click={hear(:click, event)}
+      on.pointercancel={hear(:cancel, event)}
+      on.lostpointercapture={hear(:cancel, event)}
+      on.pointerleave={hear(:leave, event)}
     ></canvas>
     <p class="caption of-window" aria-hidden="true">"The window" <b>"Daylight"</b></p>
     <p class="caption of-floor" aria-hidden="true">"The floor" <b>{bench.source.label()}</b></p>

@@ -3,6 +3,7 @@ import ./glass { Hue }
 import ./helpers {
   click_at, give_up, light_lamp, on_canvas, open_porch, overlay_at, patch_color, point_at, porch,
 }
+import ./tracery { Point }
 
 with test_tabs
 
