@@ -1,283 +1,282 @@
 # The Replaced Panes
 
-A puzzle about glass that only looks the same. Restorers have mended five rose windows, and by day
-their panes are perfect matches. You build lamps out of eight bands of the spectrum, and see which
-patches on the floor stop agreeing.
+This is a puzzle about glass that only looks the same. Restorers have mended five rose windows, and
+by day their panes are perfect matches. You build lamps out of eight bands of the spectrum, see
+which patches on the floor stop agreeing, and sort the panes by the workshop that made them.
 
-1. Read the ledger's hints, raise some bands, and light the lamp. You have only two or three, and in
-   the later windows some shutters are jammed. The lantern's forecast says what a lamp could show
-   before you spend it.
-2. Pick a mark, and click, tap or drag over the panes that you think one workshop made. Dragging needs
-   a mouse or a pen. The notebook has every patch with a light meter's reading, so the game can be
-   played by keyboard, and without telling colors apart.
-3. Hand it in. You'll see the true groups and each workshop's transmission curves, and can then try
-   any lamp for free, with the meter's reading beside each workshop's name. Three stars are for a
-   perfect sorting with a lamp to spare.
+It's a web page with no server, written in Stet. Run this in the project's folder, and open
+http://127.0.0.1:8080.
 
-Each try has new glass. Games, half-built lamps and stars are kept in the browser, and tabs share
-them. A move that's made in a tab whose game is out of date is dropped, and the newer game is shown.
+    stet run --watch
 
-It's written in Stet, whose pages are experimental. It has only been tried in Chromium.
+## Playing a window
 
-    stet run --watch    # serves it at http://127.0.0.1:8080
+Open http://127.0.0.1:8080/?window=porch&glass=3 in a browser that has never played. That's the
+Porch, which has 18 panes in three rings, and gives you three lamps.
+
+1. **Read the ledger.** Besides the first glaziers, two restorers worked here. Abel Thorne's glass
+   passes less orange, and Marsh & Daughter's passes less azure and orange.
+2. **Build a lamp.** Raise Azure and Orange to full, which should dim one restorer's glass a little
+   and the other's more. The forecast under the shutters agrees, and says "3 of 3 pairs sure".
+3. **Press "Light the lamp".** The patches on the floor change, and the notebook gives a light
+   meter's reading for each pane:
+
+       Gold     4  6  6  4  4  3
+       Ruby     3  2  3  5  2  2
+       Cobalt   4  4  2  5  2  2
+
+4. **Sort the panes.** Each ring has three different readings, one for each workshop. In every ring,
+   give the lowest reading circles, the middle one triangles and the highest squares. To do that,
+   pick a mark, and click its panes in the window, on the floor or in the notebook.
+5. **Press "Hand it in".** The verdict is "18 of 18 panes right", with three stars. It shows the
+   true groups and each workshop's transmission curves.
+
+"New glass" gives you another try, and "Next window" a harder window. With the notebook, the whole
+game can be played by keyboard, and without telling colors apart. "How to play" lists the keys.
+
+## What's proved, and what's only tested
+
+A proof holds for every input, and a test only for those that it tries. The proofs cover the rules,
+and not the page around them. So it's always only tested that the page passes on what you did and
+shows the rule's answer, and that a saved game comes back with its lamps and marks. The rules
+themselves are in the next section.
+
+- **Light and the meter.** It's proved that colors and readings are worked out from the lamp and the
+  glass, that repairs can't be seen by day, and that a lamp which dims a workshop dims it in every
+  ring. The tables of the eye's response and of the original glass are only tested.
+- **Fair windows.** Each puzzle is checked as it's made, and is thrown away unless every pane has
+  its workshop and a key can solve it. It's proved that no puzzle gets around that check. So a key's
+  lamps can be lit with one to spare, and their readings sort each ring and match the rings in just
+  one way. It's only tested that a player who's given the key, and sees just the readings, wins
+  three stars.
+- **Dealing.** It's proved to end within its limit of tries, though the work in a try has no proved
+  limit. Its other rules are only tested. So is that the spare seed suits each window, and dealing
+  would panic if it didn't.
+- **Lamps.** It's proved that no game has a lamp that the rules refuse, even from an edited save,
+  that every other lamp is accepted, and that a refusal is free and gives a true reason. It's only
+  tested that an unlit lamp shows nothing, and that a reload or a second tab gives no lamp back.
+- **The forecast.** Its ranges and its answer for each pair are proved to be just as the rules define
+  them, and to give nothing away. It's also proved never to lie, which rests on a check, as each
+  puzzle is made, that its glass fits its ledger. Finding the bands that a ledger's page names,
+  counting the sure pairs and folding are only tested. A slow model checks the whole forecast too.
+- **Marking.** It's proved what a click or a drag does to the panes that it touches, and that it
+  changes no others. Taps and the notebook's buttons use the same proved rule as a click. Finding
+  the panes under the pointer, telling a tap from another touch, and ending a drag early are only
+  tested.
+- **The verdict.** The score, the stars, the corrections, the pairs that weren't parted and the
+  readings beside the curves are proved to follow the rules, and the choice of marks is proved not
+  to matter. It's only tested that trial and key lamps are left out of those pairs.
+- **Saves.** It's proved that a save is refused just when the window has a game other than the one
+  that the tab says it last saw, and that no save takes away a star. So is which games are
+  remembered, and for how long. These proofs, and those of links, take one save at a time. Keeping
+  track of what a tab saw, keeping the windows apart and reading old saves are only tested.
+- **Links.** It's proved which windows and seeds are accepted, and that a link reads back as it was
+  made. It's also proved that opening one changes no star, costs no game that's under way unless
+  that very game was given up, and gives back no lamp or verdict on glass that's remembered. The
+  page's questions, the spelling of the five words, the rest of the address and the copying are only
+  tested.
+- **The page.** Its layout and contrast are only tested.
+
+## The rules
+
+Lamps **part** two workshops if, in every ring of the window, at least one of the lamps gives the
+two different readings. A lamp **separates** them if one's glass is clearly the brighter in every
+color, which means by at least 24 of 255 in luma (Rec. 601).
+
+### Light and the meter
+
+- A patch's light is the sum, over the bands, of the lamp's level times what that pane's glass lets
+  through times the eye's response. It's a simple model, with no gamma.
+- By day, all workshops' glass of one color looks exactly the same.
+- On the screen, a patch's luma is the share of the lamp that gets through, out of 255, to within a
+  half. Its color is pushed 2.4 times as far from gray, or as far as a screen can show.
+- The meter reads that share before it's rounded, in steps of 21, from 0 to 12. A gap of 24 in luma
+  always moves it. Vivid colors can look equally bright, or the wrong way round, and then the meter
+  decides.
+- Under any lamp, two workshops' light differs by the same amount in every color. Their readings
+  never swap places from ring to ring, though they may tie, and the gap varies by a step at most. On
+  the screen it varies by at most 3 of 255, so rounding can reverse a gap of 1 or 2, and no larger
+  one.
+
+### Fair windows
+
+- Every pane belongs to exactly one of its window's workshops, and each color has glass from them
+  all.
+- Each puzzle has a **key**, which is a set of lamps that can all be lit with a lamp to spare. For
+  any two workshops, one of the key's lamps separates them.
+- Under the key, two panes in a ring read alike just when they're from one workshop. There's just
+  one way to match one ring's groups to another's so that no two swap places, and it's the true one.
+- The key is hidden until the verdict, and some pages of the ledger fit several recipes, so the
+  third star may take a good guess.
+
+### Dealing
+
+- Each try has new glass, which is dealt from a seed. A seed always deals the same glass.
+- Dealing makes at most 3,000 tries with its own seed, and then one with a spare seed.
+- After the Porch, no lamp with one full band, and any leak, separates every pair of workshops. It
+  may still part them all, as it does in most Transepts, and so may a partly raised band beside a
+  leak.
+
+### Lamps
+
+- A window allows two or three lamps, and in the later windows some shutters are jammed. One that's
+  jammed open leaks into every lamp.
+- A lamp is refused if none is left, if the sorting has been handed in, if the jams don't allow it,
+  or if it's darkness, an even mix or an earlier mix. That costs nothing, and the page says why.
+- Before the verdict, the panes, the floor and the notebook show nothing of a lamp until it's lit.
+
+### The forecast
+
+The forecast knows only what the player does. A pane's **row** is its readings under all the lit
+lamps. An **account** gives the first glaziers their own glass, and each restorer one of the
+restorers' recipes, so that these both hold:
+
+- Each recipe would have just that restorer's page in the ledger. A lost page fits any recipe that
+  fits none of the ledger's other pages.
+- In each ring, the workshops would give every row that's in the notebook, and no other. How many
+  panes have a row doesn't count, and nor do the patches' colors or the marks.
+
+From the accounts, it works out what the lamp that's being built could show, leak included.
+
+- Each workshop has a range, on the meter's scale. That's the lowest and highest reading that any
+  account gives its glass in the innermost ring.
+- The lit lamps and that one together are **sure** to part a pair (in every account), **may** (in
+  some) or **can't** (in none). Every pair is listed, and the sure ones are counted.
+- It never lies. The true reading is in its range, a sure pair is parted, and one that can't be
+  isn't.
+- It gives nothing away. Two games in one window with the same ledger, lamps, shutters and rows have
+  the same forecast, whatever their glass and marks.
+- It follows every shutter and lighting, even for a lamp that would be refused. With no lamp left,
+  the ranges go, and the pairs stand on the lit lamps alone. It goes at the verdict.
+- It's free, and affects no star.
+- It starts open. Folding it holds for every window and tab, and outlasts a reload.
+
+### Marking
+
+- A press of a mouse or a pen that touches only the pane where it began is a **click**. It gives
+  that pane the mark in hand, or if the pane had that mark, rubs it out when it's let go.
+- A press that reaches a second pane, or starts on stone, is a **drag**. It gives every pane that it
+  touches the mark that was in hand at the press, so only the eraser's drag leaves a pane bare. It
+  ends early if the window or its glass changes.
+- A finger changes a pane only by a **tap**, which does what a click does, as does a notebook's
+  button. The browser decides what counts as a tap. A touch that scrolls, zooms, stops the page
+  gliding or has a second finger anywhere on the screen changes nothing.
+
+### The verdict
+
+- Only a sorting with a mark on every pane is judged.
+- The score is the most panes that are right under any way of giving each workshop a mark of its
+  own, and a tie favors the earliest panes. So the true groups, and no others, get a full score.
+  Swapping marks around changes neither the score nor which panes count as right.
+- The verdict corrects just the panes that lack their workshop's mark, and each costs one point.
+- One star is for three quarters right, two are for all, and three for all with a lamp to spare.
+- It names each pair that the lit lamps didn't part, with the rings where they read alike. Or else
+  it says that they parted every pair, or that none was lit. Trial and key lamps don't count.
+- Any lamp can then be tried for free. Beside each workshop's curve is what the notebook would read
+  for its glass of the chosen color, under the light that's on the floor. In darkness that's 0.
+
+### Saves
+
+- Each window's game, half-built lamp and best stars are kept in the browser, and tabs share them.
+  If the browser won't save, the page says so.
+- The choice of light isn't saved, so a reload goes back to the last lamp that was lit, or to
+  daylight.
+- Playing in one window never undoes a game or a star in another, even if two tabs save at once.
+- A tab never saves over a game that it hasn't seen. A move or a drag that's made on an out-of-date
+  game is dropped, and the newer game is shown.
+- A game that has a lit lamp or a verdict is **remembered** when its window gets other glass, until
+  it's taken up again. Each window remembers the last 100 that were left, and no glass has two
+  games.
+- Earlier releases kept all of the games under one key. A window reads its game from there until it
+  has been saved under its own.
+
+### Links
+
+- "Copy a link", beside the window's name, copies the page's own address with an ending such as
+  `?window=chapel&glass=75`, before or after the verdict. The page says that it was copied, or shows
+  it to select if the browser won't copy. Copying changes no game, but on a first visit it saves the
+  Porch's glass, so that the sender keeps it.
+- The window is `porch`, `chapel`, `library`, `transept` or `great-rose`. The glass is the seed, in
+  digits alone, from 0 to 999999999. A link holds nothing of the sender's play.
+- If the window or the glass is wrong or missing, the page says that the link can't be read, and
+  opens as usual. Other parts of the address are ignored, and if one of the two is repeated, the
+  first counts.
+- Opening a link goes to its window. If that has the link's glass already, its game goes on, or
+  shows its verdict. If the glass is remembered, its game comes back as it was left. Otherwise a
+  fresh game starts. No star changes, and nor does another window's game.
+- If that would replace a game that's **under way**, which has a lit lamp or a mark and isn't handed
+  in, the page shows that game and asks first. A yes is for that game alone, so if another tab has
+  played there meanwhile, it may ask again.
+- Once a link has been dealt with, it's taken out of the address bar, so a reload doesn't open it
+  again.
+
+### The page
+
+- The ranges, the count of sure pairs and the shutters are seen together at 1280 by 800 and at 390
+  by 660, and moving a shutter shifts nothing. Every light's tab shows whole from 320 pixels wide.
+- A reading has a contrast of at least 4.5 with its patch. So does each mark in the palette, the
+  notebook and the verdict with what's behind it, in light and dark contrast themes too.
+
+## Known limits
+
+- Stet's pages are experimental, and this one has only been tried in Chromium. Touch screens and
+  contrast themes were emulated, and no pen was tried.
+- Browsers have no lock, so two tabs in one window that save at nearly the same moment can lose one
+  save, with any lamp or star that it added. That moment is a few milliseconds between moves, and
+  about a tenth of a second while a link is loading. Two links to one window that are opened
+  together end with both tabs on the same glass.
+- A tab that's still running an earlier release is ignored once its window has a save of its own.
+- A browser that's killed can lose about the last minute of play.
+- If the browser won't let the page save, a reload loses what wasn't saved, even a link's glass.
+- A yes to "Start over?" also covers a game that another tab has put in that window since the
+  question.
+- There's no undo.
+- A finger can't drag over panes, though "How to play" says "Click or drag".
+- A drag may miss a pane whose corner it clips by less than a pixel.
+- The N key moves the outline and not the focus, so Enter doesn't mark the pane that N has outlined.
+- A screen reader isn't given the true groups, and a contrast theme doesn't recolor the picture's
+  marks.
+- After the browser's graphics restart, the picture is blank until another light is chosen.
+- On a slow device with no GPU, lighting a lamp can take a second or two.
+- A sideways phone hides part of the floor.
+- A screen under about 300 pixels wide may scroll sideways.
+
+## The code
+
     stet prove          # proves the claims
     stet test           # runs the tests, and needs Chromium
     stet test --scripts # also runs the scripts in test/, which need Python
     stet release        # writes the site to site/dist
 
-## The forecast
-
-It knows only what the player does. An **account** gives the first glaziers their own glass, and each
-restorer one of the restorers' recipes, so that:
-
-- Each recipe would have just that restorer's page in the ledger. A lost page fits any recipe that
-  fits none of the ledger's other pages.
-- It fits the notebook. A pane's **row** is its readings under all the lit lamps. In each ring, the
-  workshops would give every row that's there, and no other. How many panes have a row doesn't count,
-  nor do the patches' colors or the marks.
-
-Lamps **part** two workshops if, in every ring of the window, at least one of them gives the two
-different readings.
-
-- Each workshop has a range, on one scale from 0 to 12. That's the lowest and highest reading that any
-  account gives its glass in the innermost ring, under the lamp that's being built, leak included.
-- The lit lamps and that one together are **sure** to part a pair (in every account), **may** (in
-  some) or **can't** (in none). The sure pairs are counted. Every pair is listed, sure or not, so the
-  forecast keeps its size as the shutters move.
-- It follows every shutter and lighting, even for a lamp that would be refused. With no lamp left, the
-  ranges go, and the pairs stand on the lit lamps alone.
-- It's free, and affects no star. The panes, floor and notebook show nothing of an unlit lamp.
-- It starts open. Folding it holds for every window and tab, and outlasts a reload.
-- It goes at the verdict, which names each pair that the lit lamps didn't part, by the true glass,
-  with the rings where they read alike. Or else the verdict says that they parted every pair, or that
-  none was lit. Trial and key lamps don't count.
-
-## Links
-
-"Copy a link", beside the window's name, copies the page's own address with an ending such as
-`?window=chapel&glass=75`. It's there before and after the verdict.
-
-- The window is `porch`, `chapel`, `library`, `transept` or `great-rose`. The glass is the deal's seed,
-  in digits alone, from 0 to 999999999. A link holds nothing of the sender's play.
-- The page says that the link was copied. If the browser won't copy, it shows the link to select.
-  Copying changes no game. On a first visit it saves the Porch's glass, so that the sender keeps it.
-- Opening a link goes to its window and deals its glass, which is then a game like any other. The
-  other windows' games stay as they were, and no star is lost.
-- If that would replace a game that has a lit lamp or a mark, and isn't handed in, the page shows that
-  game and asks first. A yes is for that game alone, so if another tab has played there meanwhile, it
-  may ask again.
-- If the window already has the link's glass, nothing is replaced or asked. That game goes on, or shows
-  its verdict.
-- A game that has a lit lamp or a verdict is remembered however it's left, and a link to its glass
-  brings it back as it was. Each window remembers the last 100 such games that were left, besides the
-  one that it has. A link to older glass, or to a game that had only marks, starts afresh.
-- If the window or the glass is wrong or missing, the page says that the link can't be read, and opens
-  as usual. Other parts of the address are ignored, and if one of the two is repeated, the first counts.
-- Once a link has been dealt with, it's taken out of the address bar, so a reload doesn't open it again.
-
-## What counts as fair
-
-The owner has settled these. The figures come from a throwaway model, on each window's first 400
-seeds.
-
-- **"Clearly in brightness" is a gap of 24 in luma, and where the eye disagrees, the meter decides.**
-  Luma ignores a screen's gamma, so vivid colors can look equally bright, or the wrong way round. The
-  key leaves such a pair in 9% of deals, and 25% of Transepts. The meter always shows the gap.
-- **The screen's rounding may reverse a gap of 1 or 2 in 255,** and never a larger one.
-- **A third star may take a good guess,** as "How to play" says, since some pages of the ledger fit
-  several recipes. A lamp with one or two full bands is sure to sort each ring in only 54% of Chapels
-  and 42% of Transepts.
-- **A partly raised band beside a leak may sort a window.** That's a fair find, in 15% of Transepts
-  and a few Great Roses.
-- **One full band may sort a window by the meter,** as it does in 300 of the 400 Transepts and 26 Great
-  Roses. After the Porch, dealing only rules out a lamp with one full band, and any leak, that separates
-  every pair of workshops clearly, by 24 in luma in every color. A smaller gap can still move the meter.
-
-## Known limits
-
-- A browser that's killed can lose its latest play.
-- After the browser's graphics restart, the picture is blank until another light is chosen.
-- A yes to "Start over?" also covers a game that another tab has put in that window since the question.
-- If the browser won't let the page save, a reload loses a link's glass.
-- A screen reader isn't given the true groups.
-- A sideways phone hides part of the floor.
-- N moves the outline, and not the focus.
-- Two tabs in one window can lose a save if they make them at nearly the same moment, as described below.
-
-## The rules, and how they're checked
-
-The proofs cover the rules, and not the page around them. For every rule below, these are only tested:
-
-- That the page passes on what the player did, and shows the rule's answer.
-- That a saved game comes back with its lamps and marks.
-
-**Every pane belongs to exactly one workshop.** It's proved that each pane names one of its window's
-workshops, that each color in a window has glass from all of them, and that only a sorting with a
-mark on every pane is judged.
-
-**Groupings are judged regardless of their labels.** The score is the most panes that are right under
-any way of giving each workshop a mark of its own. A tie favors the earliest panes. These are proved:
-
-- The verdict has that score. The true groups, and no others, get a full one.
-- Swapping marks around changes neither the score nor which panes count as right.
-- One star is for three quarters right, two for all, and three for all with a lamp to spare.
-- The verdict corrects just the panes that lack their workshop's mark, and each costs one point.
-
-**Floor colors are computed from lamp and glass, band by band.** It's a simple model, with no gamma.
-Its tables, of the eye's response and the original glass, are only tested. These are proved:
-
-- A patch's light is the sum, over the bands, of the lamp's level times what its own workshop's glass
-  lets through times the eye's response.
-- By day, all workshops' glass of one color looks exactly the same.
-- On the screen, a patch's brightness (its luma, out of 255) is the share of the lamp that gets through,
-  to within a half. Its color is pushed 2.4 times as far from gray, or as far as a screen can show.
-
-**A lamp that dims a workshop dims it in every ring.** These are proved for any lamp and any two
-workshops:
-
-- Their light differs by the same amount in every color.
-- Their meter readings never swap places from ring to ring, and the gap varies by a step at most. So
-  a workshop that reads lower than all others in one ring has none below it in another, though it
-  may tie there. The meter reads the light before it's rounded, in steps of 21 of 255.
-- On the screen, their gap in brightness varies by at most 3 of 255. Rounding can reverse a gap of 1
-  or 2, and never a larger one.
-
-**Lookalike glasses are used only if an available lamp separates them clearly in brightness.** A lamp
-is available if the window's lantern can make it, jams and all. "Clearly" is a gap of at least 24 of
-255 in luma (Rec. 601), which isn't always clear to the eye, but is proved always to move the meter.
-Each puzzle is checked for this rule as it's made, and is thrown away if it fails. It's proved that
-none gets around the check. So each has a **key**: a set of available lamps in which, for any two
-workshops, some lamp separates their glass in every color.
-
-**Every window can be solved by brightness alone.** These are proved of the key, and rest on more
-checks of each puzzle as it's made:
-
-- Its lamps can all be lit, with a lamp to spare.
-- Under them, two panes in a ring read alike just when they're from one workshop.
-- There's just one way to match one ring's groups to another's so that no two swap places on the meter,
-  and it's the true one.
-
-A test has a player that's given the key, and sees only the readings, win three stars. A real player
-isn't shown the key until the verdict, so a third star can take a good guess.
-
-**The meter outlasts the verdict.** Each workshop's curve has a reading for the chosen color, under
-the light that's on the floor. It's proved to be what the notebook would give that workshop's panes,
-and 0 in darkness. It's only tested that an unlit lamp has no readings before the verdict, and that a
-reading, in black or white, has a contrast of at least 4.5 with its patch. The choice of light isn't
-saved, so a reload goes back to the last lamp that was lit, or to daylight.
-
-**The forecast never lies.** It's proved that its ranges and standings are just as "The forecast" says
-above. It's also proved that the true reading is within its range, a sure pair is parted, and a pair
-that can't be isn't. That rests on a check, as each puzzle is made, that its glass is one of the
-accounts. Finding the bands that a ledger's page names, and counting the sure pairs, are only tested.
-A slow model checks the whole forecast too.
-
-**The forecast gives nothing away.** It's proved that two games in one window with the same ledger,
-lamps, shutters and rows have the same forecast, whatever their glass and marks.
-
-**The verdict says what the lamps left alike.** It's proved to find just the pairs that the lamps don't
-part, each with just the rings where they read alike. Leaving out trial and key lamps is only tested.
-
-**There are only a few lamps to spend.** These are proved, even for a game from an edited save:
-
-- A game never has more lamps than its limit, or one that the lantern can't make, or one that's
-  darkness, an even mix or an earlier mix.
-- Any other lamp is accepted while one is left and the sorting isn't handed in.
-- A refused lamp costs nothing, and the reason that's given is true.
-
-That a reload or a second tab doesn't give lamps back is only tested, and needs a browser that lets the
-page save. If it doesn't, the page says so.
-
-**A drag never leaves a pane bare, unless it's the eraser's.** These are proved for a mouse or a pen:
-
-- A drag that reaches a second pane, or starts on stone, gives every pane that it touches the mark
-  that was in hand at the press.
-- A press that touches only the pane where it began is a click. It gives that pane the mark, or if the
-  pane had that mark, rubs it out when it's let go.
-- Neither changes a pane that it didn't touch.
-
-The notebook's buttons are only tested. So is finding the panes under the pointer, which may miss a
-corner that's clipped by less than a pixel. A drag ends early if the window or its glass changes, and
-is dropped like any other move if the tab's game is out of date. There's no undo.
-
-**A finger changes a pane only when it taps it.** This is only tested. A tap is one finger, on a page
-that's at rest, and the browser decides what counts as one. A touch that scrolls, zooms, stops the page
-gliding or has a second finger anywhere on the screen changes nothing.
-
-**Playing in one window never undoes a game or a star in another.** Each window is saved under a key of
-its own, so this holds even for tabs that save at the same moment. It's only tested. Earlier releases
-kept all of the games under one key, and a window reads its game from there until it has been saved
-under its own. After that, it ignores a tab that's still running one of those releases.
-
-**A tab never saves over a game that it hasn't seen.** It's proved that a save is refused just when the
-window's game isn't the one that the tab says it last saw, and takes away no star. Keeping track of
-what a tab saw, and showing it the newer game, are only tested.
-
-That proof, and those below on links, take one save at a time. Browsers have no lock, so if two tabs
-**in one window** save at nearly the same moment, one save can be lost, with any lamp or star that it
-added. That moment is a few milliseconds between moves, and about a tenth of a second while a link is
-loading. A window has one game at a time, so two links to it that are opened together end with both
-tabs on the same glass.
-
-**A link stands for the same window and glass in every browser, and holds nothing of the sender's
-play.** It's made from the window and the seed alone. It's proved that it reads back as that window and
-seed, for every seed from 0 to 999999999, and that a link is accepted just when it has a window's word
-and such a seed in digits. The spelling of the five words, the rest of the address and the copying are
-only tested. So is that a seed deals the same glass everywhere: dealing uses only whole numbers and its
-own generator, and tests pin its deals.
-
-**A link never costs an unfinished game unless the player agrees.** These are proved of opening one:
-
-- It replaces no game that has a lit lamp or a mark and isn't handed in, unless that very game was
-  given up. That the page asks, and gives a game up only on a yes, is only tested.
-- It changes no star, and no game that has the link's glass already.
-- If no game is in its way, it brings back the window's remembered game on that glass, or starts an
-  untouched one if there's none.
-
-**No link gives back a spent lamp, or a second verdict, on glass that this browser remembers.** Besides
-the last point above, it's proved that any save which changes a window's glass remembers the game that
-was left, if that has a lit lamp or a verdict. It stays remembered until it's taken up again or is the
-oldest of more than 100, and no glass has two games. The wording of the page's questions is only tested.
-
-**Dealing always ends.** It's proved to end, after at most 3,000 tries with its own seed and one with
-a spare seed. That the spare seed gives a puzzle is tested for each of the five windows, and dealing
-would panic if it didn't. A test samples how often a try succeeds. The work in one try has no proved
-limit. Of each window's first 200 seeds, the costliest takes 49 million units of work.
-
-**A saved game keeps its glass.** This is only tested. A save holds a seed, so dealing.tests pins 25
-deals of each window, and how every lamp that dealing tries treats every recipe. A page test loads a
-save for each window, with marks for the glass that the first release dealt. If one of those fails,
-the change would spoil games in progress, and links that have been sent.
-
-The page tests play in Chromium, with a mouse, a finger and the keys, and read back the canvases'
-pixels, the notebook, the forecast, the verdict and the curves. They check that the ranges, the count
-and the shutters are seen together at 1280 by 800 and 390 by 660, and that moving a shutter shifts
-nothing. They also check that every light's tab shows whole, on screens from 320 pixels wide.
-
-The scripts in test/ drive the built site, for what a page test can't do. They stop a gliding page with
-a finger, and open links in several tabs at once. They also measure each mark in the palette, the
-notebook and the verdict, whose shape has a contrast of at least 4.5 with what's behind it, in light
-and dark contrast themes too. A theme doesn't recolor the marks on the picture.
-
-Speed was measured by hand. Of the Great Rose's first 400 seeds, 131 has the most accounts, 684, and
-there a shutter takes about 5 ms on a desktop, drawing aside. A full 100 remembered games add under 1.
-
-## The code
-
-It's all in site/src.
+The program is all in site/src, and a file's tests are beside it.
 
 | Part | Files |
 |-|-|
 | The rules | light, color, meter, glass, lantern, puzzle, matching, judging, game, stroke |
 | The forecast's rules | parting, evidence, forecast, promises |
 | Longer lemmas | proofs/light, proofs/color |
-| Windows, deals, saves and links | commissions, dealing, progress, link |
-| The page's state | bench, saves |
+| Windows, deals and links | commissions, dealing, link |
+| Saved games, and which are remembered | progress |
+| The browser's storage, and keeping tabs in step | saves, session |
+| Setting a game up, and the player's moves | play, bench |
+| Clicks, drags and taps | gestures |
 | Shapes and drawing | tracery, stage, pen, masonry, painting, badges |
 | The views | app, ledger, lamp_panel, forecast_panel, nave, scene, church, sorting, notebook, patch, outcome, curves, help, sharing |
 
-The page uses Stet's look, icons, tabs, dialogs, toasts and shortcuts. It leaves out two parts that might
-have fitted:
+The page tests share helpers.tests, and read back the page's text and pixels. The scripts in test/
+drive the built site, since a page test can't glide, open several links at once or turn on a
+contrast theme.
+
+A save holds only a seed, so dealing.tests pins 25 deals of each window, and how every lamp that
+dealing tries treats every recipe. saves.tests has saves as earlier releases wrote them. If one of
+those tests fails, the change would spoil games in progress, or links that have been sent.
+
+Speed was measured by hand. Of each window's first 200 deals, the costliest takes 49 million units
+of work. Of the Great Rose's first 400, seed 131 has the most accounts, 684, and there a shutter
+takes about 5 ms on a desktop, drawing aside. A full 100 remembered games add under 1 ms.
+
+The page uses Stet's look, icons, tabs, dialogs, toasts and shortcuts. It leaves out two parts that
+might have fitted:
 
 - extra/sortable moves one row at a time into an ordered list. A workshop's panes have no order and
   have to stay where they are in the window, and one stroke can mark many.
